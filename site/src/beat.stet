@@ -30,6 +30,37 @@ pub fn Move.is_blocked(self) -> Bool {
 }
 
 pub fn play(lobby: Lobby, before: Scene) -> Beat {
+  claim result.moves.size == before.guests.size == result.after.guests.size
+  claim result.after.doors.size == before.doors.size
+
+  // Each guest goes one cell straight on, or else is blocked and turns right on the spot.
+  claim every who, move in result.moves {
+    follows(before.guests[who], move, result.after.guests[who])
+  }
+
+  // A door ends the beat exactly one quarter round if somebody turned it, and otherwise as it was.
+  claim every index, door in before.doors {
+    every move in result.moves {
+      if move.turn_of(index) is some(spin) { result.after.doors[index] == door.turned(spin) }
+    }
+  }
+
+  claim every index, door in before.doors {
+    if every move in result.moves { move.turn_of(index) is none } {
+      result.after.doors[index] == door
+    }
+  }
+
+  // Only the earliest arrival who pushes a door can turn it.
+  claim every who, move in result.moves {
+    if move is :push(push) and push.outcome == :turned {
+      every rival in 0..who { not result.moves[rival].pushes(push.door) }
+    }
+  }
+
+  // The harm: nobody ever ends up in a wall, or on top of somebody else.
+  claim if is_orderly(lobby, before) { is_orderly(lobby, result.after) }
+
   var after = Scene { ..before, pause: max(before.pause - 1, 0) }
   var moves = List<Move>()
   for who in 0..before.guests.size {
@@ -42,6 +73,23 @@ pub fn play(lobby: Lobby, before: Scene) -> Beat {
 
 // `earlier` has this beat's moves by the guests who arrived before this one.
 fn take_turn(lobby: Lobby, edit scene: Scene, who: Size, earlier: [Move]) -> Move {
+  require who < scene.guests.size
+  claim scene.guests.size == (old scene).guests.size and scene.doors.size == (old scene).doors.size
+  claim follows((old scene).guests[who], result, scene.guests[who])
+  claim every other, guest in (old scene).guests { other == who or scene.guests[other] == guest }
+  claim every index, door in (old scene).doors {
+    scene.doors[index] == if result.turn_of(index) is some(spin) { door.turned(spin) } else { door }
+  }
+
+  // A door turns only if its sweep is clear at that moment, and nobody has pushed it this beat.
+  claim if result is :push(push) and push.outcome == :turned {
+    (old scene).guests[who] is :walking(cell, _)
+      and is_sweep_clear(lobby, old scene, (old scene).doors[push.door], push.spin, cell)
+      and every move in earlier { not move.pushes(push.door) }
+  }
+
+  claim if is_orderly(lobby, old scene) { is_orderly(lobby, scene) }
+
   match copy scene.guests[who] {
     :in_room(_) => :stay
     :on_coach => try_entering(lobby, edit scene, who)
@@ -67,6 +115,27 @@ fn try_entering(lobby: Lobby, edit scene: Scene, who: Size) -> Move {
 }
 
 fn choose(lobby: Lobby, scene: Scene, from: Cell, heading: Heading, earlier: [Move]) -> Move {
+  spec to = from.next(heading)
+  spec meets_wing = any door in scene.doors { door.lies_across(from, heading) }
+
+  // A guest walks on whenever nothing is in the way, and never through a wing.
+  claim (result == :walk) == (lobby.is_floor(to) and is_vacant(scene, to) and not meets_wing)
+  claim (result is :push(_)) == (lobby.is_floor(to) and meets_wing)
+  claim every room: Size {
+    (result == :check_in(room)) == (lobby.tile(to) == :room(room))
+  }
+
+  claim result != :stay and result != :come_in
+
+  // A push turns the door exactly when it's the first this beat, and the sweep is clear.
+  claim if result is :push(push) {
+    push.door < scene.doors.size
+      and scene.doors[push.door].spin_from(from, heading) == some(push.spin)
+      and (push.outcome == :turned)
+        == (is_sweep_clear(lobby, scene, scene.doors[push.door], push.spin, from)
+          and every move in earlier { not move.pushes(push.door) })
+  }
+
   ahead = from.next(heading)
   if lobby.tile(ahead) is :room(room) { return :check_in(room) }
   if not lobby.is_floor(ahead) { return :bump(:wall) }
@@ -86,6 +155,8 @@ fn choose(lobby: Lobby, scene: Scene, from: Cell, heading: Heading, earlier: [Mo
 
 // The pusher's own cell doesn't count, since they leave it as the door turns.
 fn try_sweep(lobby: Lobby, scene: Scene, door: Door, spin: Spin, pusher: Cell) -> Outcome {
+  claim (result == :turned) == is_sweep_clear(lobby, scene, door, spin, pusher)
+
   for cell in door.sweep(spin) {
     if not lobby.is_floor(cell) { return :jammed(cell, :wall) }
     if cell != pusher and scene.guest_at(cell) is some(other) {
@@ -102,5 +173,43 @@ fn walker_after(from: Cell, heading: Heading, move: Move) -> Guest {
     :walking(from, heading.right())
   } else {
     :walking(from.next(heading), heading)
+  }
+}
+
+spec fn follows(before: Guest, move: Move, after: Guest) -> Bool {
+  match before {
+    :on_coach => if move == :come_in {
+      after is :walking(_, :east)
+    } else {
+      move == :stay and after == before
+    }
+    :in_room(_) => move == :stay and after == before
+    :walking(cell, heading) => match move {
+      :stay | :come_in => false
+      :check_in(room) => after == :in_room(room)
+      :walk | :push(Push { outcome: :turned, .. }) => after == :walking(cell.next(heading), heading)
+      :bump(_) | :push(_) => after == :walking(cell, heading.right())
+    }
+  }
+}
+
+spec fn is_vacant(scene: Scene, cell: Cell) -> Bool {
+  every guest in scene.guests { guest.cell() != some(cell) }
+}
+
+spec fn is_sweep_clear(lobby: Lobby, scene: Scene, door: Door, spin: Spin, pusher: Cell) -> Bool {
+  every side: Heading {
+    cell = door.post.swept_by(side, spin)
+    if door.has_wing(side) {
+      lobby.is_floor(cell) and (cell == pusher or is_vacant(scene, cell))
+    }
+  }
+}
+
+spec fn is_orderly(lobby: Lobby, scene: Scene) -> Bool {
+  lobby.is_floor(lobby.mat()) and every who, guest in scene.guests {
+    if guest.cell() is some(cell) {
+      lobby.is_floor(cell) and every other in 0..who { scene.guests[other].cell() != some(cell) }
+    }
   }
 }
