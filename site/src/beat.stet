@@ -119,7 +119,7 @@ fn choose(lobby: Lobby, scene: Scene, from: Cell, heading: Heading, earlier: [Mo
   spec meets_wing = any door in scene.doors { door.lies_across(from, heading) }
 
   // A guest walks on whenever nothing is in the way, and never through a wing.
-  claim (result == :walk) == (lobby.is_floor(to) and is_vacant(scene, to) and not meets_wing)
+  claim (result == :walk) == (lobby.is_floor(to) and scene.is_vacant(to) and not meets_wing)
   claim (result is :push(_)) == (lobby.is_floor(to) and meets_wing)
   claim every room: Size {
     (result == :check_in(room)) == (lobby.tile(to) == :room(room))
@@ -157,7 +157,12 @@ fn choose(lobby: Lobby, scene: Scene, from: Cell, heading: Heading, earlier: [Mo
 fn try_sweep(lobby: Lobby, scene: Scene, door: Door, spin: Spin, pusher: Cell) -> Outcome {
   claim (result == :turned) == is_sweep_clear(lobby, scene, door, spin, pusher)
 
-  for cell in door.sweep(spin) {
+  sweep = door.sweep(spin)
+  for done, cell in sweep {
+    invariant every seen in sweep[..done] {
+      lobby.is_floor(seen) and (seen == pusher or scene.is_vacant(seen))
+    }
+
     if not lobby.is_floor(cell) { return :jammed(cell, :wall) }
     if cell != pusher and scene.guest_at(cell) is some(other) {
       return :jammed(cell, :guest(other))
@@ -193,15 +198,10 @@ spec fn follows(before: Guest, move: Move, after: Guest) -> Bool {
   }
 }
 
-spec fn is_vacant(scene: Scene, cell: Cell) -> Bool {
-  every guest in scene.guests { guest.cell() != some(cell) }
-}
-
 spec fn is_sweep_clear(lobby: Lobby, scene: Scene, door: Door, spin: Spin, pusher: Cell) -> Bool {
-  every side: Heading {
-    cell = door.post.swept_by(side, spin)
-    if door.has_wing(side) {
-      lobby.is_floor(cell) and (cell == pusher or is_vacant(scene, cell))
+  every cell: Cell {
+    if door.passes_over(cell, spin) {
+      lobby.is_floor(cell) and (cell == pusher or scene.is_vacant(cell))
     }
   }
 }

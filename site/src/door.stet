@@ -1,40 +1,36 @@
 // A revolving door. Its post stands where four cells meet, and its wings lie along the lines
-// between those cells, so a wing that turns a quarter passes over exactly one of them.
+// between cells.
 import ./grid { Cell, Heading, Spin }
 
 // The post at (x, y) is at the north-west corner of the cell at (x, y).
 pub data Post { x: Int, y: Int }
 
-pub table Shape | label: Str {
-  flap          | "Flap"
-  elbow         | "Elbow"
-  bar           | "Bar"
-  tee           | "Tee"
+// `reach` is a wing's length in cells. A gate's only wing is a long one, because a short one would
+// sweep just the cell that its pusher steps into, and so could never change anybody's way.
+pub table Shape | label: Str | reach: Int {
+  gate          | "Gate"     | 2
+  elbow         | "Elbow"    | 1
+  bar           | "Bar"      | 1
+  tee           | "Tee"      | 1
 }
 
 // Every shape has a wing that points the way it's facing.
 pub data Door { post: Post, shape: Shape, facing: Heading }
 
-// The cell that lies clockwise of a wing on this side of the post.
-pub table Post.cell_after(self, side: Heading) -> Cell {
-  _ | :north => Cell { x: @x, y: @y - 1 }
-  _ | :east  => Cell { x: @x, y: @y }
-  _ | :south => Cell { x: @x - 1, y: @y }
-  _ | :west  => Cell { x: @x - 1, y: @y - 1 }
-}
-
-// The cell that a wing on this side passes over as it turns.
-pub fn Post.swept_by(self, side: Heading, spin: Spin) -> Cell {
-  // The cell's center is halfway between where the wing's tip starts and where it ends.
-  claim 2 * result.x + 1 == 2 * @x + side.dx + side.turned(spin).dx
-  claim 2 * result.y + 1 == 2 * @y + side.dy + side.turned(spin).dy
-
-  @cell_after(if spin == :clockwise { side } else { side.left() })
+// How far the cell lies from the post in one direction. The cells that touch the post are 1 on that
+// side of it, and 0 on the other.
+fn Post.distance(self, cell: Cell, toward: Heading) -> Int {
+  match toward {
+    :north => @y - cell.y
+    :east => cell.x - @x + 1
+    :south => cell.y - @y + 1
+    :west => @x - cell.x
+  }
 }
 
 pub fn Door.has_wing(self, side: Heading) -> Bool {
   side == @facing or match @shape {
-    :flap => false
+    :gate => false
     :elbow => side == @facing.right()
     :bar => side == @facing.right().right()
     :tee => side == @facing.right() or side == @facing.left()
@@ -50,14 +46,22 @@ pub fn Door.turned(self, spin: Spin) -> Door {
   Door { ..self, facing: @facing.turned(spin) }
 }
 
-// Whether a wing lies across the step from this cell. Points are doubled to keep them whole, and
-// the middle of the step has to be the middle of the wing.
+fn Door.reaches(self, cell: Cell, toward: Heading) -> Bool {
+  claim result == @is_alongside(cell, toward)
+
+  1 <= @post.distance(cell, toward) <= @shape.reach
+}
+
+// Whether a wing lies across the step from this cell. The middle of the step has to be on the wing.
+// It's measured from the post in half cells, which keeps the numbers whole.
 pub spec fn Door.lies_across(self, from: Cell, heading: Heading) -> Bool {
-  any side: Heading {
-    @has_wing(side)
-      and 2 * from.x + 1 + heading.dx == 2 * @post.x + side.dx
-      and 2 * from.y + 1 + heading.dy == 2 * @post.y + side.dy
-  }
+  x = 2 * (from.x - @post.x) + 1 + heading.dx
+  y = 2 * (from.y - @post.y) + 1 + heading.dy
+  length = 2 * @shape.reach
+  (@has_wing(:north) and x == 0 and 0 < -y < length)
+    or (@has_wing(:east) and y == 0 and 0 < x < length)
+    or (@has_wing(:south) and x == 0 and 0 < y < length)
+    or (@has_wing(:west) and y == 0 and 0 < -x < length)
 }
 
 // The way that a step from this cell would turn the door, or none if the step meets no wing.
@@ -65,33 +69,53 @@ pub fn Door.spin_from(self, from: Cell, heading: Heading) -> Spin? {
   claim (result is not none) == @lies_across(from, heading)
 
   // The wing swings away from the guest, over the cell that they're stepping into.
-  claim if result is some(spin) {
-    any side: Heading {
-      @has_wing(side)
-        and side.turned(spin) == heading
-        and @post.swept_by(side, spin) == from.next(heading)
-    }
-  }
+  claim if result is some(spin) { @passes_over(from.next(heading), spin) }
 
-  to = from.next(heading)
+  if @post.distance(from, heading) != 0 { return none }
   (left, right) = (heading.left(), heading.right())
-  if @has_wing(left) and @post.swept_by(left, :clockwise) == to { return :clockwise }
-  if @has_wing(right) and @post.swept_by(right, :counterclockwise) == to {
-    return :counterclockwise
+  if @has_wing(left) and @reaches(from, left) { return :clockwise }
+  if @has_wing(right) and @reaches(from, right) { return :counterclockwise }
+  none
+}
+
+// Whether the cell is in the corner between where some wing starts and where it ends up.
+pub spec fn Door.passes_over(self, cell: Cell, spin: Spin) -> Bool {
+  any side: Heading {
+    @has_wing(side) and @is_alongside(cell, side) and @is_alongside(cell, side.turned(spin))
+  }
+}
+
+// Whether the cell's center is less than a wing's length out from the post in this direction.
+spec fn Door.is_alongside(self, cell: Cell, side: Heading) -> Bool {
+  (x, y) = (2 * (cell.x - @post.x) + 1, 2 * (cell.y - @post.y) + 1)
+  0 < x * side.dx + y * side.dy < 2 * @shape.reach
+}
+
+// The square of cells that the door's circle touches.
+pub fn Door.drum(self) -> List<Cell> {
+  claim every cell: Cell { result.has(cell) == @covers(cell) }
+
+  reach = @shape.reach
+  var cells = List<Cell>()
+  for y in @post.y - reach..@post.y + reach {
+    for x in @post.x - reach..@post.x + reach { cells.push(Cell { x, y }) }
   }
 
-  none
+  cells
+}
+
+pub spec fn Door.covers(self, cell: Cell) -> Bool {
+  -@shape.reach <= cell.x - @post.x < @shape.reach
+    and -@shape.reach <= cell.y - @post.y < @shape.reach
 }
 
 // The cells that the wings pass over in a quarter turn.
 pub fn Door.sweep(self, spin: Spin) -> List<Cell> {
-  claim every side: Heading {
-    if @has_wing(side) { result.has(@post.swept_by(side, spin)) }
-  }
+  claim every cell: Cell { result.has(cell) == @passes_over(cell, spin) }
 
-  claim every cell in result {
-    any side: Heading { @has_wing(side) and cell == @post.swept_by(side, spin) }
-  }
-
-  @wings().map(side => @post.swept_by(side, spin))
+  @drum().filter(cell => {
+    Heading.all.any(
+      side => @has_wing(side) and @reaches(cell, side) and @reaches(cell, side.turned(spin))
+    )
+  })
 }

@@ -19,7 +19,13 @@ pub fn opening(guest_count: Size, take doors: List<Door>) -> Scene {
   Scene { guests: List.filled(guest_count, Guest.on_coach), doors, pause: 0 }
 }
 
+pub spec fn Scene.is_vacant(self, cell: Cell) -> Bool {
+  every guest in @guests { guest.cell() != some(cell) }
+}
+
 pub fn Scene.guest_at(self, cell: Cell) -> Size? {
+  claim (result is none) == @is_vacant(cell)
+
   @guests.find_where(guest => guest.cell() == some(cell))
 }
 
