@@ -1,0 +1,91 @@
+// A whole night, from the coach's arrival until everyone is in a room or it's clear they never will
+// be. It's worked out at once, and the page replays it.
+import ./beat { Beat, Move }
+import ./door { Door }
+import ./lobby { Lobby }
+import ./scene { Scene }
+
+// Guests who circle separately can take very long to line up again, so the search has to stop.
+pub const max_beats = 1000
+
+// `endless` has the earlier scene that the last one repeats. `undecided` says nothing either way.
+pub type Ending = settled | endless(Size) | undecided
+
+// Beat 1 leads from scenes[0] to scenes[1], and its moves are moves[0].
+pub data Night { scenes: List<Scene>, moves: List<List<Move>>, ending: Ending }
+
+pub fn Night.length(self) -> Size { @moves.size }
+pub fn Night.last_scene(self) -> read Scene { @scenes[@length()] }
+
+pub fn run(lobby: Lobby, doors: [Door], limit: Size = max_beats) -> Night {
+  spec seen = result.scenes
+  spec last = result.moves.size
+  claim seen.size == last + 1 and last <= limit
+  claim seen[0] == scene.opening(lobby.rooms.size, doors)
+  claim is_played_out(lobby, seen, result.moves)
+
+  // A loop is declared when the complete state repeats an earlier one, and only then.
+  claim match result.ending {
+    :endless(from) => from < last and seen[from] == seen[last]
+    :settled => seen[last].is_settled()
+    :undecided => last == limit and are_all_new(seen) and not seen[last].is_settled()
+  }
+
+  claim are_all_new(seen[..last])
+
+  // The harm would be to give up on guests who'd have got to a room. But in every scene of a loop
+  // somebody is still out, and the beat after it leads to another scene of that loop.
+  claim if result.ending is :endless(from) {
+    every at in from..last {
+      not seen[at].is_settled()
+        and beat.play(lobby, seen[at]).after == seen[if at + 1 < last { at + 1 } else { from }]
+    }
+  }
+
+  var scenes: List<Scene> = [scene.opening(lobby.rooms.size, doors)]
+  var moves = List<List<Move>>()
+  loop {
+    now = scenes[moves.size]
+    if now.is_settled() { return Night { scenes, moves, ending: :settled } }
+    if scenes[..moves.size].find(now) is some(from) {
+      return Night { scenes, moves, ending: :endless(from) }
+    }
+
+    if moves.size >= limit { return Night { scenes, moves, ending: :undecided } }
+    next = beat.play(lobby, now)
+    moves.push(next.moves)
+    scenes.push(next.after)
+  }
+}
+
+// How many guests are in the rooms that they booked, in the last scene.
+pub fn Night.happy_count(self) -> Int {
+  var count = 0
+  for who, guest in @last_scene().guests {
+    if guest == :in_room(who) { count += 1 }
+  }
+
+  count
+}
+
+pub fn Night.is_won(self) -> Bool {
+  claim result == every who, guest in @last_scene().guests { guest == :in_room(who) }
+
+  for who, guest in @last_scene().guests {
+    if guest != :in_room(who) { return false }
+  }
+
+  true
+}
+
+spec fn is_played_out(lobby: Lobby, scenes: [Scene], moves: [List<Move>]) -> Bool {
+  every at in 0..moves.size {
+    beat.play(lobby, scenes[at]) == Beat { moves: moves[at], after: scenes[at + 1] }
+  }
+}
+
+spec fn are_all_new(scenes: [Scene]) -> Bool {
+  every later in 0..scenes.size {
+    every earlier in 0..later { scenes[earlier] != scenes[later] }
+  }
+}
