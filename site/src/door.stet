@@ -104,9 +104,9 @@ pub fn Door.drum(self) -> List<Cell> {
   cells
 }
 
-pub spec fn Door.covers(self, cell: Cell) -> Bool {
-  -@shape.reach <= cell.x - @post.x < @shape.reach
-    and -@shape.reach <= cell.y - @post.y < @shape.reach
+pub fn Door.covers(self, cell: Cell) -> Bool {
+  reach = @shape.reach
+  @post.x - reach <= cell.x < @post.x + reach and @post.y - reach <= cell.y < @post.y + reach
 }
 
 // The cells that the wings pass over in a quarter turn.
