@@ -1,5 +1,6 @@
 // A lobby's fixed parts. Its floor is the cells from (1, 1) to (width, height). The ring of cells
 // round that is the outer wall, which has the rooms in it, and the entrance on its west side.
+import ./door { Post }
 import ./grid { Cell }
 
 pub const max_guests = 6
@@ -19,6 +20,11 @@ pub fn Lobby.is_inside(self, cell: Cell) -> Bool {
 }
 
 pub fn Lobby.is_floor(self, cell: Cell) -> Bool { @is_inside(cell) and not @palms.has(cell) }
+
+// A post can stand at any corner of a cell that's inside, even against the outer wall.
+pub fn Lobby.has_post(self, post: Post) -> Bool {
+  1 <= post.x <= @width + 1 and 1 <= post.y <= @height + 1
+}
 
 pub fn Lobby.tile(self, cell: Cell) -> Tile {
   if @is_floor(cell) { return :floor }
