@@ -1,0 +1,30 @@
+// Where things go in the drawing, whose units are hundredths of a cell.
+import ../rules/grid { Cell }
+import ../rules/lobby { Lobby }
+
+pub const cell_size = 100
+
+// The street, where the coach is parked, runs down the west side.
+pub const street_width = 120
+
+pub data Point { x: Int, y: Int }
+
+pub fn center(cell: Cell) -> Point {
+  Point { x: cell.x * cell_size + cell_size / 2, y: cell.y * cell_size + cell_size / 2 }
+}
+
+pub fn move_to(point: Point) -> Text { "translate({point.x} {point.y})" }
+
+pub fn width(lobby: Lobby) -> Int { (lobby.width + 2) * cell_size + street_width }
+pub fn height(lobby: Lobby) -> Int { (lobby.height + 2) * cell_size }
+
+// The coach has its door at the entrance, and stretches toward the longer side of the street. This
+// is 1 if that's south, and -1 if it's north.
+pub fn coach_direction(lobby: Lobby) -> Int {
+  if 2 * lobby.entrance_row <= lobby.height + 1 { 1 } else { -1 }
+}
+
+// Seat 0 is by the coach's door.
+pub fn seat(lobby: Lobby, number: Int) -> Point {
+  Point { x: -62, y: center(lobby.entrance()).y + 56 * number * coach_direction(lobby) }
+}
