@@ -69,3 +69,15 @@ h1, h2, h3 { font-family: var(--font-heading) }
 .note { color: var(--faded) }
 
 .board { display: block; width: 100%; height: auto; user-select: none }
+.ghost-door { opacity: 0.45 }
+
+/* The picture is as large as it can be while its controls stay in the window. */
+.stage {
+  display: grid;
+  gap: 0.75rem;
+  justify-self: center;
+  width: min(100%, max(30rem, (100dvh - 10.5rem) * var(--aspect)));
+}
+
+.picture { position: relative }
+.controls { display: flex; flex-wrap: wrap; align-items: center; gap: 0.4rem; min-height: 2.75rem }

@@ -1,9 +1,73 @@
 import test_tabs { css, open_tab }
+import ./helpers { door_count, label_at, post }
 
 with test_tabs
 
 test "the lobby has a room for each guest on the coach" {
   tab = open_tab("/")
-  expect tab.texts(css(".room")) == ["Ada", "Ben", "Cleo", "Dev"]
-  expect tab.texts(css(".walker")) == ["A", "B", "C", "D"]
+  expect tab.texts(css(".room")) == ["Ada", "Ben"]
+  expect tab.texts(css(".walker")) == ["A", "B"]
+}
+
+test "a click installs a door, and more clicks turn it" {
+  tab = open_tab("/")
+  expect tab.texts(css(".shape small")) == ["1 left"]
+  tab.click(post(5, 3))
+  expect label_at(tab, 5, 3) == "Post 5, 3: the elbow, pointing north and west"
+  expect tab.texts(css(".shape small")) == ["0 left"]
+  expect tab.attribute(css(".installed"), "transform") == "translate(500 300)"
+  expect tab.attribute(css(".installed .brass"), "d") == "M0 0l0 -88M0 0l-88 0"
+
+  tab.click(post(5, 3))
+  expect label_at(tab, 5, 3) == "Post 5, 3: the elbow, pointing north and east"
+}
+
+test "the dotted line is Ada's walk, and follows each change" {
+  tab = open_tab("/")
+  tab.click(post(5, 3))
+  expect tab.attribute(css(".first-walk"), "points")
+    == "50,250 150,250 250,250 350,250 450,250 550,250 650,250 750,250 850,250"
+  tab.click(post(5, 3))
+  expect tab.attribute(css(".first-walk"), "points")
+    == "50,250 150,250 250,250 350,250 450,250 450,350 450,450 450,550 450,650"
+}
+
+test "with no spare left, a click brings the door over" {
+  tab = open_tab("/")
+  tab.click(post(5, 3))
+  tab.click(post(3, 2))
+  expect door_count(tab) == 1 and label_at(tab, 5, 3) == "Post 5, 3"
+  expect label_at(tab, 3, 2) == "Post 3, 2: the elbow, pointing north and west"
+}
+
+test "a refused door says why, and leaves nothing to undo" {
+  tab = open_tab("/")
+  tab.click(post(1, 2))
+  expect tab.is_visible("That would have a door swinging across a doorway.")
+  expect door_count(tab) == 0 and tab.is_disabled("Undo")
+  tab.click(post(5, 3))
+  expect not tab.is_visible("That would have a door swinging across a doorway.")
+}
+
+test "removing can be undone and redone" {
+  tab = open_tab("/")
+  tab.click(post(5, 3))
+  tab.click("Remove the door at 5, 3")
+  expect door_count(tab) == 0
+  tab.click("Undo")
+  tab.click("Remove all doors")
+  expect door_count(tab) == 0 and tab.is_disabled("Redo")
+  tab.click("Undo")
+  tab.click("Undo")
+  tab.click("Redo")
+  expect door_count(tab) == 1
+}
+
+test "the keyboard can do it all, and stops at the walls" {
+  tab = open_tab("/")
+  tab.focus(post(2, 2))
+  for key in ["up", "up", "right", "down", "enter"] { tab.press(key) }
+  expect label_at(tab, 3, 2) == "Post 3, 2: the elbow, pointing north and west"
+  tab.press("delete")
+  expect door_count(tab) == 0
 }

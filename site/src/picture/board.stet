@@ -1,10 +1,13 @@
+import ../rules/door { Door }
 import ../rules/lobby { Lobby }
+import ../rules/names
+import ../rules/night { Night }
 import ../rules/plan { Plan }
-import ../rules/scene
 import ./figures { Drum, Walker, Wings }
 import ./layout
 import ./motion
 import ./scenery { Coach, Scenery }
+import ./threads
 
 view Frame(lobby: Lobby, children: view()) {
   <svg
@@ -17,18 +20,21 @@ view Frame(lobby: Lobby, children: view()) {
   </svg>
 }
 
-// The lobby before the coach unloads.
-pub view PlanBoard(plan: Plan) {
-  live opening = scene.opening(plan.lobby.rooms.size, plan.doors)
-
+// The lobby before the coach unloads. `ghost` is a door that the player is thinking of.
+pub view PlanBoard(plan: Plan, night: Night, ghost: Door?) {
   <Frame lobby={plan.lobby}>
     <Scenery lobby={plan.lobby}>
       for index, door in plan.doors key index { <Drum door={door}/> }
+      if ghost is some(door) { <g class="ghost-door"><Drum door={door}/></g> }
+      <threads.FirstWalk lobby={plan.lobby} night={night}/>
     </Scenery>
     <Coach lobby={plan.lobby}/>
-    for index, door in plan.doors key (index, door.facing) { <Wings door={door}/> }
+    for index, door in plan.doors key (index, door.facing) {
+      <Wings class="installed" door={door} number={names.door_number(plan.doors, index)}/>
+    }
+    if ghost is some(door) { <Wings class="ghost-door" door={door}/> }
     for who in 0..plan.lobby.rooms.size {
-      <Walker who={who} pose={motion.at_rest(plan.lobby, @opening, who)}/>
+      <Walker who={who} pose={motion.at_rest(plan.lobby, night.scenes[0], who)}/>
     }
   </Frame>
 }

@@ -33,20 +33,17 @@ pub view Drum(door: Door) {
 }
 
 // `swing` is how many degrees the door has turned from where it's facing.
-pub view Wings(door: Door, swing: F64 = 0.0, ...g) {
+pub view Wings(door: Door, swing: F64 = 0.0, number: Int? = none, ...g) {
   live length = door.shape.reach * cell_size - 12
   live outline = door.wings().map(side => "M0 0l{side.dx * @length} {side.dy * @length}").join("")
 
-  <g
-    class="door"
-    transform="translate({door.post.x * cell_size} {door.post.y * cell_size}) rotate({swing.to_fixed(0)})"
-    ...
-  >
-    <g class="wings">
+  <g class="door" transform="translate({door.post.x * cell_size} {door.post.y * cell_size})" ...>
+    <g class="wings" transform="rotate({swing.to_fixed(0)})">
       <path class="frame" d={@outline}/>
       <path class="brass" d={@outline}/>
       <path class="glass" d={@outline}/>
     </g>
     <circle class="hub" r="17"/>
+    if number is some(shown) { <text y="8">"{shown}"</text> }
   </g>
 }

@@ -18,6 +18,13 @@ pub fn move_to(point: Point) -> Text { "translate({point.x} {point.y})" }
 pub fn width(lobby: Lobby) -> Int { (lobby.width + 2) * cell_size + street_width }
 pub fn height(lobby: Lobby) -> Int { (lobby.height + 2) * cell_size }
 
+// How far across and down the whole picture a point is, in percent, to lay a button over it.
+pub fn percent_across(lobby: Lobby, x: Int) -> F64 {
+  100.0 * F64(x + street_width) / F64(width(lobby))
+}
+
+pub fn percent_down(lobby: Lobby, y: Int) -> F64 { 100.0 * F64(y) / F64(height(lobby)) }
+
 // The coach has its door at the entrance, and stretches toward the longer side of the street. This
 // is 1 if that's south, and -1 if it's north.
 pub fn coach_direction(lobby: Lobby) -> Int {

@@ -26,6 +26,10 @@ pub fn Lobby.has_post(self, post: Post) -> Bool {
   1 <= post.x <= @width + 1 and 1 <= post.y <= @height + 1
 }
 
+pub fn Lobby.posts(self) -> List<Post> {
+  @cells().map(cell => Post { x: cell.x, y: cell.y }).filter(post => @has_post(post))
+}
+
 pub fn Lobby.tile(self, cell: Cell) -> Tile {
   if @is_floor(cell) { return :floor }
   if @is_inside(cell) { return :palm }

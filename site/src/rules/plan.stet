@@ -46,6 +46,15 @@ pub fn Plan.install(edit self, post: Post, shape: Shape) {
   @set_doors(@doors + [fitted(@lobby, Door { post, shape, facing: :west })])
 }
 
+// Installs a door, or if they're all in already, brings over the newest of that shape.
+pub fn Plan.put(edit self, post: Post, shape: Shape) {
+  if @spare(shape) == 0 and @doors.find_last_where(door => door.shape == shape) is some(index) {
+    @move(index, post)
+  } else {
+    @install(post, shape)
+  }
+}
+
 pub fn Plan.rotate(edit self, index: Size) {
   var doors = copy @doors
   doors[index] = fitted(@lobby, doors[index].turned(:clockwise))

@@ -1,0 +1,29 @@
+.spot { position: absolute; aspect-ratio: 1; translate: -50% -50% }
+
+.post { position: absolute; inset: 0; min-height: 0; padding: 0; border-radius: 50%; background: none; cursor: default }
+.post:focus-visible { outline: 3px solid #1f6fd6; outline-offset: -22% }
+.post.is-free, .post.has-door { cursor: pointer }
+
+/* A stud in the floor marks each post where the chosen door would fit. */
+.post.is-free { background: radial-gradient(circle closest-side, #b8964a 11%, transparent 14%) }
+
+.remove {
+  position: absolute;
+  top: -0.35rem;
+  left: calc(100% - 0.9rem);
+  z-index: 1;
+  display: grid;
+  place-items: center;
+  width: 1.4rem;
+  height: 1.4rem;
+  min-height: 0;
+  padding: 0;
+  border: 1px solid var(--brass);
+  border-radius: 50%;
+  background: var(--night);
+  color: var(--cream);
+  font-size: 0.8rem;
+}
+
+.remove:hover { background: var(--alarm) }
+.spot:not(.current, :hover) .remove { visibility: hidden }

@@ -1,0 +1,81 @@
+// The lobby while doors are being installed: its picture, with a button laid over each post.
+import icons { Icon }
+import ../picture/board { PlanBoard }
+import ../picture/layout { cell_size }
+import ../rules/door { Post }
+import ../rules/names
+import ../state/game
+
+pub view Installer() {
+  var hovered: Post? = none
+
+  // Tab stops only at this post, and the arrow keys move it.
+  var cursor = Post { x: 2, y: 2 }
+
+  live lobby = game.plan.lobby
+  live ghost = if @hovered is some(post) { game.preview(post) } else { none }
+
+  fn on_key(event: KeyEvent, post: Post) {
+    match event.key {
+      "ArrowUp" => focus(Post { ..post, y: post.y - 1 })
+      "ArrowDown" => focus(Post { ..post, y: post.y + 1 })
+      "ArrowLeft" => focus(Post { ..post, x: post.x - 1 })
+      "ArrowRight" => focus(Post { ..post, x: post.x + 1 })
+      "Delete" | "Backspace" => game.remove(post)
+      else => return
+    }
+
+    event.prevent_default()
+  }
+
+  <PlanBoard plan={game.plan} night={game.tonight} ghost={@ghost}/>
+  <div role="group" aria-label="Posts" on.pointerleave={@hovered = none}>
+    for post in @lobby.posts() key (post.x, post.y) {
+      has_door = game.plan.door_at(post) is not none
+      <div
+        class="spot"
+        class.current={post == @cursor}
+        style.left="{layout.percent_across(@lobby, post.x * cell_size)}%"
+        style.top="{layout.percent_down(@lobby, post.y * cell_size)}%"
+        style.width="{100.0 * F64(cell_size) / F64(layout.width(@lobby))}%"
+      >
+        <button
+          id="post-{post.x}-{post.y}"
+          class="plain post"
+          class.has-door={has_door}
+          class.is-free={game.preview(post) is not none}
+          aria-label={describe(post)}
+          tabindex={if post == @cursor { 0 } else { -1 }}
+          on.focus={@cursor = post}
+          on.pointerenter={if not event.touch { @hovered = post }}
+          on.keydown={on_key(event, post)}
+          on.click={
+            @cursor = post
+            game.press(post)
+          }
+        ></button>
+        if has_door {
+          <button
+            class="plain remove"
+            tabindex="-1"
+            aria-label="Remove the door at {post.x}, {post.y}"
+            on.click={game.remove(post)}
+          >
+            <Icon name={icons.x}/>
+          </button>
+        }
+      </div>
+    }
+  </div>
+}
+
+fn focus(post: Post) {
+  if game.plan.lobby.has_post(post) { Window.focus("post-{post.x}-{post.y}") }
+}
+
+fn describe(post: Post) -> Text {
+  place = "Post {post.x}, {post.y}"
+  index = game.plan.door_at(post) else return place
+  sides = game.plan.doors[index].wings().map(side => side.name).join(" and ")
+  "{place}: {names.door_name(game.plan.doors, index)}, pointing {sides}"
+}

@@ -1,0 +1,77 @@
+// The doors to choose from, and the buttons that take changes back.
+import icons { Icon }
+import ../picture/figures { Wings }
+import ../rules/door { Door, Post, Shape }
+import ../state/game
+
+pub view Toolbox() {
+  <div class="shapes" role="group" aria-label="Doors to install">
+    for shape in Shape.all if game.plan.stock.has(shape) {
+      <button
+        class="plain shape"
+        class.used-up={game.plan.spare(shape) == 0}
+        id="pick-{shape.name}"
+        aria-pressed={game.shape == shape}
+        on.click={game.pick(shape)}
+      >
+        <ShapeIcon shape={shape}/>
+        <b>{shape.label}</b>
+        <small>"{game.plan.spare(shape)} left"</small>
+      </button>
+    }
+  </div>
+}
+
+view ShapeIcon(shape: Shape) {
+  live radius = shape.reach * 100
+
+  <svg
+    viewBox="{-@radius - 8} {-@radius - 8} {2 * @radius + 16} {2 * @radius + 16}"
+    aria-hidden="true"
+  >
+    <circle r={@radius}/>
+    <Wings door={Door { post: Post { x: 0, y: 0 }, shape, facing: :west }}/>
+  </svg>
+}
+
+pub view EditButtons() {
+  <button
+    class="ghost icon"
+    aria-label="Undo"
+    data-tip="Undo"
+    disabled={not game.can_undo}
+    on.click={game.undo_change()}
+  >
+    <Icon name={icons.undo_2}/>
+  </button>
+  <button
+    class="ghost icon"
+    aria-label="Redo"
+    data-tip="Redo"
+    disabled={not game.can_redo}
+    on.click={game.redo_change()}
+  >
+    <Icon name={icons.redo_2}/>
+  </button>
+  <button
+    class="ghost icon"
+    aria-label="Remove all doors"
+    data-tip="Remove all doors"
+    disabled={game.plan.doors.is_empty()}
+    on.click={game.clear()}
+  >
+    <Icon name={icons.trash_2}/>
+  </button>
+}
+
+pub view Advice() {
+  <p class="advice" class.complaint={not game.complaint.is_empty()} role="status">
+    if not game.complaint.is_empty() {
+      {game.complaint}
+    } else if game.plan.doors.is_empty() {
+      "Click a brass stud to stand a door on it."
+    } else {
+      "Click a door's post to turn it."
+    }
+  </p>
+}

@@ -1,0 +1,77 @@
+// The plan that the player is working on, and every way to change it.
+import extra/undo
+import ../rules/door { Door, Post, Shape }
+import ../rules/floors
+import ../rules/night
+import ../rules/plan { Plan, Refusal }
+
+pub var plan = Plan(floors.all[0].lobby, floors.all[0].stock())
+var history = undo.History<Plan>.new()
+
+// The kind of door that a click on an empty post puts there.
+pub var shape = Shape.elbow
+
+// Why the last change was refused, if it was.
+pub var complaint = ""
+
+pub live tonight = night.run(@plan.lobby, @plan.doors)
+pub live can_undo = @history.can_undo()
+pub live can_redo = @history.can_redo()
+
+pub fn pick(chosen: Shape) {
+  @shape = chosen
+  @complaint = ""
+}
+
+// A click on a door turns it, and a click on an empty post puts a door there.
+pub fn press(post: Post) {
+  chosen = @shape
+  if @plan.door_at(post) is some(index) {
+    change(it => it.rotate(index))
+  } else {
+    change(it => it.put(post, chosen))
+    pick_a_spare()
+  }
+}
+
+// The door that a click on this empty post would put there, or none if that would be refused.
+pub fn preview(post: Post) -> Door? {
+  if @plan.door_at(post) is not none { return none }
+  var trial = copy @plan
+  trial.put(post, @shape) catch _ { return none }
+  trial.doors[try trial.door_at(post)]
+}
+
+pub fn remove(post: Post) {
+  index = @plan.door_at(post) else return
+  @shape = @plan.doors[index].shape
+  change(it => it.remove(post))
+}
+
+pub fn clear() { change(it => it.set_doors([])) }
+
+pub fn undo_change() {
+  if @history.undo(edit @plan) { after_change() }
+}
+
+pub fn redo_change() {
+  if @history.redo(edit @plan) { after_change() }
+}
+
+fn change(make: fn(edit Plan) fails Refusal) {
+  var changed = copy @plan
+  make(edit changed) catch refusal {
+    @complaint = refusal.message
+    return
+  }
+
+  if changed != @plan { @history.record(replace(edit @plan, changed)) }
+  after_change()
+}
+
+fn after_change() { @complaint = "" }
+
+fn pick_a_spare() {
+  if @plan.spare(@shape) > 0 { return }
+  if Shape.all.first_where(kind => @plan.spare(kind) > 0) is some(kind) { @shape = kind }
+}
