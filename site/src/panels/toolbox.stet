@@ -1,8 +1,9 @@
 // The doors to choose from, and the buttons that take changes back.
-import icons { Icon }
+import icons
 import ../picture/figures { Wings }
 import ../rules/door { Door, Post, Shape }
 import ../state/game
+import ./icon_button { IconButton }
 
 pub view Toolbox() {
   <div class="shapes" role="group" aria-label="Doors to install">
@@ -35,33 +36,24 @@ view ShapeIcon(shape: Shape) {
 }
 
 pub view EditButtons() {
-  <button
-    class="ghost icon"
-    aria-label="Undo"
-    data-tip="Undo"
+  <IconButton
+    label="Undo"
+    icon={icons.undo_2}
     disabled={not game.can_undo}
     on.click={game.undo_change()}
-  >
-    <Icon name={icons.undo_2}/>
-  </button>
-  <button
-    class="ghost icon"
-    aria-label="Redo"
-    data-tip="Redo"
+  />
+  <IconButton
+    label="Redo"
+    icon={icons.redo_2}
     disabled={not game.can_redo}
     on.click={game.redo_change()}
-  >
-    <Icon name={icons.redo_2}/>
-  </button>
-  <button
-    class="ghost icon"
-    aria-label="Remove all doors"
-    data-tip="Remove all doors"
+  />
+  <IconButton
+    label="Remove all doors"
+    icon={icons.trash_2}
     disabled={game.plan.doors.is_empty()}
     on.click={game.clear()}
-  >
-    <Icon name={icons.trash_2}/>
-  </button>
+  />
 }
 
 pub view Advice() {

@@ -5,7 +5,7 @@ import ../rules/night { Night }
 import ../rules/plan { Plan }
 import ./figures { Drum, Walker, Wings }
 import ./layout
-import ./motion
+import ./motion { Playhead }
 import ./scenery { Coach, Scenery }
 import ./threads
 
@@ -35,6 +35,31 @@ pub view PlanBoard(plan: Plan, night: Night, ghost: Door?) {
     if ghost is some(door) { <Wings class="ghost-door" door={door}/> }
     for who in 0..plan.lobby.rooms.size {
       <Walker who={who} pose={motion.at_rest(plan.lobby, night.scenes[0], who)}/>
+    }
+  </Frame>
+}
+
+pub view NightBoard(lobby: Lobby, night: Night, now: Playhead) {
+  live beat = now.beat
+  live doors = night.scenes[@beat].doors
+
+  <Frame lobby={lobby}>
+    <Scenery lobby={lobby}>
+      for index, door in @doors key index { <Drum door={door}/> }
+      for who in 0..lobby.rooms.size {
+        <threads.Thread lobby={lobby} night={night} who={who} now={now}/>
+      }
+    </Scenery>
+    <Coach lobby={lobby}/>
+    for index, door in @doors key index {
+      <Wings
+        door={door}
+        swing={motion.swing(night, index, now)}
+        number={names.door_number(@doors, index)}
+      />
+    }
+    for who in 0..lobby.rooms.size {
+      <Walker who={who} pose={motion.pose(lobby, night, who, now)}/>
     }
   </Frame>
 }

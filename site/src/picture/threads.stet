@@ -2,22 +2,27 @@
 import ../rules/grid { Cell }
 import ../rules/lobby { Lobby }
 import ../rules/night { Night }
+import ../rules/scene { Guest }
 import ./layout { center }
+import ./motion { Playhead, mix }
 
 // The cells that a guest has been in by the end of this beat, from the entrance on.
 fn route(lobby: Lobby, night: Night, who: Size, beat: Size) -> List<Cell> {
   var cells: List<Cell> = [lobby.entrance()]
   for scene in night.scenes[..beat + 1] {
-    cell = match scene.guests[who] {
-      :on_coach => lobby.entrance()
-      :walking(at, _) => at
-      :in_room(room) => lobby.rooms[room]
-    }
-
+    cell = whereabouts(lobby, scene.guests[who])
     if cells.last() != some(cell) { cells.push(cell) }
   }
 
   cells
+}
+
+fn whereabouts(lobby: Lobby, guest: Guest) -> Cell {
+  match guest {
+    :on_coach => lobby.entrance()
+    :walking(cell, _) => cell
+    :in_room(room) => lobby.rooms[room]
+  }
 }
 
 fn points(cells: [Cell]) -> Text {
@@ -27,4 +32,24 @@ fn points(cells: [Cell]) -> Text {
 // The first guest's walk is shown in advance. The rest are for the player to work out.
 pub view FirstWalk(lobby: Lobby, night: Night) {
   <polyline class="first-walk guest-0" points={points(route(lobby, night, 0, night.length()))}/>
+}
+
+// The thread that a guest has unwound so far. Each is set a little to one side, so that guests who
+// went the same way show side by side.
+pub view Thread(lobby: Lobby, night: Night, who: Size, now: Playhead, ...g) {
+  live done = now.beats_done()
+  live laid = points(route(lobby, night, who, @done))
+  live from = center(whereabouts(lobby, night.scenes[@done].guests[who]))
+  live to = center(whereabouts(lobby, night.scenes[now.beat].guests[who]))
+  live offset = 5 * (2 * who + 1 - lobby.rooms.size)
+
+  <g class="thread guest-{who}" transform="translate({@offset} {@offset})" ...>
+    <polyline points={@laid}/>
+    <line
+      x1={@from.x}
+      y1={@from.y}
+      x2={mix(F64(@from.x), F64(@to.x), now.progress)}
+      y2={mix(F64(@from.y), F64(@to.y), now.progress)}
+    />
+  </g>
 }

@@ -1,0 +1,94 @@
+// Watching a night play out.
+import ../picture/motion { Playhead }
+import ../rules/lobby { Lobby }
+import ../rules/night { Night }
+
+const beats_a_second = 3.2
+
+pub table Speed | label: Str | factor: F64 {
+  stroll        | "1×"       | 1.0
+  brisk         | "2×"       | 2.0
+  dash          | "5×"       | 5.0
+}
+
+pub data Film { lobby: Lobby, night: Night }
+
+// This is none while the player is installing doors.
+pub var film: Film? = none
+
+// Both of these are in beats. Time runs on until it gets to the goal, so that a pause or a step
+// never leaves anybody between two cells.
+var time = 0.0
+var goal: Size = 0
+
+pub var is_playing = false
+pub var speed = Speed.stroll
+
+// This stays true if the player winds back afterward.
+pub var has_seen_end = false
+
+pub live length = if @film is some(shown) { shown.night.length() } else { 0 }
+pub live playhead = Playhead.at(@time)
+
+// Views that read these, and not the playhead, change once a beat and not once a frame.
+pub live beat = @playhead.beat
+pub live beats_done = @playhead.beats_done()
+
+pub fn start(lobby: Lobby, night: Night) {
+  close()
+  @film = Film { lobby, night }
+  play()
+}
+
+pub fn close() {
+  (@time, @goal) = (0.0, 0)
+  (@is_playing, @has_seen_end) = (false, false)
+  @film = none
+}
+
+pub fn play() {
+  if @beats_done == @length { seek(0) }
+  @goal = @length
+  @is_playing = true
+}
+
+pub fn pause() {
+  @goal = @beat
+  @is_playing = false
+}
+
+// A step that's still under way is finished at once.
+pub fn step_forward() {
+  seek(if @is_playing { @beat } else { @goal })
+  @goal = min(@goal + 1, @length)
+}
+
+pub fn step_back() { seek(@beat - 1) }
+
+pub fn seek(to: Int) {
+  @goal = to.clamp(0, @length)
+  arrive()
+}
+
+pub fn change_speed() { @speed = Speed.all[(Int(@speed) + 1) % Speed.all.size] }
+
+fn arrive() {
+  @time = F64(@goal)
+  @is_playing = false
+  if @goal == @length { @has_seen_end = true }
+}
+
+task run_clock {
+  run while @time < F64(@goal)
+
+  var last_frame = await Window.next_frame()
+  loop {
+    now = await Window.next_frame()
+
+    // A hidden tab gets no frames, so a long gap counts as a short one.
+    seconds = min(now - last_frame, 100.0) / 1000.0
+    last_frame = now
+    @time += seconds * beats_a_second * @speed.factor
+    if @time >= F64(@goal) { arrive() }
+  }
+}
