@@ -14,6 +14,16 @@
   --alarm: #e5402f;
   --font-size: 1rem;
   --font-heading: "Didot", "Bodoni MT", "Playfair Display", Georgia, "Liberation Serif", serif;
+
+  /* Stet's own buttons, dialogs and tooltips take the hotel's greens. */
+  --background: #0b1f1e;
+  --card: #112c2a;
+  --popover: #112c2a;
+  --secondary: #1b443f;
+  --muted: #17423d;
+  --accent: #1b443f;
+  --border: #2c524d;
+  --muted-foreground: #b4c4b9;
 }
 
 /* Each guest's color has to show on the marble, and carry white letters. */
@@ -25,6 +35,7 @@
 .guest-5 { --guest: #d43f9d }
 
 body {
+  min-height: 100dvh;
   background: radial-gradient(120% 90% at 35% 30%, #12302d, var(--night)) fixed var(--night);
   color: var(--cream);
 }
@@ -66,6 +77,7 @@ h1, h2, h3 { font-family: var(--font-heading) }
 
 .desk { display: grid; gap: 1rem }
 .desk h2 { font-size: 2rem; font-weight: 400; line-height: 1.1 }
+.eyebrow { color: var(--brass); font-size: 0.75rem; letter-spacing: 0.18em; text-transform: uppercase }
 .note { color: var(--faded) }
 
 .board { display: block; width: 100%; height: auto; user-select: none }

@@ -1,24 +1,37 @@
 import icons { Icon }
+import router
 import widgets/tooltips
+import ./panels/lift { Lift }
 import ./panels/posts { Installer }
 import ./panels/toolbox { Advice, EditButtons, Toolbox }
 import ./panels/transport { Transport }
 import ./picture/board { NightBoard }
 import ./picture/layout
-import ./rules/floors
 import ./state/game
+import ./state/place
 import ./state/replay
 
-view Page() {
-  live floor = floors.all[0]
+task follow_address {
+  restart on router.url
 
+  destination = place.from_address()
+  if destination != game.here {
+    replay.close()
+    game.go_to(destination)
+  }
+}
+
+view Page() {
+  live sign = game.here.sign()
+
+  <title>"{@sign.name} · The Revolving Door Hotel"</title>
   <div class="hotel">
-    <header class="masthead"><h1>"The Revolving Door Hotel"</h1></header>
+    <header class="masthead"><h1>"The Revolving Door Hotel"</h1><Lift/></header>
     <main>
       <Stage/>
       <section class="desk">
-        <h2>{@floor.name}</h2>
-        <p class="note">{@floor.note}</p>
+        <hgroup><p class="eyebrow">{@sign.eyebrow}</p><h2>{@sign.name}</h2></hgroup>
+        <p class="note">{@sign.note}</p>
         if replay.film is none { <Toolbox/> }
         <MainButton/>
       </section>
@@ -37,7 +50,7 @@ view Stage() {
       </div>
       <div class="controls"><Transport/></div>
     } else {
-      <div class="picture"><Installer/></div>
+      <div class="picture"><Installer key={game.here.key()}/></div>
       <div class="controls"><EditButtons/><Advice/></div>
     }
   </section>
@@ -50,9 +63,7 @@ view MainButton() {
   <button
     class="main-button"
     class.primary={@is_installing}
-    on.click={
-      if @is_installing { replay.start(game.plan.lobby, game.tonight) } else { replay.close() }
-    }
+    on.click={if @is_installing { replay.start() } else { replay.close() }}
   >
     if @is_installing {
       <Icon name={icons.concierge_bell}/>"Let them in"

@@ -1,5 +1,6 @@
 // A revolving door. Its post stands where four cells meet, and its wings lie along the lines
 // between cells.
+import json { Json }
 import ./grid { Cell, Heading, Spin }
 
 // The post at (x, y) is at the north-west corner of the cell at (x, y).
@@ -16,6 +17,10 @@ pub table Shape | label: Str | reach: Int {
 
 // Every shape has a wing that points the way it's facing.
 pub data Door { post: Post, shape: Shape, facing: Heading }
+
+pub Post is Json
+pub Shape is Json
+pub Door is Json
 
 // How far the cell lies from the post in one direction. The cells that touch the post are 1 on that
 // side of it, and 0 on the other.

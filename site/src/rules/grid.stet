@@ -1,4 +1,5 @@
 // The squares of the floor, and the four ways to face. As on a screen, y grows to the south.
+import json { Json }
 
 pub data Cell { x: Int, y: Int }
 
@@ -8,6 +9,8 @@ pub table Heading | dx: Int | dy: Int {
   south           | 0       | 1
   west            | -1      | 0
 }
+
+pub Heading is Json
 
 pub type Spin = clockwise | counterclockwise
 

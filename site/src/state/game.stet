@@ -1,15 +1,17 @@
 // The plan that the player is working on, and every way to change it.
 import extra/undo
 import ../rules/door { Door, Post, Shape }
-import ../rules/floors
 import ../rules/night
 import ../rules/plan { Plan, Refusal }
+import ./place { Place }
+import ./saved
 
-pub var plan = Plan(floors.all[0].lobby, floors.all[0].stock())
+pub var here = place.from_address()
+pub var plan = @here.saved_plan()
 var history = undo.History<Plan>.new()
 
 // The kind of door that a click on an empty post puts there.
-pub var shape = Shape.elbow
+pub var shape = first_choice(@plan)
 
 // Why the last change was refused, if it was.
 pub var complaint = ""
@@ -17,6 +19,13 @@ pub var complaint = ""
 pub live tonight = night.run(@plan.lobby, @plan.doors)
 pub live can_undo = @history.can_undo()
 pub live can_redo = @history.can_redo()
+
+pub fn go_to(destination: Place) {
+  @here = destination
+  @plan = destination.saved_plan()
+  @history.clear()
+  pick(first_choice(@plan))
+}
 
 pub fn pick(chosen: Shape) {
   @shape = chosen
@@ -30,7 +39,7 @@ pub fn press(post: Post) {
     change(it => it.rotate(index))
   } else {
     change(it => it.put(post, chosen))
-    pick_a_spare()
+    if @plan.spare(chosen) == 0 { @shape = first_spare(@plan) else chosen }
   }
 }
 
@@ -69,9 +78,10 @@ fn change(make: fn(edit Plan) fails Refusal) {
   after_change()
 }
 
-fn after_change() { @complaint = "" }
-
-fn pick_a_spare() {
-  if @plan.spare(@shape) > 0 { return }
-  if Shape.all.first_where(kind => @plan.spare(kind) > 0) is some(kind) { @shape = kind }
+fn after_change() {
+  @complaint = ""
+  saved.keep_doors(@here.key(), @plan.doors)
 }
+
+fn first_spare(of: Plan) -> Shape? { Shape.all.first_where(kind => of.spare(kind) > 0) }
+fn first_choice(of: Plan) -> Shape { first_spare(of) else of.stock[0] }

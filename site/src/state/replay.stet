@@ -2,6 +2,8 @@
 import ../picture/motion { Playhead }
 import ../rules/lobby { Lobby }
 import ../rules/night { Night }
+import ./game
+import ./saved
 
 const beats_a_second = 3.2
 
@@ -34,9 +36,9 @@ pub live playhead = Playhead.at(@time)
 pub live beat = @playhead.beat
 pub live beats_done = @playhead.beats_done()
 
-pub fn start(lobby: Lobby, night: Night) {
+pub fn start() {
   close()
-  @film = Film { lobby, night }
+  @film = Film { lobby: game.plan.lobby, night: game.tonight }
   play()
 }
 
@@ -75,7 +77,13 @@ pub fn change_speed() { @speed = Speed.all[(Int(@speed) + 1) % Speed.all.size] }
 fn arrive() {
   @time = F64(@goal)
   @is_playing = false
-  if @goal == @length { @has_seen_end = true }
+  if @goal == @length and not @has_seen_end { finish() }
+}
+
+fn finish() {
+  shown = @film else return
+  @has_seen_end = true
+  if shown.night.is_won() { saved.mark_solved(game.here.key()) }
 }
 
 task run_clock {

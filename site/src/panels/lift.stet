@@ -1,0 +1,21 @@
+// A lift's panel of buttons, which light up as their floors are solved.
+import ../rules/floors
+import ../state/game
+import ../state/place { Place }
+
+pub view Lift() {
+  <nav aria-label="Floors">
+    for index, floor in floors.all key index {
+      is_solved = Place.floor(index).is_solved()
+      <a
+        href="?floor={index + 1}"
+        class.solved={is_solved}
+        aria-current={if game.here == :floor(index) { "page" }}
+        aria-label="Floor {index + 1}{if is_solved { ", solved" } else { "" }}"
+        data-tip={floor.name}
+      >
+        "{index + 1}"
+      </a>
+    }
+  </nav>
+}
