@@ -12,6 +12,7 @@
   --faded: #b4c4b9;
   --ink: #22201c;
   --alarm: #e5402f;
+  --toolbox-height: 7.5rem;
   --font-size: 1rem;
   --font-heading: "Didot", "Bodoni MT", "Playfair Display", Georgia, "Liberation Serif", serif;
 
@@ -94,5 +95,5 @@ h1, h2, h3 { font-family: var(--font-heading) }
 .picture { position: relative }
 .controls { display: flex; flex-wrap: wrap; align-items: center; gap: 0.4rem; min-height: 2.75rem }
 .main-button { width: 100%; min-height: 2.9rem; font-size: 1.05rem; font-weight: 600 }
-.main-button.primary { background: var(--brass); color: var(--ink) }
-.main-button.primary:hover { background: #f0cd7c }
+.hotel .primary { background: var(--brass); color: var(--ink) }
+.hotel .primary:hover { background: #f0cd7c }

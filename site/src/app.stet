@@ -1,8 +1,10 @@
 import icons { Icon }
 import router
 import widgets/tooltips
+import ./panels/bulletin { Bulletin }
 import ./panels/lift { Lift }
 import ./panels/posts { Installer }
+import ./panels/register { Register }
 import ./panels/toolbox { Advice, EditButtons, Toolbox }
 import ./panels/transport { Transport }
 import ./picture/board { NightBoard }
@@ -32,8 +34,9 @@ view Page() {
       <section class="desk">
         <hgroup><p class="eyebrow">{@sign.eyebrow}</p><h2>{@sign.name}</h2></hgroup>
         <p class="note">{@sign.note}</p>
-        if replay.film is none { <Toolbox/> }
+        if replay.film is some(film) { <Bulletin film={film}/> } else { <Toolbox/> }
         <MainButton/>
+        if replay.film is some(film) { <Register film={film}/> }
       </section>
     </main>
     <tooltips.Tooltips/>

@@ -8,3 +8,8 @@ pub fn label_at(tab: BrowserTab, x: Int, y: Int) -> Text {
 }
 
 pub fn door_count(tab: BrowserTab) -> Int { tab.count(css(".board .installed")) }
+
+pub fn skip_through_night(tab: BrowserTab) {
+  tab.click("Let them in")
+  tab.click("Skip to the end")
+}

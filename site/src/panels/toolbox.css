@@ -1,8 +1,9 @@
-.shapes { display: grid; grid-template-columns: repeat(4, 1fr); gap: 0.5rem }
+.shapes { display: grid; grid-template-columns: repeat(4, 1fr); gap: 0.5rem; min-height: var(--toolbox-height) }
 
 .shape {
   display: grid;
   justify-items: center;
+  align-content: center;
   gap: 0;
   padding: 0.6rem 0.25rem 0.45rem;
   border: 1px solid #2c524d;

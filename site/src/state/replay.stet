@@ -2,6 +2,7 @@
 import ../picture/motion { Playhead }
 import ../rules/lobby { Lobby }
 import ../rules/night { Night }
+import ../rules/story { Entry }
 import ./game
 import ./saved
 
@@ -13,7 +14,7 @@ pub table Speed | label: Str | factor: F64 {
   dash          | "5×"       | 5.0
 }
 
-pub data Film { lobby: Lobby, night: Night }
+pub data Film { lobby: Lobby, night: Night, entries: List<Entry> }
 
 // This is none while the player is installing doors.
 pub var film: Film? = none
@@ -38,7 +39,8 @@ pub live beats_done = @playhead.beats_done()
 
 pub fn start() {
   close()
-  @film = Film { lobby: game.plan.lobby, night: game.tonight }
+  (lobby, night) = (game.plan.lobby, game.tonight)
+  @film = Film { lobby, night, entries: story.entries(lobby, night) }
   play()
 }
 
@@ -51,6 +53,12 @@ pub fn close() {
 pub fn play() {
   if @beats_done == @length { seek(0) }
   @goal = @length
+  @is_playing = true
+}
+
+pub fn play_between(from: Int, to: Size) {
+  seek(from)
+  @goal = to
   @is_playing = true
 }
 

@@ -1,0 +1,54 @@
+// What's happening in the replay, and then how the night ended.
+import ../rules/floors
+import ../rules/story { Entry }
+import ../state/game
+import ../state/place { Place }
+import ../state/replay { Film }
+
+pub view Bulletin(film: Film) {
+  live is_over = replay.beats_done == replay.length
+  live verdict = story.verdict(film.night)
+
+  <div class="bulletin" class.won={@is_over and film.night.is_won()}>
+    <div class="verdict" role="status">
+      if @is_over {
+        <h3>{@verdict.headline}</h3>
+        <p>{@verdict.detail}</p>
+      }
+    </div>
+    if not @is_over {
+      <Latest entries={film.entries}/>
+    } else if film.night.ending is :endless(from) {
+      <button class="link" on.click={replay.play_between(from, replay.length)}>
+        "Watch one lap"
+      </button>
+    } else if film.night.is_won() {
+      <Onward/>
+    }
+  </div>
+}
+
+// The last beat in which anything happened stays up until there's another.
+view Latest(entries: List<Entry>) {
+  live beat = entries.last_where(entry => entry.beat <= replay.beat)?.beat
+
+  if @beat is some(latest) {
+    <p class="eyebrow">"Beat {latest}"</p>
+    for entry in entries if entry.beat == latest key entry.guest {
+      <p class="news">{entry.text}</p>
+    }
+  } else {
+    <p class="news">"The coach has arrived."</p>
+  }
+}
+
+view Onward() {
+  :floor(index) = game.here else return
+  next = if index + 1 < floors.all.size { some(index + 1) } else { place.first_unsolved() }
+
+  if next is some(floor) {
+    <a class="button primary" href="?floor={floor + 1}">"On to floor {floor + 1}"</a>
+  } else {
+    <p>"That's the whole hotel asleep. Thank you!"</p>
+  }
+}

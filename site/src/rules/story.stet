@@ -1,0 +1,76 @@
+// A night put into words.
+import ./beat { Move, Push }
+import ./lobby { Lobby }
+import ./names
+import ./night { Night }
+import ./scene { Guest }
+
+pub data Verdict { headline: Text, detail: Text }
+
+pub fn verdict(night: Night) -> Verdict {
+  (beats, guests) = (night.length(), night.last_scene().guests.size)
+  (headline, detail) = match night.ending {
+    :settled if night.is_won() =>
+      ("Sweet dreams", "Everyone is in the right room, after {beats} beats.")
+    :settled => ("There's been a mix-up", "{night.happy_count()} of {guests} found the right room.")
+    :endless(from) => (
+      "An endless loop",
+      "At beat {beats}, every guest and door is exactly as at beat {from}, so those {beats - from} beats will repeat for ever.",
+    )
+    :undecided => (
+      "Still walking at dawn",
+      "Nothing has repeated in {beats.with_commas()} beats. It may be a loop or it may not, and the night porter has gone home.",
+    )
+  }
+
+  Verdict { headline, detail }
+}
+
+pub fn whereabouts(guest: Guest, who: Size) -> Text {
+  match guest {
+    :on_coach => "Waiting"
+    :walking(_, heading) => "Walking {heading.name}"
+    :in_room(room) if room == who => "In the right room"
+    :in_room(room) => "In {names.guest(room)}'s room"
+  }
+}
+
+// Something that happened to a guest, other than walking on or meeting a wall.
+pub data Entry { beat: Size, guest: Size, text: Text }
+
+pub fn entries(lobby: Lobby, night: Night) -> List<Entry> {
+  var found = List<Entry>()
+  for at, moves in night.moves {
+    for guest, move in moves {
+      text = describe(lobby, night, guest, move) else continue
+      found.push(Entry { beat: at + 1, guest, text })
+    }
+  }
+
+  found
+}
+
+fn describe(lobby: Lobby, night: Night, who: Size, move: Move) -> Text? {
+  name = names.guest(who)
+  match move {
+    :stay | :walk | :bump(:wall) => none
+    :come_in => "{name} comes in."
+    :check_in(room) if room == who => "{name} finds the right room."
+    :check_in(room) => "{name} walks into {names.guest(room)}'s room."
+    :bump(:guest(other)) => "{name} bumps into {names.guest(other)}, and turns right."
+    :push(push) =>
+      describe_push(lobby, push, name, names.door_name(night.scenes[0].doors, push.door))
+  }
+}
+
+fn describe_push(lobby: Lobby, push: Push, name: Str, door: Str) -> Text {
+  trouble = match push.outcome {
+    :turned => return "{name} pushes {door} a quarter turn {push.spin.name}."
+    :jammed(cell, :wall) if lobby.tile(cell) == :palm => "A palm jams {door}"
+    :jammed(_, :wall) => "The wall jams {door}"
+    :jammed(_, :guest(other)) => "{names.guest(other)} is in the sweep of {door}"
+    :lost_to(rival) => "{names.guest(rival)} arrived earlier and has hold of {door}"
+  }
+
+  "{trouble}, so {name} turns right."
+}

@@ -1,0 +1,55 @@
+import test_tabs { BrowserTab, css, open_tab, wait }
+import ./helpers { post, skip_through_night }
+
+with test_tabs
+
+fn verdict(tab: BrowserTab) -> List<Text> { tab.texts(css(".verdict > *")) }
+
+test "a win is announced only at the end, and leads to the next floor" {
+  tab = open_tab("/")
+  tab.click(post(5, 3))
+  tab.click("Let them in")
+  tab.type("Beat", "8")
+  expect verdict(tab) == []
+  expect tab.texts(css(".news"))
+    == ["Ada finds the right room.", "A palm jams the elbow, so Ben turns right."]
+  expect tab.texts(css(".whereabouts")) == ["In the right room", "Walking south"]
+
+  tab.click("Skip to the end")
+  expect verdict(tab) == ["Sweet dreams", "Everyone is in the right room, after 12 beats."]
+  tab.click("On to floor 2")
+  expect tab.texts(css("h2")) == ["The Long Arm"] and tab.is_visible("Let them in")
+}
+
+test "a mix-up says who ended up where" {
+  tab = open_tab("/?floor=4")
+  skip_through_night(tab)
+  expect verdict(tab) == ["There's been a mix-up", "1 of 3 found the right room."]
+  expect tab.texts(css(".whereabouts")) == ["In the right room", "In Ada's room", "In Ada's room"]
+  expect not tab.is_visible("On to floor 5")
+}
+
+fn positions(tab: BrowserTab) -> List<Text?> {
+  [0, 1].map(who => tab.attribute(css(".walker.guest-{who}"), "transform"))
+}
+
+test "a loop names two beats at which everyone is in the same place" {
+  // With the gate pointing south from here, there's a circuit of 12 beats between it, a palm and
+  // the corner. Ben is the last to join it, at (5, 3) in beat 8.
+  tab = open_tab("/?floor=2")
+  for _ in 0..4 { tab.click(post(5, 4)) }
+  skip_through_night(tab)
+  expect verdict(tab) == [
+    "An endless loop",
+    "At beat 20, every guest and door is exactly as at beat 8, so those 12 beats will repeat for ever.",
+  ]
+
+  at_end = positions(tab)
+  expect at_end[1] == "translate(550 350) scale(1.00)"
+  tab.click("Watch one lap")
+  expect tab.value("Beat") == "8" and positions(tab) == at_end
+  wait(1s)
+  expect positions(tab) != at_end
+  wait(5s)
+  expect tab.value("Beat") == "20"
+}
