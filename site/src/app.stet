@@ -49,7 +49,13 @@ view Stage() {
   <section class="stage" style.--aspect={F64(layout.width(@lobby)) / F64(layout.height(@lobby))}>
     if replay.film is some(film) {
       <div class="picture">
-        <NightBoard lobby={film.lobby} night={film.night} now={replay.playhead}/>
+        <NightBoard
+          lobby={film.lobby}
+          night={film.night}
+          now={replay.playhead}
+          followed={replay.followed}
+          misleading={replay.misleading}
+        />
       </div>
       <div class="controls"><Transport/></div>
     } else {

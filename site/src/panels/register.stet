@@ -1,4 +1,4 @@
-// The list of guests, and where each has got to.
+// The list of guests, and where each has got to. The guest who's being followed has their story.
 import ../rules/names
 import ../rules/story
 import ../state/replay { Film }
@@ -6,8 +6,14 @@ import ../state/replay { Film }
 pub view Register(film: Film) {
   <ul class="register" aria-label="Guests">
     for who, guest in film.night.scenes[replay.beats_done].guests key who {
-      <li class="guest-{who}">
-        <div class="line">
+      is_followed = replay.followed == some(who)
+      <li class="guest-{who}" class.followed={is_followed}>
+        <button
+          class="plain line"
+          id="follow-{who}"
+          aria-expanded={is_followed}
+          on.click={replay.toggle_following(who)}
+        >
           <span class="hat" aria-hidden="true">{names.initial(who)}</span>
           <b>{names.guest(who)}</b>
           <span
@@ -17,8 +23,41 @@ pub view Register(film: Film) {
           >
             {story.whereabouts(guest, who)}
           </span>
-        </div>
+        </button>
+        if is_followed {
+          if replay.has_seen_end and film.night.is_astray(who) { <Blame film={film} who={who}/> }
+          <Diary film={film} who={who}/>
+        }
       </li>
     }
   </ul>
+}
+
+view Blame(film: Film, who: Size) {
+  <p class="blame">
+    <span>{story.explain(film.night, who, replay.misleading)}</span>
+    if replay.misleading is some(detour) {
+      " "
+      <button class="link" on.click={replay.show_detour(detour)}>"Show me"</button>
+    }
+  </p>
+}
+
+view Diary(film: Film, who: Size) {
+  live last_beat = if replay.has_seen_end { replay.length } else { replay.beats_done }
+
+  <ol class="diary">
+    for entry in film.entries if entry.guest == who and entry.beat <= @last_beat key entry.beat {
+      <li>
+        <button
+          class="plain entry"
+          aria-current={if entry.beat == replay.beat { "step" }}
+          on.click={replay.play_between(entry.beat - 1, entry.beat)}
+        >
+          <span class="number">"{entry.beat} "</span>
+          <span>{entry.text}</span>
+        </button>
+      </li>
+    }
+  </ol>
 }

@@ -1,3 +1,4 @@
+import ../rules/blame { Detour }
 import ../rules/door { Door }
 import ../rules/lobby { Lobby }
 import ../rules/names
@@ -5,6 +6,7 @@ import ../rules/night { Night }
 import ../rules/plan { Plan }
 import ./figures { Drum, Walker, Wings }
 import ./layout
+import ./marks
 import ./motion { Playhead }
 import ./scenery { Coach, Scenery }
 import ./threads
@@ -39,27 +41,43 @@ pub view PlanBoard(plan: Plan, night: Night, ghost: Door?) {
   </Frame>
 }
 
-pub view NightBoard(lobby: Lobby, night: Night, now: Playhead) {
+// While a guest is followed, every thread fades but theirs and that of whoever misled them.
+pub view NightBoard(
+  lobby: Lobby,
+  night: Night,
+  now: Playhead,
+  followed: Size? = none,
+  misleading: Detour? = none,
+) {
   live beat = now.beat
+  live done = now.beats_done()
   live doors = night.scenes[@beat].doors
+  live culprit = misleading?.last_turn?.guest
 
   <Frame lobby={lobby}>
     <Scenery lobby={lobby}>
       for index, door in @doors key index { <Drum door={door}/> }
       for who in 0..lobby.rooms.size {
-        <threads.Thread lobby={lobby} night={night} who={who} now={now}/>
+        is_faded = followed is some(guest) and who != guest and @culprit != some(who)
+        <threads.Thread lobby={lobby} night={night} who={who} now={now} class.faded={is_faded}/>
       }
     </Scenery>
     <Coach lobby={lobby}/>
+    if @beat > 0 { <marks.Jams moves={night.moves[@beat - 1]}/> }
     for index, door in @doors key index {
       <Wings
         door={door}
         swing={motion.swing(night, index, now)}
         number={names.door_number(@doors, index)}
+        turned_by={blame.last_to_turn(night, index, @beat)}
       />
+    }
+    if misleading is some(detour) and @beat >= (detour.last_turn?.beat else 0) {
+      <marks.Accusation lobby={lobby} door={@doors[detour.door]} detour={detour}/>
     }
     for who in 0..lobby.rooms.size {
       <Walker who={who} pose={motion.pose(lobby, night, who, now)}/>
     }
+    <marks.RoomBadges lobby={lobby} scene={night.scenes[@done]}/>
   </Frame>
 }

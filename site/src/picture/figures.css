@@ -10,7 +10,8 @@
 .brass { stroke: var(--brass); stroke-width: 14 }
 .glass { stroke: #bfe9f2; stroke-width: 6 }
 .hub { fill: var(--guest, var(--brass)); stroke: #3b2c0e; stroke-width: 3 }
-.door text { fill: var(--hub-text, var(--ink)); font-size: 23px; font-weight: 700; text-anchor: middle }
+.door text { fill: var(--ink); font-size: 23px; font-weight: 700; text-anchor: middle }
+.door.is-turned text { fill: white }
 
 /* A door is drawn afresh each time that the player turns it, and swings into its new place. */
 @media (prefers-reduced-motion: no-preference) {

@@ -32,12 +32,18 @@ pub view Drum(door: Door) {
   />
 }
 
-// `swing` is how many degrees the door has turned from where it's facing.
-pub view Wings(door: Door, swing: F64 = 0.0, number: Int? = none, ...g) {
+// `swing` is how many degrees the door has turned from where it's facing. Its hub takes the color
+// of the last guest to turn it.
+pub view Wings(door: Door, swing: F64 = 0.0, number: Int? = none, turned_by: Size? = none, ...g) {
   live length = door.shape.reach * cell_size - 12
   live outline = door.wings().map(side => "M0 0l{side.dx * @length} {side.dy * @length}").join("")
 
-  <g class="door" transform="translate({door.post.x * cell_size} {door.post.y * cell_size})" ...>
+  <g
+    class="door {layout.color_class(turned_by)}"
+    class.is-turned={turned_by is not none}
+    transform="translate({door.post.x * cell_size} {door.post.y * cell_size})"
+    ...
+  >
     <g class="wings" transform="rotate({swing.to_fixed(0)})">
       <path class="frame" d={@outline}/>
       <path class="brass" d={@outline}/>

@@ -15,6 +15,11 @@ pub fn center(cell: Cell) -> Point {
 
 pub fn move_to(point: Point) -> Text { "translate({point.x} {point.y})" }
 
+// The class that gives an element a guest's color, if there's a guest.
+pub fn color_class(guest: Size?) -> HtmlName {
+  if guest is some(who) { "guest-{who}" } else { "nobody" }
+}
+
 pub fn width(lobby: Lobby) -> Int { (lobby.width + 2) * cell_size + street_width }
 pub fn height(lobby: Lobby) -> Int { (lobby.height + 2) * cell_size }
 

@@ -34,6 +34,11 @@ pub fn misleading(all: [Detour], guest: Size) -> Detour? {
   all.last()
 }
 
+// Who had last turned the door by the end of this beat.
+pub fn last_to_turn(night: Night, door: Size, beat: Size) -> Size? {
+  last_turn(night.moves, door, Instant { beat, guest: night.last_scene().guests.size })?.guest
+}
+
 fn detour_at(lobby: Lobby, night: Night, now: Instant) -> Detour? {
   :walking(cell, heading) = night.scenes[now.beat - 1].guests[now.guest] else return none
   move = night.moves[now.beat - 1][now.guest]

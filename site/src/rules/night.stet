@@ -78,6 +78,14 @@ pub fn Night.is_won(self) -> Bool {
   true
 }
 
+// A guest who's still out when an undecided night is cut short may yet have got there.
+pub fn Night.is_astray(self, who: Size) -> Bool {
+  match @last_scene().guests[who] {
+    :in_room(room) => room != who
+    else => @ending is :endless(_)
+  }
+}
+
 spec fn is_played_out(lobby: Lobby, scenes: [Scene], moves: [List<Move>]) -> Bool {
   every at in 0..moves.size {
     beat.play(lobby, scenes[at]) == Beat { moves: moves[at], after: scenes[at + 1] }

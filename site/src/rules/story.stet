@@ -1,5 +1,6 @@
 // A night put into words.
 import ./beat { Move, Push }
+import ./blame { Detour }
 import ./lobby { Lobby }
 import ./names
 import ./night { Night }
@@ -33,6 +34,24 @@ pub fn whereabouts(guest: Guest, who: Size) -> Text {
     :in_room(room) if room == who => "In the right room"
     :in_room(room) => "In {names.guest(room)}'s room"
   }
+}
+
+// Says what misled a guest, and who's to blame.
+pub fn explain(night: Night, who: Size, misleading: Detour?) -> Text {
+  name = names.guest(who)
+  detour = misleading else return "No door changed {name}'s way."
+  door = names.door_name(night.scenes[0].doors, detour.door)
+  effect = match detour.effect {
+    :turns_aside => "{door} turned {name} aside"
+    :lets_by => "{door} let {name} by"
+  }
+
+  cause = match detour.last_turn {
+    some(turn) => "{names.guest(turn.guest)} had turned it at beat {turn.beat}"
+    none => "It was just as you had installed it"
+  }
+
+  "At beat {detour.beat}, {effect}. {cause}."
 }
 
 // Something that happened to a guest, other than walking on or meeting a wall.

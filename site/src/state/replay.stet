@@ -1,5 +1,6 @@
 // Watching a night play out.
 import ../picture/motion { Playhead }
+import ../rules/blame { Detour }
 import ../rules/lobby { Lobby }
 import ../rules/night { Night }
 import ../rules/story { Entry }
@@ -30,12 +31,24 @@ pub var speed = Speed.stroll
 // This stays true if the player winds back afterward.
 pub var has_seen_end = false
 
+// The guest whose thread and story are picked out.
+pub var followed: Size? = none
+
 pub live length = if @film is some(shown) { shown.night.length() } else { 0 }
 pub live playhead = Playhead.at(@time)
 
 // Views that read these, and not the playhead, change once a beat and not once a frame.
 pub live beat = @playhead.beat
 pub live beats_done = @playhead.beats_done()
+
+// The detour that's blamed for the followed guest going astray, once the player has seen the end.
+pub live misleading = find_misleading()
+
+fn find_misleading() -> Detour? {
+  (shown, who) = (try @film, try @followed)
+  if not @has_seen_end or not shown.night.is_astray(who) { return none }
+  blame.misleading(blame.detours(shown.lobby, shown.night, who), who)
+}
 
 pub fn start() {
   close()
@@ -47,6 +60,7 @@ pub fn start() {
 pub fn close() {
   (@time, @goal) = (0.0, 0)
   (@is_playing, @has_seen_end) = (false, false)
+  @followed = none
   @film = none
 }
 
@@ -60,6 +74,11 @@ pub fn play_between(from: Int, to: Size) {
   seek(from)
   @goal = to
   @is_playing = true
+}
+
+// Plays from just before the door was turned, until it has misled the guest.
+pub fn show_detour(detour: Detour) {
+  play_between((detour.last_turn?.beat else detour.beat) - 2, detour.beat)
 }
 
 pub fn pause() {
@@ -80,6 +99,10 @@ pub fn seek(to: Int) {
   arrive()
 }
 
+pub fn toggle_following(who: Size) {
+  @followed = if @followed == some(who) { none } else { who }
+}
+
 pub fn change_speed() { @speed = Speed.all[(Int(@speed) + 1) % Speed.all.size] }
 
 fn arrive() {
@@ -92,6 +115,9 @@ fn finish() {
   shown = @film else return
   @has_seen_end = true
   if shown.night.is_won() { saved.mark_solved(game.here.key()) }
+  for who in 0..shown.lobby.rooms.size {
+    if @followed is none and shown.night.is_astray(who) { @followed = who }
+  }
 }
 
 task run_clock {

@@ -1,0 +1,19 @@
+.jam { fill: #e5402f55; stroke: var(--alarm); stroke-width: 6 }
+
+.room-badge circle { fill: var(--cream); stroke: var(--ink); stroke-width: 2 }
+.room-badge text { fill: var(--alarm); font-size: 21px; font-weight: 700; text-anchor: middle }
+.room-badge.is-right text { fill: #0f7a38 }
+.room-badge .chime { fill: none; stroke: var(--brass); opacity: 0 }
+
+.halo { fill: none; stroke: var(--guest, var(--ink)); stroke-width: 7; stroke-dasharray: 16 10 }
+.accusation rect { fill: var(--guest, var(--ink)); stroke: white; stroke-width: 3 }
+.accusation text { fill: white; font-size: 25px; font-weight: 700; text-anchor: middle }
+
+@media (prefers-reduced-motion: no-preference) {
+  .chime { animation: chime 0.9s ease-out }
+}
+
+@keyframes chime {
+  from { opacity: 1; scale: 1 }
+  to { opacity: 0; scale: 7 }
+}

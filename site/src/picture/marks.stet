@@ -1,0 +1,74 @@
+// What's drawn over a replay to explain it.
+import ../rules/beat { Move }
+import ../rules/blame { Detour }
+import ../rules/door { Door }
+import ../rules/lobby { Lobby }
+import ../rules/names
+import ../rules/scene { Scene }
+import ./layout { Point, cell_size, center, move_to }
+
+// Rings whatever kept a door from turning in this beat.
+pub view Jams(moves: List<Move>) {
+  for who, move in moves key who {
+    if move is :push(push) and push.outcome is :jammed(cell, _) {
+      <rect
+        class="jam"
+        transform={move_to(center(cell))}
+        x="-47"
+        y="-47"
+        width="94"
+        height="94"
+        rx="14"
+      />
+    }
+  }
+}
+
+// A room gets a tick once its own guest is in it, and a question mark if a stranger is.
+pub view RoomBadges(lobby: Lobby, scene: Scene) {
+  for room, cell in lobby.rooms key room {
+    lodgers = scene.guests.count(guest => guest == :in_room(room))
+    if lodgers == 0 { continue }
+    is_right = lodgers == 1 and scene.guests[room] == :in_room(room)
+    <g
+      class="room-badge"
+      class.is-right={is_right}
+      transform="{move_to(center(cell))} translate(36 -36)"
+    >
+      if is_right { <circle class="chime" r="14"/> }
+      <circle r="14"/>
+      <text y="7">
+        if is_right { "✓" } else { "?" }
+      </text>
+    </g>
+  }
+}
+
+// Rings the door that misled a guest, in the color of whoever had turned it, and labels it.
+pub view Accusation(lobby: Lobby, door: Door, detour: Detour) {
+  live post = Point { x: door.post.x * cell_size, y: door.post.y * cell_size }
+  live radius = door.shape.reach * cell_size
+
+  <g class="accusation {layout.color_class(detour.last_turn?.guest)}">
+    <circle class="halo" cx={@post.x} cy={@post.y} r={@radius}/>
+    <g transform={move_to(label_place(lobby, @post, @radius))}>
+      <rect x="-170" y="-23" width="340" height="46" rx="23"/>
+      <text y="9">
+        if detour.last_turn is some(turn) {
+          "{names.guest(turn.guest)} turned it at beat {turn.beat}"
+        } else {
+          "As you installed it"
+        }
+      </text>
+    </g>
+  </g>
+}
+
+// The label goes above the door if there's room, and never off the side of the picture.
+fn label_place(lobby: Lobby, post: Point, radius: Int) -> Point {
+  above = post.y - radius - 20
+  Point {
+    x: post.x.clamp(270, (lobby.width + 2) * cell_size - 270),
+    y: if above > cell_size / 2 { above } else { post.y + radius + 20 },
+  }
+}
