@@ -2,7 +2,8 @@
 
 .post { position: absolute; inset: 0; min-height: 0; padding: 0; border-radius: 50%; background: none; cursor: default }
 .post:focus-visible { outline: 3px solid #1f6fd6; outline-offset: -22% }
-.post.is-free, .post.has-door { cursor: pointer }
+.post.is-free { cursor: pointer }
+.post.has-door { cursor: grab; touch-action: none }
 
 /* A stud in the floor marks each post where the chosen door would fit. */
 .post.is-free { background: radial-gradient(circle closest-side, #b8964a 11%, transparent 14%) }

@@ -2,9 +2,10 @@
 import icons { Icon }
 import ../picture/board { PlanBoard }
 import ../picture/layout { cell_size }
-import ../rules/door { Post }
+import ../rules/door { Door, Post }
 import ../rules/names
 import ../state/game
+import ./dragging
 
 pub view Installer() {
   var hovered: Post? = none
@@ -12,61 +13,79 @@ pub view Installer() {
   // Tab stops only at this post, and the arrow keys move it.
   var cursor = Post { x: 2, y: 2 }
 
-  live lobby = game.plan.lobby
-  live ghost = if @hovered is some(post) { game.preview(post) } else { none }
-
-  fn on_key(event: KeyEvent, post: Post) {
-    match event.key {
-      "ArrowUp" => focus(Post { ..post, y: post.y - 1 })
-      "ArrowDown" => focus(Post { ..post, y: post.y + 1 })
-      "ArrowLeft" => focus(Post { ..post, x: post.x - 1 })
-      "ArrowRight" => focus(Post { ..post, x: post.x + 1 })
-      "Delete" | "Backspace" => game.remove(post)
-      else => return
-    }
-
-    event.prevent_default()
-  }
-
-  <PlanBoard plan={game.plan} night={game.tonight} ghost={@ghost}/>
+  <PlanBoard plan={game.plan} night={game.tonight} ghost={ghost(@hovered)}/>
   <div role="group" aria-label="Posts" on.pointerleave={@hovered = none}>
-    for post in @lobby.posts() key (post.x, post.y) {
-      has_door = game.plan.door_at(post) is not none
-      <div
-        class="spot"
-        class.current={post == @cursor}
-        style.left="{layout.percent_across(@lobby, post.x * cell_size)}%"
-        style.top="{layout.percent_down(@lobby, post.y * cell_size)}%"
-        style.width="{100.0 * F64(cell_size) / F64(layout.width(@lobby))}%"
-      >
-        <button
-          id="post-{post.x}-{post.y}"
-          class="plain post"
-          class.has-door={has_door}
-          class.is-free={game.preview(post) is not none}
-          aria-label={describe(post)}
-          tabindex={if post == @cursor { 0 } else { -1 }}
-          on.focus={@cursor = post}
-          on.pointerenter={if not event.touch { @hovered = post }}
-          on.keydown={on_key(event, post)}
-          on.click={
-            @cursor = post
-            game.press(post)
-          }
-        ></button>
-        if has_door {
-          <button
-            class="plain remove"
-            tabindex="-1"
-            aria-label="Remove the door at {post.x}, {post.y}"
-            on.click={game.remove(post)}
-          >
-            <Icon name={icons.x}/>
-          </button>
-        }
-      </div>
+    for post in game.plan.lobby.posts() key (post.x, post.y) {
+      <Spot
+        post={post}
+        is_current={post == @cursor}
+        on.enter={@hovered = post}
+        on.choose={@cursor = post}
+      />
     }
   </div>
+}
+
+fn ghost(hovered: Post?) -> Door? {
+  if dragging.drag is some(drag) { return game.preview_move(drag.from, drag.to) }
+  game.preview(try hovered)
+}
+
+view Spot(post: Post, is_current: Bool, on.enter, on.choose) {
+  live lobby = game.plan.lobby
+  live has_door = game.plan.door_at(post) is not none
+
+  <div
+    class="spot"
+    class.current={is_current}
+    style.left="{layout.percent_across(@lobby, post.x * cell_size)}%"
+    style.top="{layout.percent_down(@lobby, post.y * cell_size)}%"
+    style.width="{layout.percent_of_cell(@lobby)}%"
+  >
+    <button
+      id="post-{post.x}-{post.y}"
+      class="plain post"
+      class.has-door={@has_door}
+      class.is-free={game.preview(post) is not none}
+      aria-label={describe(post)}
+      tabindex={if is_current { 0 } else { -1 }}
+      on.focus={on.choose()}
+      on.keydown={on_key(event, post)}
+      on.pointerenter={if not event.touch { on.enter() }}
+      on.pointerdown={dragging.begin(event, post)}
+      on.pointermove={dragging.follow(event)}
+      on.pointerup={dragging.drop(event)}
+      on.pointercancel={dragging.cancel()}
+      on.click={
+        on.choose()
+        if not dragging.is_end_of_drag(event) { game.press(post) }
+      }
+    ></button>
+    if @has_door {
+      <button
+        class="plain remove"
+        tabindex="-1"
+        aria-label="Remove the door at {post.x}, {post.y}"
+        on.click={game.remove(post)}
+      >
+        <Icon name={icons.x}/>
+      </button>
+    }
+  </div>
+}
+
+fn on_key(event: KeyEvent, post: Post) {
+  match event.key {
+    "ArrowUp" => focus(Post { ..post, y: post.y - 1 })
+    "ArrowDown" => focus(Post { ..post, y: post.y + 1 })
+    "ArrowLeft" => focus(Post { ..post, x: post.x - 1 })
+    "ArrowRight" => focus(Post { ..post, x: post.x + 1 })
+    "Delete" | "Backspace" => game.remove(post)
+    "Escape" => dragging.cancel()
+    else => return
+  }
+
+  event.prevent_default()
 }
 
 fn focus(post: Post) {

@@ -63,7 +63,7 @@ pub view Advice() {
     } else if game.plan.doors.is_empty() {
       "Click a brass stud to stand a door on it."
     } else {
-      "Click a door's post to turn it."
+      "Click a door's post to turn it, or drag it to move it."
     }
   </p>
 }

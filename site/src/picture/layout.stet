@@ -30,6 +30,8 @@ pub fn percent_across(lobby: Lobby, x: Int) -> F64 {
 
 pub fn percent_down(lobby: Lobby, y: Int) -> F64 { 100.0 * F64(y) / F64(height(lobby)) }
 
+pub fn percent_of_cell(lobby: Lobby) -> F64 { 100.0 * F64(cell_size) / F64(width(lobby)) }
+
 // The coach has its door at the entrance, and stretches toward the longer side of the street. This
 // is 1 if that's south, and -1 if it's north.
 pub fn coach_direction(lobby: Lobby) -> Int {

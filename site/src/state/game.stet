@@ -51,6 +51,18 @@ pub fn preview(post: Post) -> Door? {
   trial.doors[try trial.door_at(post)]
 }
 
+pub fn move(from: Post, to: Post) {
+  index = @plan.door_at(from) else return
+  change(it => it.move(index, to))
+}
+
+pub fn preview_move(from: Post, to: Post) -> Door? {
+  index = try @plan.door_at(from)
+  var trial = copy @plan
+  trial.move(index, to) catch _ { return none }
+  trial.doors[index]
+}
+
 pub fn remove(post: Post) {
   index = @plan.door_at(post) else return
   @shape = @plan.doors[index].shape
