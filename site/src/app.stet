@@ -5,7 +5,7 @@ import ./panels/bulletin { Bulletin }
 import ./panels/lift { Lift }
 import ./panels/posts { Installer }
 import ./panels/register { Register }
-import ./panels/toolbox { Advice, EditButtons, Toolbox }
+import ./panels/toolbox { Advice, EditButtons, HintButton, Toolbox }
 import ./panels/transport { Transport }
 import ./picture/board { NightBoard }
 import ./picture/layout
@@ -60,7 +60,7 @@ view Stage() {
       <div class="controls"><Transport/></div>
     } else {
       <div class="picture"><Installer key={game.here.key()}/></div>
-      <div class="controls"><EditButtons/><Advice/></div>
+      <div class="controls"><EditButtons/><Advice/><HintButton/></div>
     }
   </section>
 }

@@ -13,7 +13,9 @@ pub view Installer() {
   // Tab stops only at this post, and the arrow keys move it.
   var cursor = Post { x: 2, y: 2 }
 
-  <PlanBoard plan={game.plan} night={game.tonight} ghost={ghost(@hovered)}/>
+  live hint = if game.hint is some(:try_this(door)) { some(door) } else { none }
+
+  <PlanBoard plan={game.plan} night={game.tonight} ghost={ghost(@hovered)} hint={@hint}/>
   <div role="group" aria-label="Posts" on.pointerleave={@hovered = none}>
     for post in game.plan.lobby.posts() key (post.x, post.y) {
       <Spot
@@ -95,6 +97,5 @@ fn focus(post: Post) {
 fn describe(post: Post) -> Text {
   place = "Post {post.x}, {post.y}"
   index = game.plan.door_at(post) else return place
-  sides = game.plan.doors[index].wings().map(side => side.name).join(" and ")
-  "{place}: {names.door_name(game.plan.doors, index)}, pointing {sides}"
+  "{place}: {names.door_name(game.plan.doors, index)}, {names.pointing(game.plan.doors[index])}"
 }

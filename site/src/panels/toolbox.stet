@@ -1,7 +1,8 @@
 // The doors to choose from, and the buttons that take changes back.
-import icons
+import icons { Icon }
 import ../picture/figures { Wings }
 import ../rules/door { Door, Post, Shape }
+import ../rules/names
 import ../state/game
 import ./icon_button { IconButton }
 
@@ -56,10 +57,18 @@ pub view EditButtons() {
   />
 }
 
+pub view HintButton() {
+  <button class="ghost" on.click={game.ask_for_hint()}><Icon name={icons.lightbulb}/>"Hint"</button>
+}
+
 pub view Advice() {
   <p class="advice" class.complaint={not game.complaint.is_empty()} role="status">
     if not game.complaint.is_empty() {
       {game.complaint}
+    } else if game.hint is some(:try_this(door)) {
+      "Try the {door.shape.name} where the blue lines are, {names.pointing(door)}."
+    } else if game.hint is some(:already_solved) {
+      "These doors will do nicely. Let them in!"
     } else if game.plan.doors.is_empty() {
       "Click a brass stud to stand a door on it."
     } else {

@@ -23,7 +23,7 @@ view Frame(lobby: Lobby, children: view()) {
 }
 
 // The lobby before the coach unloads. `ghost` is a door that the player is thinking of.
-pub view PlanBoard(plan: Plan, night: Night, ghost: Door?) {
+pub view PlanBoard(plan: Plan, night: Night, ghost: Door?, hint: Door?) {
   <Frame lobby={plan.lobby}>
     <Scenery lobby={plan.lobby}>
       for index, door in plan.doors key index { <Drum door={door}/> }
@@ -34,6 +34,7 @@ pub view PlanBoard(plan: Plan, night: Night, ghost: Door?) {
     for index, door in plan.doors key (index, door.facing) {
       <Wings class="installed" door={door} number={names.door_number(plan.doors, index)}/>
     }
+    if hint is some(door) { <marks.Blueprint door={door}/> }
     if ghost is some(door) { <Wings class="ghost-door" door={door}/> }
     for who in 0..plan.lobby.rooms.size {
       <Walker who={who} pose={motion.at_rest(plan.lobby, night.scenes[0], who)}/>

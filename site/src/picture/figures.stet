@@ -35,8 +35,7 @@ pub view Drum(door: Door) {
 // `swing` is how many degrees the door has turned from where it's facing. Its hub takes the color
 // of the last guest to turn it.
 pub view Wings(door: Door, swing: F64 = 0.0, number: Int? = none, turned_by: Size? = none, ...g) {
-  live length = door.shape.reach * cell_size - 12
-  live outline = door.wings().map(side => "M0 0l{side.dx * @length} {side.dy * @length}").join("")
+  live outline = wings_path(door)
 
   <g
     class="door {layout.color_class(turned_by)}"
@@ -52,4 +51,10 @@ pub view Wings(door: Door, swing: F64 = 0.0, number: Int? = none, turned_by: Siz
     <circle class="hub" r="17"/>
     if number is some(shown) { <text y="8">"{shown}"</text> }
   </g>
+}
+
+// A line along each wing, from a post at the origin.
+pub fn wings_path(door: Door) -> Text {
+  length = door.shape.reach * cell_size - 12
+  door.wings().map(side => "M0 0l{side.dx * length} {side.dy * length}").join("")
 }

@@ -1,3 +1,7 @@
+.blueprint { fill: none; stroke: #0aa0c8; stroke-width: 9; stroke-linecap: round }
+.blueprint path { stroke-dasharray: 6 14 }
+.blueprint circle { stroke-width: 5 }
+
 .jam { fill: #e5402f55; stroke: var(--alarm); stroke-width: 6 }
 
 .room-badge circle { fill: var(--cream); stroke: var(--ink); stroke-width: 2 }

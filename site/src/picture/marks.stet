@@ -1,11 +1,20 @@
-// What's drawn over a replay to explain it.
+// What's drawn over the lobby to explain it.
 import ../rules/beat { Move }
 import ../rules/blame { Detour }
 import ../rules/door { Door }
 import ../rules/lobby { Lobby }
 import ../rules/names
 import ../rules/scene { Scene }
+import ./figures
 import ./layout { Point, cell_size, center, move_to }
+
+// Where a hint says to put a door.
+pub view Blueprint(door: Door) {
+  <g class="blueprint" transform="translate({door.post.x * cell_size} {door.post.y * cell_size})">
+    <path d={figures.wings_path(door)}/>
+    <circle r="27"/>
+  </g>
+}
 
 // Rings whatever kept a door from turning in this beat.
 pub view Jams(moves: List<Move>) {

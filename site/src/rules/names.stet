@@ -18,4 +18,8 @@ pub fn door_name(doors: [Door], index: Size) -> Text {
   if door_number(doors, index) is some(number) { "{shape} {number}" } else { "the {shape}" }
 }
 
+pub fn pointing(door: Door) -> Text {
+  "pointing {door.wings().map(side => side.name).join(" and ")}"
+}
+
 expect guests.size == lobby.max_guests

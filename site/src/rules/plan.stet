@@ -41,6 +41,15 @@ pub fn Plan.new(take lobby: Lobby, take stock: List<Shape>, doors: [Door] = []) 
 pub fn Plan.spare(self, shape: Shape) -> Int { spare_count(@stock, @doors, shape) }
 pub fn Plan.door_at(self, post: Post) -> Size? { @doors.find_where(door => door.post == post) }
 
+// A bar looks the same after half a turn, so this goes by the wings and not by the facing.
+pub fn Plan.has(self, wanted: Door) -> Bool {
+  @doors.any(
+    door => door.post == wanted.post
+      and door.shape == wanted.shape
+      and door.wings() == wanted.wings()
+  )
+}
+
 // A new door goes in facing west if it can, which lays a wing across the path of the arrivals.
 pub fn Plan.install(edit self, post: Post, shape: Shape) {
   @set_doors(@doors + [fitted(@lobby, Door { post, shape, facing: :west })])

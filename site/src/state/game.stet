@@ -16,6 +16,10 @@ pub var shape = first_choice(@plan)
 // Why the last change was refused, if it was.
 pub var complaint = ""
 
+// `:try_this` shows one door of the floor's own solution, until the player has copied it.
+pub type Hint = try_this(Door) | already_solved
+pub var hint: Hint? = none
+
 pub live tonight = night.run(@plan.lobby, @plan.doors)
 pub live can_undo = @history.can_undo()
 pub live can_redo = @history.can_redo()
@@ -24,6 +28,7 @@ pub fn go_to(destination: Place) {
   @here = destination
   @plan = destination.saved_plan()
   @history.clear()
+  @hint = none
   pick(first_choice(@plan))
 }
 
@@ -69,6 +74,16 @@ pub fn remove(post: Post) {
   change(it => it.remove(post))
 }
 
+pub fn ask_for_hint() {
+  @complaint = ""
+  if @tonight.is_won() {
+    @hint = :already_solved
+  } else if @here.solution().first_where(door => not @plan.has(door)) is some(door) {
+    @hint = :try_this(door)
+    @shape = door.shape
+  }
+}
+
 pub fn clear() { change(it => it.set_doors([])) }
 
 pub fn undo_change() {
@@ -92,6 +107,7 @@ fn change(make: fn(edit Plan) fails Refusal) {
 
 fn after_change() {
   @complaint = ""
+  if not (@hint is some(:try_this(door)) and not @plan.has(door)) { @hint = none }
   saved.keep_doors(@here.key(), @plan.doors)
 }
 

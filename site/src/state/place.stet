@@ -1,5 +1,6 @@
 // The places in the hotel that an address can name.
 import router
+import ../rules/door { Door }
 import ../rules/floors
 import ../rules/plan { Plan }
 import ./saved
@@ -37,6 +38,13 @@ pub fn Place.saved_plan(self) -> Plan {
   doors = saved.doors_at(@key())
   match self {
     :floor(index) => Plan(floors.all[index].lobby, floors.all[index].stock(), doors: doors)
+  }
+}
+
+// The doors that hints are drawn from.
+pub fn Place.solution(self) -> List<Door> {
+  match self {
+    :floor(index) => floors.all[index].solution
   }
 }
 
