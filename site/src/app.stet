@@ -2,6 +2,9 @@ import icons { Icon }
 import router
 import widgets/tooltips
 import ./panels/bulletin { Bulletin }
+import ./panels/handbook { Handbook, HouseRules }
+import ./panels/icon_button { IconButton }
+import ./panels/keys
 import ./panels/lift { Lift }
 import ./panels/posts { Installer }
 import ./panels/register { Register }
@@ -27,8 +30,12 @@ view Page() {
   live sign = game.here.sign()
 
   <title>"{@sign.name} · The Revolving Door Hotel"</title>
-  <div class="hotel">
-    <header class="masthead"><h1>"The Revolving Door Hotel"</h1><Lift/></header>
+  <div class="hotel" on.keydown={keys.press(event)}>
+    <header class="masthead">
+      <h1>"The Revolving Door Hotel"</h1>
+      <Lift/>
+      <IconButton label="Handbook" icon={icons.book_open} on.click={handbook.open()}/>
+    </header>
     <main>
       <Stage/>
       <section class="desk">
@@ -36,9 +43,10 @@ view Page() {
         <p class="note">{@sign.note}</p>
         if replay.film is some(film) { <Bulletin film={film}/> } else { <Toolbox/> }
         <MainButton/>
-        if replay.film is some(film) { <Register film={film}/> }
+        if replay.film is some(film) { <Register film={film}/> } else { <HouseRules/> }
       </section>
     </main>
+    if handbook.is_open { <Handbook/> }
     <tooltips.Tooltips/>
   </div>
 }

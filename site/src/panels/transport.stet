@@ -7,7 +7,6 @@ pub view Transport() {
   live is_at_end = replay.beats_done == replay.length
 
   <IconButton
-    id="play"
     label={if replay.is_playing { "Pause" } else { "Play" }}
     icon={
       if replay.is_playing {
@@ -18,7 +17,7 @@ pub view Transport() {
         icons.play
       }
     }
-    on.click={if replay.is_playing { replay.pause() } else { replay.play() }}
+    on.click={replay.play_or_pause()}
   />
   <IconButton
     label="Back a beat"

@@ -5,16 +5,20 @@ import ../rules/names
 import ../rules/night { Night }
 import ../rules/plan { Plan }
 import ./figures { Drum, Walker, Wings }
-import ./layout
+import ./layout { cell_size }
 import ./marks
 import ./motion { Playhead }
 import ./scenery { Coach, Scenery }
 import ./threads
 
-view Frame(lobby: Lobby, children: view()) {
+// A close-up shows the floor alone.
+view Frame(lobby: Lobby, is_close_up: Bool = false, children: view()) {
+  live whole = "{-layout.street_width} 0 {layout.width(lobby)} {layout.height(lobby)}"
+  live floor = "{cell_size} {cell_size} {lobby.width * cell_size} {lobby.height * cell_size}"
+
   <svg
     class="board"
-    viewBox="{-layout.street_width} 0 {layout.width(lobby)} {layout.height(lobby)}"
+    viewBox={if is_close_up { @floor } else { @whole }}
     role="img"
     aria-label="The lobby, seen from above"
   >
@@ -49,13 +53,14 @@ pub view NightBoard(
   now: Playhead,
   followed: Size? = none,
   misleading: Detour? = none,
+  is_close_up: Bool = false,
 ) {
   live beat = now.beat
   live done = now.beats_done()
   live doors = night.scenes[@beat].doors
   live culprit = misleading?.last_turn?.guest
 
-  <Frame lobby={lobby}>
+  <Frame lobby={lobby} is_close_up={is_close_up}>
     <Scenery lobby={lobby}>
       for index, door in @doors key index { <Drum door={door}/> }
       for who in 0..lobby.rooms.size {

@@ -64,7 +64,11 @@ pub fn close() {
   @film = none
 }
 
-pub fn play() {
+pub fn play_or_pause() {
+  if @is_playing { pause() } else { play() }
+}
+
+fn play() {
   if @beats_done == @length { seek(0) }
   @goal = @length
   @is_playing = true
@@ -81,7 +85,7 @@ pub fn show_detour(detour: Detour) {
   play_between((detour.last_turn?.beat else detour.beat) - 2, detour.beat)
 }
 
-pub fn pause() {
+fn pause() {
   @goal = @beat
   @is_playing = false
 }

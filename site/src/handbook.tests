@@ -1,0 +1,43 @@
+import test_tabs { css, open_tab, wait }
+import ./helpers { door_count, post }
+
+with test_tabs
+
+test "the handbook plays each kind of door, over and over" {
+  tab = open_tab("/")
+  tab.set_frame_rate(5)
+  tab.click("See the doors at work")
+  expect tab.texts(css("figcaption b")) == ["Gate", "Elbow", "Bar", "Tee"]
+  first_thread = css("figure:first-child .thread.guest-0 polyline")
+  wait(4s)
+  expect tab.attribute(first_thread, "points") == "50,250 150,250 250,250 250,350 250,450"
+  wait(5s)
+  expect tab.attribute(first_thread, "points") == "50,250"
+  tab.click("Close")
+  expect tab.count(css("figure")) == 0
+}
+
+test "keys start, step and leave a replay, and can't change the doors during one" {
+  tab = open_tab("/")
+  tab.click(post(5, 3))
+  tab.press("p")
+  wait(500ms)
+  for key in ["p", ".", ".", ",", "ctrl+z"] {
+    tab.press(key)
+    wait(1s)
+  }
+
+  expect tab.value("Beat") == "3"
+  tab.press("escape")
+  expect door_count(tab) == 1
+  tab.press("ctrl+z")
+  expect door_count(tab) == 0
+}
+
+test "Escape closes the handbook without ending the replay behind it" {
+  tab = open_tab("/")
+  tab.click("Let them in")
+  tab.click("Handbook")
+  tab.press("escape")
+  expect tab.count(css("figure")) == 0 and tab.is_visible("Back to the doors")
+}

@@ -1,0 +1,42 @@
+// The keyboard's shortcuts. Those for the posts are in posts.stet.
+import widgets/shortcuts { Command }
+import ../state/game
+import ../state/replay
+import ./handbook
+
+pub type Action = start | undo | redo | hint | play_or_pause | back | forward | leave | help
+
+const while_installing: List<Command<Action>> = [
+  Command { id: :start, label: "Let them in", keys: "p" },
+  Command { id: :hint, label: "Hint", keys: "h" },
+  Command { id: :undo, label: "Undo", keys: "mod+z" },
+  Command { id: :redo, label: "Redo", keys: "mod+shift+z" },
+  Command { id: :help, label: "Open the handbook", keys: "?" },
+]
+
+const while_watching: List<Command<Action>> = [
+  Command { id: :play_or_pause, label: "Play or pause", keys: "p" },
+  Command { id: :back, label: "Back a beat", keys: "," },
+  Command { id: :forward, label: "Forward a beat", keys: "." },
+  Command { id: :leave, label: "Back to the doors", keys: "escape" },
+  Command { id: :help, label: "Open the handbook", keys: "?" },
+]
+
+pub live commands = if replay.film is none { while_installing } else { while_watching }
+
+var listener = shortcuts.Listener()
+
+pub fn press(event: KeyEvent) {
+  chosen = @listener.press(event, @commands) else return
+  match chosen {
+    :start => replay.start()
+    :hint => game.ask_for_hint()
+    :undo => game.undo_change()
+    :redo => game.redo_change()
+    :play_or_pause => replay.play_or_pause()
+    :back => replay.step_back()
+    :forward => replay.step_forward()
+    :leave => replay.close()
+    :help => handbook.open()
+  }
+}
