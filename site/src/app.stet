@@ -2,6 +2,7 @@ import icons { Icon }
 import router
 import widgets/tooltips
 import ./panels/bulletin { Bulletin }
+import ./panels/decorator { Decorator }
 import ./panels/handbook { Handbook, HouseRules }
 import ./panels/icon_button { IconButton }
 import ./panels/keys
@@ -67,8 +68,17 @@ view Stage() {
       </div>
       <div class="controls"><Transport/></div>
     } else {
-      <div class="picture"><Installer key={game.here.key()}/></div>
-      <div class="controls"><EditButtons/><Advice/><HintButton/></div>
+      <div class="picture">
+        match game.job {
+          :doors => <Installer key={game.here.key()}/>
+          :furnishings => <Decorator/>
+        }
+      </div>
+      <div class="controls">
+        <EditButtons/>
+        <Advice/>
+        if game.has_hints { <HintButton/> }
+      </div>
     }
   </section>
 }

@@ -1,6 +1,7 @@
 // What's happening in the replay, and then how the night ended.
 import ../rules/floors
 import ../rules/story { Entry }
+import ../rules/workshop
 import ../state/game
 import ../state/place { Place }
 import ../state/replay { Film }
@@ -24,8 +25,16 @@ pub view Bulletin(film: Film) {
       </button>
     } else if film.night.is_won() {
       <Onward/>
+    } else if game.here == :workshop and workshop.rebooked(film.lobby, film.night) is not none {
+      <button class="link" on.click={rebook()}>"Give each guest the room that they found"</button>
     }
   </div>
+}
+
+fn rebook() {
+  game.rebook()
+  replay.start()
+  replay.seek(replay.length)
 }
 
 // The last beat in which anything happened stays up until there's another.

@@ -1,5 +1,6 @@
 // The keyboard's shortcuts. Those for the posts are in posts.stet.
 import widgets/shortcuts { Command }
+import ../rules/grid { Heading }
 import ../state/game
 import ../state/replay
 import ./handbook
@@ -39,4 +40,12 @@ pub fn press(event: KeyEvent) {
     :leave => replay.close()
     :help => handbook.open()
   }
+}
+
+pub table arrow(key: Str) -> Heading? {
+  "ArrowUp"    => :north
+  "ArrowRight" => :east
+  "ArrowDown"  => :south
+  "ArrowLeft"  => :west
+  else         => none
 }

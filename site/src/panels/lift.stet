@@ -1,4 +1,5 @@
 // A lift's panel of buttons, which light up as their floors are solved.
+import icons { Icon }
 import ../rules/floors
 import ../state/game
 import ../state/place { Place }
@@ -17,5 +18,13 @@ pub view Lift() {
         "{index + 1}"
       </a>
     }
+    <a
+      href="?floor=workshop"
+      aria-current={if game.here == :workshop { "page" }}
+      aria-label="The Workshop"
+      data-tip="The Workshop"
+    >
+      <Icon name={icons.hammer}/>
+    </a>
   </nav>
 }

@@ -6,6 +6,7 @@ import ../rules/door { Door, Post }
 import ../rules/names
 import ../state/game
 import ./dragging
+import ./keys
 
 pub view Installer() {
   var hovered: Post? = none
@@ -77,21 +78,13 @@ view Spot(post: Post, is_current: Bool, on.enter, on.choose) {
 }
 
 fn on_key(event: KeyEvent, post: Post) {
-  match event.key {
-    "ArrowUp" => focus(Post { ..post, y: post.y - 1 })
-    "ArrowDown" => focus(Post { ..post, y: post.y + 1 })
-    "ArrowLeft" => focus(Post { ..post, x: post.x - 1 })
-    "ArrowRight" => focus(Post { ..post, x: post.x + 1 })
-    "Delete" | "Backspace" => game.remove(post)
-    "Escape" => dragging.cancel()
-    else => return
-  }
+  if event.key is "Delete" | "Backspace" { game.remove(post) }
+  if event.key == "Escape" { dragging.cancel() }
 
+  heading = keys.arrow(event.key) else return
   event.prevent_default()
-}
-
-fn focus(post: Post) {
-  if game.plan.lobby.has_post(post) { Window.focus("post-{post.x}-{post.y}") }
+  next = Post { x: post.x + heading.dx, y: post.y + heading.dy }
+  if game.plan.lobby.has_post(next) { Window.focus("post-{next.x}-{next.y}") }
 }
 
 fn describe(post: Post) -> Text {

@@ -21,3 +21,6 @@
 
 .advice { flex: 1 1 12rem; color: var(--faded); font-size: 0.9rem; line-height: 1.25 }
 .complaint { color: #ffa79b }
+
+.job { padding: 0 }
+.furnishings { min-height: var(--toolbox-height); color: var(--faded) }

@@ -1,5 +1,6 @@
 // The doors to choose from, and the buttons that take changes back.
 import icons { Icon }
+import widgets/tabs
 import ../picture/figures { Wings }
 import ../rules/door { Door, Post, Shape }
 import ../rules/names
@@ -7,6 +8,30 @@ import ../state/game
 import ./icon_button { IconButton }
 
 pub view Toolbox() {
+  if game.here == :workshop {
+    <tabs.Tabs
+      id="jobs"
+      aria-label="What to change"
+      items={game.Job.all}
+      selected={game.job}
+      on.select={game.take_up(value)}
+    >
+      view label(job) { {job.label} }
+    </tabs.Tabs>
+    <tabs.Panel id="jobs" class="job">
+      match game.job {
+        :doors => <Shapes/>
+        :furnishings => <p class="furnishings">
+          "Each room that you open brings another guest on the coach, up to six. They arrive in the order that their rooms were opened."
+        </p>
+      }
+    </tabs.Panel>
+  } else {
+    <Shapes/>
+  }
+}
+
+view Shapes() {
   <div class="shapes" role="group" aria-label="Doors to install">
     for shape in Shape.all if game.plan.stock.has(shape) {
       <button
@@ -69,6 +94,8 @@ pub view Advice() {
       "Try the {door.shape.name} where the blue lines are, {names.pointing(door)}."
     } else if game.hint is some(:already_solved) {
       "These doors will do nicely. Let them in!"
+    } else if game.job == :furnishings {
+      "Click the floor for a palm, or the wall for a room. Click again to take it away."
     } else if game.plan.doors.is_empty() {
       "Click a brass stud to stand a door on it."
     } else {

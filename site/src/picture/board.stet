@@ -27,7 +27,7 @@ view Frame(lobby: Lobby, is_close_up: Bool = false, children: view()) {
 }
 
 // The lobby before the coach unloads. `ghost` is a door that the player is thinking of.
-pub view PlanBoard(plan: Plan, night: Night, ghost: Door?, hint: Door?) {
+pub view PlanBoard(plan: Plan, night: Night, ghost: Door? = none, hint: Door? = none) {
   <Frame lobby={plan.lobby}>
     <Scenery lobby={plan.lobby}>
       for index, door in plan.doors key index { <Drum door={door}/> }

@@ -10,6 +10,10 @@ pub table Refusal | message: Str {
   buried          | "That would leave a wing stuck inside a wall or between two palms."
   crowded         | "That's too close to another door. Their circles can't overlap."
   out_of_stock    | "There are no more doors of that kind."
+  blocks_entrance | "The way in has to stay clear."
+  in_corner       | "A room has to open onto the lobby."
+  last_room       | "A hotel needs at least one room."
+  coach_is_full   | "The coach holds only six guests, so six rooms is the most."
 }
 
 // `stock` has every door that may be used, including those that are installed.

@@ -1,10 +1,11 @@
 // The plan that the player is working on, and every way to change it.
 import extra/undo
 import ../rules/door { Door, Post, Shape }
+import ../rules/grid { Cell }
 import ../rules/night
 import ../rules/plan { Plan, Refusal }
+import ../rules/workshop
 import ./place { Place }
-import ./saved
 
 pub var here = place.from_address()
 pub var plan = @here.saved_plan()
@@ -12,6 +13,14 @@ var history = undo.History<Plan>.new()
 
 // The kind of door that a click on an empty post puts there.
 pub var shape = first_choice(@plan)
+
+// What a click in the lobby changes. Only the workshop lets the player choose.
+pub table Job | label: Str {
+  doors       | "Doors"
+  furnishings | "Palms and rooms"
+}
+
+pub var job = Job.doors
 
 // Why the last change was refused, if it was.
 pub var complaint = ""
@@ -21,6 +30,7 @@ pub type Hint = try_this(Door) | already_solved
 pub var hint: Hint? = none
 
 pub live tonight = night.run(@plan.lobby, @plan.doors)
+pub live has_hints = not @here.solution().is_empty()
 pub live can_undo = @history.can_undo()
 pub live can_redo = @history.can_redo()
 
@@ -29,7 +39,13 @@ pub fn go_to(destination: Place) {
   @plan = destination.saved_plan()
   @history.clear()
   @hint = none
+  @job = :doors
   pick(first_choice(@plan))
+}
+
+pub fn take_up(chosen: Job) {
+  @job = chosen
+  @complaint = ""
 }
 
 pub fn pick(chosen: Shape) {
@@ -74,8 +90,16 @@ pub fn remove(post: Post) {
   change(it => it.remove(post))
 }
 
+pub fn toggle(cell: Cell) { change(it => it.set_lobby(workshop.toggled(it.lobby, cell))) }
+
+pub fn rebook() {
+  lobby = workshop.rebooked(@plan.lobby, @tonight) else return
+  change(it => it.set_lobby(lobby))
+}
+
 pub fn ask_for_hint() {
   @complaint = ""
+  if not @has_hints { return }
   if @tonight.is_won() {
     @hint = :already_solved
   } else if @here.solution().first_where(door => not @plan.has(door)) is some(door) {
@@ -108,7 +132,7 @@ fn change(make: fn(edit Plan) fails Refusal) {
 fn after_change() {
   @complaint = ""
   if not (@hint is some(:try_this(door)) and not @plan.has(door)) { @hint = none }
-  saved.keep_doors(@here.key(), @plan.doors)
+  @here.keep(@plan)
 }
 
 fn first_spare(of: Plan) -> Shape? { Shape.all.first_where(kind => of.spare(kind) > 0) }

@@ -3,13 +3,15 @@ import router
 import ../rules/door { Door }
 import ../rules/floors
 import ../rules/plan { Plan }
+import ../rules/workshop
 import ./saved
 
 // Floors count from 0 here, and from 1 wherever a person sees them.
-pub type Place = floor(Size)
+pub type Place = floor(Size) | workshop
 
 // An address that names no place leads to the first floor that hasn't been solved.
 pub fn from_address() -> Place {
+  if router.query("floor") == "workshop" { return :workshop }
   if router.query("floor")?.to_int() is some(number) and 1 <= number <= floors.all.size {
     return :floor(number - 1)
   }
@@ -28,6 +30,7 @@ pub fn first_unsolved() -> Size? {
 pub fn Place.key(self) -> Text {
   match self {
     :floor(index) => "floor-{index + 1}"
+    :workshop => "workshop"
   }
 }
 
@@ -38,6 +41,18 @@ pub fn Place.saved_plan(self) -> Plan {
   doors = saved.doors_at(@key())
   match self {
     :floor(index) => Plan(floors.all[index].lobby, floors.all[index].stock(), doors: doors)
+    :workshop => {
+      lobby = workshop.read_lobby(saved.workshop_code()) else workshop.first_lobby
+      Plan(lobby, workshop.stock, doors: doors)
+    }
+  }
+}
+
+pub fn Place.keep(self, plan: Plan) {
+  if self == :workshop {
+    saved.keep_workshop(@key(), workshop.lobby_code(plan.lobby), plan.doors)
+  } else {
+    saved.keep_doors(@key(), plan.doors)
   }
 }
 
@@ -45,6 +60,7 @@ pub fn Place.saved_plan(self) -> Plan {
 pub fn Place.solution(self) -> List<Door> {
   match self {
     :floor(index) => floors.all[index].solution
+    else => []
   }
 }
 
@@ -56,6 +72,11 @@ pub fn Place.sign(self) -> Sign {
       eyebrow: "Floor {index + 1} of {floors.all.size}",
       name: floors.all[index].name,
       note: floors.all[index].note,
+    }
+    :workshop => Sign {
+      eyebrow: "The basement",
+      name: "The Workshop",
+      note: "Lay out a lobby of your own, with doors to spare.",
     }
   }
 }

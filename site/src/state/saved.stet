@@ -3,15 +3,25 @@ import json { Json }
 import storage
 import ../rules/door { Door }
 
-data Saved { doors: Map<Text, List<Door>> = Map(), solved: List<Text> = [] }
+// `workshop` is the code of the lobby that the player has designed, if any.
+data Saved { doors: Map<Text, List<Door>> = Map(), solved: List<Text> = [], workshop: Text = "" }
 Saved is Json
 
 live store = storage.slot("revolving-door-hotel", Saved {})
 
 pub fn doors_at(key: Str) -> List<Door> { @store.value.doors.get(key) else [] }
 pub fn is_solved(key: Str) -> Bool { @store.value.solved.has(key) }
+pub fn workshop_code() -> Text { @store.value.workshop }
 
 pub fn keep_doors(key: Str, doors: List<Door>) { @store.change(it => it.doors[key] = doors) }
+
+// The doors are saved with the lobby, since they may not fit any other.
+pub fn keep_workshop(key: Str, code: Text, doors: List<Door>) {
+  @store.change(it => {
+    it.workshop = code
+    it.doors[key] = doors
+  })
+}
 
 pub fn mark_solved(key: Str) {
   @store.change(it => {

@@ -1,0 +1,58 @@
+import test_tabs { BrowserTab, css, open_tab }
+import ./helpers { door_count, post, skip_through_night }
+
+with test_tabs
+
+fn furnish(tab: BrowserTab, cells: [(Int, Int)]) {
+  tab.click("Palms and rooms")
+  for (x, y) in cells { tab.click(css("#cell-{x}-{y}")) }
+}
+
+fn install_elbow(tab: BrowserTab, x: Int, y: Int) {
+  tab.click("Doors")
+  tab.click(css("#pick-elbow"))
+  tab.click(post(x, y))
+}
+
+test "palms and rooms can be added and taken away, and outlast a reload" {
+  tab = open_tab("/?floor=workshop")
+  expect tab.count(css(".palm")) == 4 and not tab.is_visible("Hint")
+  furnish(tab, [(2, 0), (6, 6), (4, 2), (6, 7), (10, 4), (6, 1)])
+  tab.click("Undo")
+  tab.reload()
+  expect tab.count(css(".palm")) == 5
+  expect tab.texts(css(".walker")) == ["A", "B", "C"]
+  expect tab.attribute(css(".room.guest-2"), "transform") == "translate(250 50)"
+}
+
+test "a room can't be opened behind a door" {
+  tab = open_tab("/?floor=workshop")
+  install_elbow(tab, 6, 1)
+  furnish(tab, [(6, 0)])
+  expect tab.is_visible("That would have a door swinging across a doorway.")
+  expect tab.count(css(".room")) == 3 and door_count(tab) == 1
+}
+
+test "the other floors can't be furnished" {
+  tab = open_tab("/?floor=workshop")
+  furnish(tab, [])
+  tab.click("Floor 1")
+  expect tab.count(css(".square")) == 0 and tab.is_visible("Hint")
+}
+
+test "guests who found different rooms can be given them" {
+  // Bricking up Ada's room and opening it again makes it Cleo's.
+  tab = open_tab("/?floor=workshop")
+  furnish(tab, [(10, 4), (10, 4)])
+  install_elbow(tab, 4, 5)
+  skip_through_night(tab)
+  expect tab.texts(css(".whereabouts")) == ["In Cleo's room", "In Ada's room", "In Ada's room"]
+  expect not tab.is_visible("Give each guest the room that they found")
+
+  tab.click("Back to the doors")
+  furnish(tab, [(7, 8)])
+  skip_through_night(tab)
+  tab.click("Give each guest the room that they found")
+  expect tab.texts(css(".verdict h3")) == ["Sweet dreams"]
+  expect tab.attribute(css(".room.guest-0"), "transform") == "translate(1050 450)"
+}
