@@ -97,3 +97,4 @@ h1, h2, h3 { font-family: var(--font-heading) }
 .main-button { width: 100%; min-height: 2.9rem; font-size: 1.05rem; font-weight: 600 }
 .hotel .primary { background: var(--brass); color: var(--ink) }
 .hotel .primary:hover { background: #f0cd7c }
+.share { margin-top: 0.5rem }

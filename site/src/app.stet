@@ -1,5 +1,6 @@
 import icons { Icon }
 import router
+import widgets/toasts
 import widgets/tooltips
 import ./panels/bulletin { Bulletin }
 import ./panels/decorator { Decorator }
@@ -21,6 +22,10 @@ task follow_address {
   restart on router.url
 
   destination = place.from_address()
+  if router.query("puzzle") is not none and destination is not :shared(_, _) {
+    toasts.show("That puzzle's link is damaged, so here's one of ours.", kind: :warning)
+  }
+
   if destination != game.here {
     replay.close()
     game.go_to(destination)
@@ -48,6 +53,7 @@ view Page() {
       </section>
     </main>
     if handbook.is_open { <Handbook/> }
+    <toasts.ToastList/>
     <tooltips.Tooltips/>
   </div>
 }

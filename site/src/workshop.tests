@@ -56,3 +56,35 @@ test "guests who found different rooms can be given them" {
   expect tab.texts(css(".verdict h3")) == ["Sweet dreams"]
   expect tab.attribute(css(".room.guest-0"), "transform") == "translate(1050 450)"
 }
+
+test "a solved lobby can be sent to a friend, who gets the doors but not the answer" {
+  tab = open_tab("/?floor=workshop")
+  furnish(tab, [(7, 8)])
+  install_elbow(tab, 4, 5)
+  expect not tab.is_visible("Copy it as a puzzle")
+  skip_through_night(tab)
+  tab.click("Copy it as a puzzle")
+  link = tab.copied() else panic("nothing was copied")
+  expect link.starts_with("http") and link.ends_with("/?puzzle=k4d8e5i5e2i2-e")
+
+  friend = open_tab("/?puzzle=k4d8e5i5e2i2-e", browser: "friend")
+  expect friend.texts(css(".room")) == ["Ada", "Ben"] and door_count(friend) == 0
+  expect friend.texts(css(".shape b")) == ["Elbow"]
+    and friend.texts(css(".shape small")) == ["1 left"]
+  friend.click(post(4, 5))
+  skip_through_night(friend)
+  expect friend.is_visible("Make one to send back")
+}
+
+test "a lobby that needs no doors isn't offered as a puzzle" {
+  tab = open_tab("/?floor=workshop")
+  furnish(tab, [(7, 8), (3, 8)])
+  skip_through_night(tab)
+  expect tab.is_visible("It needs a door or two before it's a puzzle.")
+}
+
+test "a damaged link says so, and opens a floor" {
+  tab = open_tab("/?puzzle=k4d-e")
+  expect tab.is_visible("That puzzle's link is damaged, so here's one of ours.")
+  expect tab.texts(css("h2")) == ["After You"]
+}

@@ -5,6 +5,7 @@ import ../rules/workshop
 import ../state/game
 import ../state/place { Place }
 import ../state/replay { Film }
+import ./share { Share }
 
 pub view Bulletin(film: Film) {
   live is_over = replay.beats_done == replay.length
@@ -24,7 +25,13 @@ pub view Bulletin(film: Film) {
         "Watch one lap"
       </button>
     } else if film.night.is_won() {
-      <Onward/>
+      match game.here {
+        :floor(index) => <Onward index={index}/>
+        :workshop => <Share/>
+        :shared(_, _) => <a class="button primary" href="?floor=workshop">
+          "Make one to send back"
+        </a>
+      }
     } else if game.here == :workshop and workshop.rebooked(film.lobby, film.night) is not none {
       <button class="link" on.click={rebook()}>"Give each guest the room that they found"</button>
     }
@@ -51,13 +58,12 @@ view Latest(entries: List<Entry>) {
   }
 }
 
-view Onward() {
-  :floor(index) = game.here else return
+view Onward(index: Size) {
   next = if index + 1 < floors.all.size { some(index + 1) } else { place.first_unsolved() }
 
   if next is some(floor) {
     <a class="button primary" href="?floor={floor + 1}">"On to floor {floor + 1}"</a>
   } else {
-    <p>"That's the whole hotel asleep. Thank you!"</p>
+    <a class="button primary" href="?floor=workshop">"That's every floor! Build your own"</a>
   }
 }

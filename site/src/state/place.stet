@@ -3,14 +3,19 @@ import router
 import ../rules/door { Door }
 import ../rules/floors
 import ../rules/plan { Plan }
+import ../rules/puzzle_link { Puzzle }
 import ../rules/workshop
 import ./saved
 
 // Floors count from 0 here, and from 1 wherever a person sees them.
-pub type Place = floor(Size) | workshop
+pub type Place = floor(Size) | workshop | shared(code: Text, puzzle: Puzzle)
 
 // An address that names no place leads to the first floor that hasn't been solved.
 pub fn from_address() -> Place {
+  if router.query("puzzle") is some(code) and puzzle_link.read_puzzle(code) is some(puzzle) {
+    return :shared(code, puzzle)
+  }
+
   if router.query("floor") == "workshop" { return :workshop }
   if router.query("floor")?.to_int() is some(number) and 1 <= number <= floors.all.size {
     return :floor(number - 1)
@@ -31,6 +36,7 @@ pub fn Place.key(self) -> Text {
   match self {
     :floor(index) => "floor-{index + 1}"
     :workshop => "workshop"
+    :shared(code, _) => code
   }
 }
 
@@ -41,6 +47,7 @@ pub fn Place.saved_plan(self) -> Plan {
   doors = saved.doors_at(@key())
   match self {
     :floor(index) => Plan(floors.all[index].lobby, floors.all[index].stock(), doors: doors)
+    :shared(_, puzzle) => Plan(puzzle.lobby, puzzle.stock, doors: doors)
     :workshop => {
       lobby = workshop.read_lobby(saved.workshop_code()) else workshop.first_lobby
       Plan(lobby, workshop.stock, doors: doors)
@@ -76,7 +83,12 @@ pub fn Place.sign(self) -> Sign {
     :workshop => Sign {
       eyebrow: "The basement",
       name: "The Workshop",
-      note: "Lay out a lobby of your own, with doors to spare.",
+      note: "Lay out a lobby of your own, with doors to spare. Once everyone finds the right room, you can send it to a friend as a puzzle.",
+    }
+    :shared(_, _) => Sign {
+      eyebrow: "The annex",
+      name: "A Private Function",
+      note: "Somebody has laid out this lobby for you, and chosen its doors. There are no hints in the annex.",
     }
   }
 }

@@ -1,0 +1,27 @@
+import ./door { Post }
+
+test "a code has the lobby, and just the doors that were used" {
+  var solved = Plan(workshop.first_lobby, workshop.stock)
+  for (x, y, shape) in [
+    (2, 2, Shape.tee),
+    (7, 4, :gate),
+    (3, 7, :elbow),
+    (5, 7, :bar),
+    (8, 1, :tee),
+  ] {
+    solved.install(Post { x, y }, shape)
+  }
+
+  expect code_for(solved) == "k4d8h8e5i5e2i2-begtt"
+  expect read_puzzle(code_for(solved))
+    == some(Puzzle { lobby: workshop.first_lobby, stock: [:bar, :elbow, :gate, :tee, :tee] })
+}
+
+test "a damaged code is refused" {
+  expect read_puzzle(each("", "k4", "k4-", "-e", "k4-x", "k4-e-e", "k4-" + "e".repeat(25))) is none
+}
+
+test "no text at all makes the reader panic" (code: Text) {
+  if read_puzzle(code) is some(puzzle) { expect not puzzle.stock.is_empty() }
+  expect read_puzzle("{code}-") is none
+}
