@@ -71,3 +71,11 @@ test "the keyboard can do it all, and stops at the walls" {
   tab.press("delete")
   expect door_count(tab) == 0
 }
+
+test "no run of clicks, keys and reloads makes the page panic" {
+  set_time_limit(120s)
+  tab = open_tab(each("/?floor=4", "/?floor=12", "/?floor=workshop"))
+  tab.set_frame_rate(4)
+  tab.run_random_steps(150)
+  expect tab.texts(css("h1")) == ["The Revolving Door Hotel"]
+}

@@ -1,5 +1,5 @@
 import test_tabs { css, open_tab, wait }
-import ./helpers { door_count, label_at, post }
+import ./helpers { door_count, label_at, post, skip_through_night }
 
 with test_tabs
 
@@ -55,6 +55,34 @@ test "two tabs on different floors keep each other's work" {
   second.click(post(2, 2))
   first.click(post(5, 3))
   expect door_count(open_tab("/?floor=1")) == 1 and door_count(open_tab("/?floor=3")) == 1
+}
+
+test "a tab follows another on the same floor, and can't undo its work" {
+  (first, second) = (open_tab("/?floor=3"), open_tab("/?floor=3"))
+  first.click(post(2, 2))
+  first.click("Let them in")
+  second.click(post(5, 5))
+  wait(1s)
+  expect door_count(first) == 2 and first.is_disabled("Undo")
+}
+
+test "saved doors that aren't allowed are left out" {
+  doors = [(5, 3), (2, 5), (99, 1)].map(
+    ((x, y)) => `{"post":{"x":` + "{x},\"y\":{y}" + `},"shape":"elbow","facing":"west"}`
+  )
+  tab = open_tab("/")
+  tab.store(:local, "revolving-door-hotel", `{"doors":{"floor-1":[` + doors.join(",") + "]}}")
+  tab.reload()
+  expect door_count(tab) == 1
+    and label_at(tab, 5, 3) == "Post 5, 3: the elbow, pointing north and west"
+}
+
+test "the game goes on when the browser can't save" {
+  tab = open_tab("/")
+  tab.set_storage_full(true)
+  tab.click(post(5, 3))
+  skip_through_night(tab)
+  expect tab.texts(css(".verdict h3")) == ["Sweet dreams"]
 }
 
 test "an address for no floor leads to the first" {

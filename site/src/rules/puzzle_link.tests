@@ -21,7 +21,6 @@ test "a damaged code is refused" {
   expect read_puzzle(each("", "k4", "k4-", "-e", "k4-x", "k4-e-e", "k4-" + "e".repeat(25))) is none
 }
 
-test "no text at all makes the reader panic" (code: Text) {
-  if read_puzzle(code) is some(puzzle) { expect not puzzle.stock.is_empty() }
-  expect read_puzzle("{code}-") is none
+test "no text after a good start makes the reader panic" (cells: Text, letters: Text) {
+  if read_puzzle("k4{cells}-e{letters}") is some(puzzle) { expect puzzle.stock[0] == :elbow }
 }

@@ -6,6 +6,7 @@ import ../rules/night
 import ../rules/plan { Plan, Refusal }
 import ../rules/workshop
 import ./place { Place }
+import ./saved
 
 pub var here = place.from_address()
 pub var plan = @here.saved_plan()
@@ -41,6 +42,17 @@ pub fn go_to(destination: Place) {
   @hint = none
   @job = :doors
   pick(first_choice(@plan))
+}
+
+// If another tab changes this place, this one follows, so that Undo can't erase the other's work.
+task follow_other_tabs {
+  restart on saved.outside_changes
+
+  latest = @here.saved_plan()
+  if latest != @plan {
+    @plan = latest
+    @history.clear()
+  }
 }
 
 pub fn take_up(chosen: Job) {

@@ -64,6 +64,16 @@ pub fn close() {
   @film = none
 }
 
+// A replay is of one plan, so it ends if another tab changes that.
+task close_if_outdated {
+  restart on game.plan
+
+  if @film is some(shown)
+      and (shown.lobby != game.plan.lobby or shown.night.scenes[0].doors != game.plan.doors) {
+    close()
+  }
+}
+
 pub fn play_or_pause() {
   if @is_playing { pause() } else { play() }
 }

@@ -7,7 +7,11 @@ import ../rules/door { Door }
 data Saved { doors: Map<Text, List<Door>> = Map(), solved: List<Text> = [], workshop: Text = "" }
 Saved is Json
 
-live store = storage.slot("revolving-door-hotel", Saved {})
+// How many times another tab has saved something.
+pub var outside_changes = 0
+
+live store =
+  storage.slot("revolving-door-hotel", Saved {}, on.outside_change: @outside_changes += 1)
 
 pub fn doors_at(key: Str) -> List<Door> { @store.value.doors.get(key) else [] }
 pub fn is_solved(key: Str) -> Bool { @store.value.solved.has(key) }
