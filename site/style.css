@@ -72,12 +72,15 @@ h1, h2, h3 { font-family: var(--font-heading) }
 .hotel main {
   display: grid;
   grid-template-columns: minmax(0, 1fr) 23rem;
+  grid-template-rows: auto 1fr;
+  grid-template-areas: "stage sign" "stage desk";
   align-items: start;
   gap: 1rem 2rem;
 }
 
-.desk { display: grid; gap: 1rem }
-.desk h2 { font-size: 2rem; font-weight: 400; line-height: 1.1 }
+.sign { grid-area: sign }
+.sign h2 { margin-block: 0.1rem 0.6rem; font-size: 2rem; font-weight: 400; line-height: 1.1 }
+.desk { grid-area: desk; display: grid; gap: 1rem }
 .eyebrow { color: var(--brass); font-size: 0.75rem; letter-spacing: 0.18em; text-transform: uppercase }
 .note { color: var(--faded) }
 
@@ -86,6 +89,9 @@ h1, h2, h3 { font-family: var(--font-heading) }
 
 /* The picture is as large as it can be while its controls stay in the window. */
 .stage {
+  grid-area: stage;
+  position: sticky;
+  top: 0.75rem;
   display: grid;
   gap: 0.75rem;
   justify-self: center;
@@ -98,3 +104,22 @@ h1, h2, h3 { font-family: var(--font-heading) }
 .hotel .primary { background: var(--brass); color: var(--ink) }
 .hotel .primary:hover { background: #f0cd7c }
 .share { margin-top: 0.5rem }
+
+@media (max-width: 56rem) {
+  .hotel { padding-inline: 0.6rem }
+  .masthead { gap: 0.2rem; padding-block: 0.3rem 0.6rem; margin-bottom: 0.7rem }
+  .masthead h1 { font-size: 1rem; letter-spacing: 0.1em }
+
+  .hotel main {
+    grid-template-columns: minmax(0, 1fr);
+    grid-template-rows: none;
+    grid-template-areas: "sign" "stage" "desk";
+    gap: 0.6rem;
+  }
+
+  .sign h2 { margin-bottom: 0.2rem; font-size: 1.5rem }
+  .note { font-size: 0.9rem; line-height: 1.35 }
+  .stage { position: static; gap: 0.3rem }
+  .controls { gap: 0.15rem }
+  .desk { gap: 0.6rem }
+}

@@ -43,14 +43,17 @@ view Page() {
       <IconButton label="Handbook" icon={icons.book_open} on.click={handbook.open()}/>
     </header>
     <main>
-      <Stage/>
-      <section class="desk">
-        <hgroup><p class="eyebrow">{@sign.eyebrow}</p><h2>{@sign.name}</h2></hgroup>
+      <div class="sign">
+        <p class="eyebrow">{@sign.eyebrow}</p>
+        <h2>{@sign.name}</h2>
         <p class="note">{@sign.note}</p>
+      </div>
+      <Stage/>
+      <div class="desk">
         if replay.film is some(film) { <Bulletin film={film}/> } else { <Toolbox/> }
         <MainButton/>
         if replay.film is some(film) { <Register film={film}/> } else { <HouseRules/> }
-      </section>
+      </div>
     </main>
     if handbook.is_open { <Handbook/> }
     <toasts.ToastList/>

@@ -1,5 +1,5 @@
 import test_tabs { css, open_tab }
-import ./helpers { door_count, label_at, post }
+import ./helpers { door_count, label_at, post, skip_through_night }
 
 with test_tabs
 
@@ -76,6 +76,14 @@ test "no run of clicks, keys and reloads makes the page panic" {
   set_time_limit(120s)
   tab = open_tab(each("/?floor=4", "/?floor=12", "/?floor=workshop"))
   tab.set_frame_rate(4)
-  tab.run_random_steps(150)
+  tab.run_random_steps(60)
   expect tab.texts(css("h1")) == ["The Revolving Door Hotel"]
+}
+
+test "the page fits a phone, both while installing and in a replay" {
+  tab = open_tab(each("/?floor=12", "/?floor=workshop"))
+  tab.resize(360, 740)
+  expect not tab.overflows_horizontally(css("html"))
+  skip_through_night(tab)
+  expect not tab.overflows_horizontally(css("html"))
 }

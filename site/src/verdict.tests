@@ -17,6 +17,7 @@ test "a win is announced only at the end, and leads to the next floor" {
 
   tab.click("Skip to the end")
   expect verdict(tab) == ["Sweet dreams", "Everyone is in the right room, after 12 beats."]
+  expect tab.count(css(".dusk.has-fallen")) == 1
   tab.click("On to floor 2")
   expect tab.texts(css("h2")) == ["The Long Arm"] and tab.is_visible("Let them in")
 }
@@ -26,7 +27,7 @@ test "a mix-up says who ended up where" {
   skip_through_night(tab)
   expect verdict(tab) == ["There's been a mix-up", "1 of 3 found the right room."]
   expect tab.texts(css(".whereabouts")) == ["In the right room", "In Ada's room", "In Ada's room"]
-  expect not tab.is_visible("On to floor 5")
+  expect not tab.is_visible("On to floor 5") and tab.count(css(".dusk.has-fallen")) == 0
 }
 
 fn positions(tab: BrowserTab) -> List<Text?> {
@@ -52,4 +53,18 @@ test "a loop names two beats at which everyone is in the same place" {
   expect positions(tab) != at_end
   wait(5s)
   expect tab.value("Beat") == "20"
+}
+
+test "a night that never repeats in a thousand beats is left undecided" {
+  tab = open_tab("/?puzzle=c0d0e0f0g0h0d5j1g6h6h4e2-ttttt")
+  for (x, y) in [(2, 2), (5, 5), (4, 2), (9, 6), (3, 6)] { tab.click(post(x, y)) }
+  skip_through_night(tab)
+  expect verdict(tab)[0] == "Still walking at dawn" and tab.value("Beat") == "1000"
+  expect not tab.is_visible("Watch one lap")
+
+  // Dev is in the wrong room, but Ben, who's still walking, may yet find his.
+  expect tab.attribute(css("#follow-3"), "aria-expanded") == "true"
+    and tab.count(css(".blame")) == 1
+  tab.click(css("#follow-1"))
+  expect tab.count(css(".blame")) == 0
 }

@@ -10,11 +10,13 @@
 
 .remove {
   position: absolute;
-  top: -0.35rem;
-  left: calc(100% - 0.9rem);
+  top: 0;
+  left: 100%;
+  translate: -50% -50%;
   z-index: 1;
-  display: grid;
-  place-items: center;
+  display: flex;
+  align-items: center;
+  justify-content: center;
   width: 1.4rem;
   height: 1.4rem;
   min-height: 0;
@@ -28,3 +30,8 @@
 
 .remove:hover { background: var(--alarm) }
 .spot:not(.current, :hover) .remove { visibility: hidden }
+
+/* A finger that's turning a door mustn't land on the button that removes it. */
+@media (pointer: coarse) {
+  .remove { translate: 0 -100% }
+}

@@ -16,6 +16,8 @@
 .shape[aria-pressed=true] { border-color: var(--brass); background: var(--wall); box-shadow: 0 0 0 1px var(--brass) }
 .shape svg { width: 3rem; height: 3rem; margin-bottom: 0.3rem }
 .shape circle { fill: var(--cream) }
+.shape path { stroke: #3b2c0e; stroke-width: 5px; stroke-linecap: round; vector-effect: non-scaling-stroke }
+.shape .hub { fill: var(--old-brass) }
 .shape small { color: var(--faded) }
 .used-up svg { opacity: 0.4 }
 
@@ -24,3 +26,8 @@
 
 .job { padding: 0 }
 .furnishings { min-height: var(--toolbox-height); color: var(--faded) }
+
+@media (max-width: 56rem) {
+  .advice { order: -1; flex-basis: 100%; min-height: 2.5em }
+  .hint { margin-left: auto }
+}

@@ -1,7 +1,7 @@
 // The doors to choose from, and the buttons that take changes back.
 import icons { Icon }
 import widgets/tabs
-import ../picture/figures { Wings }
+import ../picture/figures
 import ../rules/door { Door, Post, Shape }
 import ../rules/names
 import ../state/game
@@ -57,7 +57,8 @@ view ShapeIcon(shape: Shape) {
     aria-hidden="true"
   >
     <circle r={@radius}/>
-    <Wings door={Door { post: Post { x: 0, y: 0 }, shape, facing: :west }}/>
+    <path d={figures.wings_path(Door { post: Post { x: 0, y: 0 }, shape, facing: :west })}/>
+    <circle class="hub" r={@radius / 5}/>
   </svg>
 }
 
@@ -83,7 +84,9 @@ pub view EditButtons() {
 }
 
 pub view HintButton() {
-  <button class="ghost" on.click={game.ask_for_hint()}><Icon name={icons.lightbulb}/>"Hint"</button>
+  <button class="ghost hint" on.click={game.ask_for_hint()}>
+    <Icon name={icons.lightbulb}/>"Hint"
+  </button>
 }
 
 pub view Advice() {

@@ -11,10 +11,10 @@ import ./motion { Playhead }
 import ./scenery { Coach, Scenery }
 import ./threads
 
-// A close-up shows the floor alone.
+// A close-up shows the floor alone, less the edge that the doorways spill over.
 view Frame(lobby: Lobby, is_close_up: Bool = false, children: view()) {
   live whole = "{-layout.street_width} 0 {layout.width(lobby)} {layout.height(lobby)}"
-  live floor = "{cell_size} {cell_size} {lobby.width * cell_size} {lobby.height * cell_size}"
+  live floor = "104 104 {lobby.width * cell_size - 8} {lobby.height * cell_size - 8}"
 
   <svg
     class="board"
@@ -58,14 +58,23 @@ pub view NightBoard(
   live beat = now.beat
   live done = now.beats_done()
   live doors = night.scenes[@beat].doors
+  live is_asleep = @done == night.length() and night.is_won()
   live culprit = misleading?.last_turn?.guest
 
   <Frame lobby={lobby} is_close_up={is_close_up}>
     <Scenery lobby={lobby}>
       for index, door in @doors key index { <Drum door={door}/> }
+      <marks.Dusk lobby={lobby} has_fallen={@is_asleep}/>
       for who in 0..lobby.rooms.size {
         is_faded = followed is some(guest) and who != guest and @culprit != some(who)
-        <threads.Thread lobby={lobby} night={night} who={who} now={now} class.faded={is_faded}/>
+        <threads.Thread
+          lobby={lobby}
+          night={night}
+          who={who}
+          now={now}
+          class.faded={is_faded}
+          class.glowing={@is_asleep}
+        />
       }
     </Scenery>
     <Coach lobby={lobby}/>

@@ -1,3 +1,5 @@
+.body { transition: opacity 0.2s }
+.tucked-up { opacity: 0 }
 .shoe { fill: var(--ink) }
 .suitcase { fill: #8a5a2b; stroke: #4a2f14; stroke-width: 2 }
 .coat { fill: color-mix(in srgb, var(--guest) 70%, black) }

@@ -11,7 +11,11 @@ pub view Walker(who: Size, pose: Pose, ...g) {
     transform="translate({pose.x.to_fixed(0)} {pose.y.to_fixed(0)}) scale({pose.scale.to_fixed(2)})"
     ...
   >
-    <g transform="rotate({pose.degrees.to_fixed(0)})">
+    <g
+      class="body"
+      class.tucked-up={pose.is_tucked_up}
+      transform="rotate({pose.degrees.to_fixed(0)})"
+    >
       <ellipse class="shoe" cx={14.0 + pose.stride * 12.0} cy="-11" rx="13" ry="7"/>
       <ellipse class="shoe" cx={14.0 - pose.stride * 12.0} cy="11" rx="13" ry="7"/>
       <rect class="suitcase" x={pose.stride * 6.0 - 19.0} y="24" width="34" height="13" rx="3"/>

@@ -2,6 +2,9 @@
 .blueprint path { stroke-dasharray: 6 14 }
 .blueprint circle { stroke-width: 5 }
 
+.dusk { fill: #071426; opacity: 0 }
+.has-fallen { opacity: 0.88; transition: opacity 1.2s 0.3s }
+
 .jam { fill: #e5402f55; stroke: var(--alarm); stroke-width: 6 }
 
 .room-badge circle { fill: var(--cream); stroke: var(--ink); stroke-width: 2 }

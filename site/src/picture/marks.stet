@@ -16,6 +16,18 @@ pub view Blueprint(door: Door) {
   </g>
 }
 
+// The lights go down once everyone is in the right room.
+pub view Dusk(lobby: Lobby, has_fallen: Bool) {
+  <rect
+    class="dusk"
+    class.has-fallen={has_fallen}
+    x={cell_size}
+    y={cell_size}
+    width={lobby.width * cell_size}
+    height={lobby.height * cell_size}
+  />
+}
+
 // Rings whatever kept a door from turning in this beat.
 pub view Jams(moves: List<Move>) {
   for who, move in moves key who {

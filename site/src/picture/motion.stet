@@ -6,8 +6,15 @@ import ../rules/night { Night }
 import ../rules/scene { Scene }
 import ./layout { Point, center }
 
-// `stride` swings from -1 to 1 as a guest walks.
-pub data Pose { x: F64, y: F64, degrees: F64, scale: F64 = 1.0, stride: F64 = 0.0 }
+// `stride` swings from -1 to 1 as a guest walks. One who's tucked up in a room shows only a hat.
+pub data Pose {
+  x: F64,
+  y: F64,
+  degrees: F64,
+  scale: F64 = 1.0,
+  stride: F64 = 0.0,
+  is_tucked_up: Bool = false,
+}
 
 // The beat that's being played or has just ended, and how much of it has gone, up to 1.
 pub data Playhead { beat: Size, progress: F64 }
@@ -93,7 +100,7 @@ pub fn at_rest(lobby: Lobby, scene: Scene, who: Size) -> Pose {
       sharing = scene.guests.count(other => other == guest)
       Point { x, y } = center(lobby.rooms[room])
       shift = (2 * alike_ahead + 1 - sharing) * 36 / sharing
-      Pose { ..standing(Point { x: x + shift, y: y + 24 }, :south), scale: 0.7 }
+      Pose { ..standing(Point { x: x + shift, y: y + 24 }, :south), scale: 0.8, is_tucked_up: true }
     }
   }
 }

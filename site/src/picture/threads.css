@@ -5,3 +5,4 @@ polyline, line { fill: none; stroke: var(--guest); stroke-linecap: round; stroke
 
 .thread { stroke-width: 7; transition: opacity 0.2s }
 .faded { opacity: 0.18 }
+.glowing { filter: brightness(1.35) drop-shadow(0 0 8px var(--guest)); transition: filter 1.2s 0.3s }

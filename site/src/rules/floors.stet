@@ -74,7 +74,7 @@ pub const all: List<Floor> = [
   ),
   floor(
     "The Hotel Bar",
-    "Push one end of a bar, and the other swings round behind you. Ada may need it to jam.",
+    "Push one end of a bar, and the other swings round behind you. Ada can leave it lying across Ben's path.",
     """
       #2#######
       #.......#
