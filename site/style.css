@@ -15,8 +15,10 @@
   --toolbox-height: 7.5rem;
   --font-size: 1rem;
   --font-heading: "Didot", "Bodoni MT", "Playfair Display", Georgia, "Liberation Serif", serif;
+}
 
-  /* Stet's own buttons, dialogs and tooltips take the hotel's greens. */
+/* The page is always dark, and Stet's own buttons, dialogs and tooltips take the hotel's greens. */
+html.dark {
   --background: #0b1f1e;
   --card: #112c2a;
   --popover: #112c2a;

@@ -51,6 +51,9 @@ pub fn play(lobby: Lobby, before: Scene) -> Beat {
     }
   }
 
+  // A door turns only if its whole sweep is floor, with no other guest on it.
+  claim every who, move in result.moves { had_room(lobby, before, result.after.guests, who, move) }
+
   // Only the earliest arrival who pushes a door can turn it.
   claim every who, move in result.moves {
     if move is :push(push) and push.outcome == :turned {
@@ -64,7 +67,25 @@ pub fn play(lobby: Lobby, before: Scene) -> Beat {
   var after = Scene { ..before, pause: max(before.pause - 1, 0) }
   var moves = List<Move>()
   for who in 0..before.guests.size {
+    invariant moves.size == who and after.guests.size == before.guests.size
+    invariant after.doors.size == before.doors.size
+    invariant every later in who..before.guests.size { after.guests[later] == before.guests[later] }
+    invariant every done, made in moves { follows(before.guests[done], made, after.guests[done]) }
+    invariant every index, door in before.doors {
+      if every made in moves { not made.pushes(index) } { after.doors[index] == door }
+    }
+
+    invariant every done, made in moves { had_room(lobby, before, after.guests, done, made) }
+
+    spec midway = after
     move = take_turn(lobby, edit after, who, moves)
+    prove if move is :push(push) and push.outcome == :turned {
+      push.door < before.doors.size and midway.doors[push.door] == before.doors[push.door]
+    }
+
+    prove had_room(lobby, before, midway.guests, who, move)
+    prove had_room(lobby, before, after.guests, who, move)
+    prove every done, made in moves { had_room(lobby, before, after.guests, done, made) }
     moves.push(move)
   }
 
@@ -79,6 +100,10 @@ fn take_turn(lobby: Lobby, edit scene: Scene, who: Size, earlier: [Move]) -> Mov
   claim every other, guest in (old scene).guests { other == who or scene.guests[other] == guest }
   claim every index, door in (old scene).doors {
     scene.doors[index] == if result.turn_of(index) is some(spin) { door.turned(spin) } else { door }
+  }
+
+  claim if (old scene).guests[who] is :walking(cell, heading) {
+    result == choose(lobby, old scene, cell, heading, earlier)
   }
 
   // A door turns only if its sweep is clear at that moment, and nobody has pushed it this beat.
@@ -202,6 +227,23 @@ spec fn is_sweep_clear(lobby: Lobby, scene: Scene, door: Door, spin: Spin, pushe
   every cell: Cell {
     if door.passes_over(cell, spin) {
       lobby.is_floor(cell) and (cell == pusher or scene.is_vacant(cell))
+    }
+  }
+}
+
+// When a guest pushes, those who arrived earlier have made their moves, and the rest haven't.
+spec fn had_room(lobby: Lobby, before: Scene, moved: [Guest], who: Int, move: Move) -> Bool {
+  if move is :push(push) and push.outcome == :turned {
+    push.door < before.doors.size and every cell: Cell {
+      if before.doors[push.door].passes_over(cell, push.spin) {
+        lobby.is_floor(cell)
+          and if before.guests[who].cell() != some(cell) {
+            (every earlier in 0..who { moved[earlier].cell() != some(cell) })
+              and (every later in who..before.guests.size {
+                before.guests[later].cell() != some(cell)
+              })
+          }
+      }
     }
   }
 }

@@ -16,7 +16,7 @@ pub fn toggled(lobby: Lobby, cell: Cell) -> Lobby {
   claim if succeeds and is_playable(lobby) { is_playable(result) }
 
   if cell == lobby.entrance() or cell == lobby.mat() { fail Refusal.blocks_entrance }
-  var changed = lobby
+  var changed = copy lobby
   match lobby.tile(cell) {
     :floor => changed.palms.push(cell)
     :palm => changed.palms.retain(palm => palm != cell)
