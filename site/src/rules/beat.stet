@@ -9,12 +9,15 @@ pub const arrival_gap = 3
 
 pub type Obstacle = wall | guest(Size)
 
+// A door jams on something in one cell of its sweep, or is lost to an earlier guest who's pushing
+// it.
 pub type Outcome = turned | jammed(Cell, Obstacle) | lost_to(Size)
 
 pub data Push { door: Size, spin: Spin, outcome: Outcome }
 
 pub type Move = stay | come_in | walk | check_in(Size) | bump(Obstacle) | push(Push)
 
+// There's a move for each guest.
 pub data Beat { moves: List<Move>, after: Scene }
 
 pub fn Move.pushes(self, door: Size) -> Bool { self is :push(push) and push.door == door }
@@ -68,15 +71,12 @@ pub fn play(lobby: Lobby, before: Scene) -> Beat {
   var moves = List<Move>()
   for who in 0..before.guests.size {
     invariant moves.size == who and after.guests.size == before.guests.size
-    invariant after.doors.size == before.doors.size
-    invariant every later in who..before.guests.size { after.guests[later] == before.guests[later] }
     invariant every done, made in moves { follows(before.guests[done], made, after.guests[done]) }
     invariant every index, door in before.doors {
       if every made in moves { not made.pushes(index) } { after.doors[index] == door }
     }
 
-    invariant every done, made in moves { had_room(lobby, before, after.guests, done, made) }
-
+    // A door that turns hasn't been pushed yet in this beat, so it's still as the beat found it.
     spec midway = after
     move = take_turn(lobby, edit after, who, moves)
     prove if move is :push(push) and push.outcome == :turned {
@@ -84,8 +84,6 @@ pub fn play(lobby: Lobby, before: Scene) -> Beat {
     }
 
     prove had_room(lobby, before, midway.guests, who, move)
-    prove had_room(lobby, before, after.guests, who, move)
-    prove every done, made in moves { had_room(lobby, before, after.guests, done, made) }
     moves.push(move)
   }
 
