@@ -76,3 +76,23 @@ test "no guest is blamed for the player's own doing" {
     == ["At beat 5, the elbow turned Ada aside. It was just as you had installed it."]
   expect label_shown(tab) == ["As you installed it"]
 }
+
+test "the door that's blamed is the one that did it, and not another" {
+  tab = open_tab("/?floor=4")
+  tab.click(post(5, 5))
+  tab.click(post(2, 3))
+  skip_through_night(tab)
+  expect blame_shown(tab) == ["At beat 8, the tee let Cleo by. Ben had turned it at beat 6."]
+  expect tab.attribute(css(".halo"), "cx") == "200"
+}
+
+test "guests are drawn in the rooms that they found, and a lone stranger gets no tick" {
+  // Ada turns the elbow and walks on to her own room, and Ben is turned into Cleo's, as is Cleo.
+  tab = open_tab("/?floor=4")
+  tab.click(post(7, 3))
+  tab.click("Let them in")
+  tab.type("Beat", "14")
+  expect tab.texts(css(".whereabouts")) == ["In the right room", "In Cleo's room", "Walking south"]
+  expect tab.attribute(css(".walker.guest-1"), "transform") == "translate(650 674) scale(0.80)"
+  expect tab.texts(css(".room-badge")) == ["✓", "?"]
+}

@@ -1,5 +1,5 @@
 import test_tabs { css, open_tab, wait }
-import ./helpers { door_count, label_at, post, skip_through_night }
+import ./helpers { door_count, label_at, post, skip_through_night, win_by_hints }
 
 with test_tabs
 
@@ -87,4 +87,15 @@ test "the game goes on when the browser can't save" {
 
 test "an address for no floor leads to the first" {
   expect open_tab("/?floor={each("0", "13", "-1", "top")}").texts(css("h2")) == ["After You"]
+}
+
+test "the top floor leads back to one that was skipped, and at last to the workshop" {
+  tab = open_tab("/?floor=12")
+  solved = [1, 2, 3, 4, 6, 7, 8, 9, 10, 11].map(number => "\"floor-{number}\"").join(",")
+  tab.store(:local, "revolving-door-hotel", `{"solved":[` + solved + "]}")
+  win_by_hints(tab)
+  tab.click("On to floor 5")
+  win_by_hints(tab)
+  tab.click("That's every floor! Build your own")
+  expect tab.texts(css("h2")) == ["The Workshop"]
 }

@@ -13,3 +13,23 @@ pub fn skip_through_night(tab: BrowserTab) {
   tab.click("Let them in")
   tab.click("Skip to the end")
 }
+
+pub fn win_by_hints(tab: BrowserTab) {
+  for _ in 0..5 {
+    tab.click("Hint")
+    if tab.count(css(".blueprint")) == 1 { follow_hint(tab) }
+  }
+
+  skip_through_night(tab)
+}
+
+// Clicks the hinted post until the door there matches, as a player would.
+fn follow_hint(tab: BrowserTab) {
+  place = tab.attribute(css(".blueprint"), "transform") else panic("no hint is drawn")
+  [x, y] =
+    place.replace("translate(", "").replace(")", "").words().list() else panic("it isn't a point")
+  target = css("#post-{x.strip_suffix("00") else ""}-{y.strip_suffix("00") else ""}")
+  for _ in 0..4 {
+    if tab.count(css(".blueprint")) == 1 { tab.click(target) }
+  }
+}

@@ -81,3 +81,21 @@ test "going back in the middle of a night finds the doors as they were installed
   tab.click("Let them in")
   expect beat_shown(tab) == "Beat 0"
 }
+
+test "a door that's pushed counterclockwise swings that way, and guests face the way they're going" {
+  // Ben is turned south by the tee at beat 5, and pushes it back at beat 6.
+  tab = open_tab("/?floor=4")
+  tab.click(css("#pick-tee"))
+  tab.click(post(2, 3))
+  tab.click("Let them in")
+  tab.type("Beat", "5")
+  expect tab.attribute(css(".walker.guest-0 .body"), "transform") == "rotate(0)"
+  expect tab.attribute(css(".walker.guest-1 .body"), "transform") == "rotate(90)"
+
+  // The door is drawn as it will end up, less the part of the turn that's still to come.
+  tab.click("Forward a beat")
+  wait(180ms)
+  turn = tab.attribute(css(".door .wings"), "transform") else ""
+  degrees = turn.replace("rotate(", "").replace(")", "").to_int() else panic("it isn't an angle")
+  expect 30 < degrees < 70
+}

@@ -1,9 +1,8 @@
 // What's happening in the replay, and then how the night ended.
-import ../rules/floors
 import ../rules/story { Entry }
 import ../rules/workshop
 import ../state/game
-import ../state/place { Place }
+import ../state/place
 import ../state/replay { Film }
 import ./share { Share }
 
@@ -59,7 +58,7 @@ view Latest(entries: List<Entry>) {
 }
 
 view Onward(index: Size) {
-  next = if index + 1 < floors.all.size { some(index + 1) } else { place.first_unsolved() }
+  next = place.next_unsolved(index + 1)
 
   if next is some(floor) {
     <a class="button primary" href="?floor={floor + 1}">"On to floor {floor + 1}"</a>

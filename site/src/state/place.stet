@@ -21,11 +21,13 @@ pub fn from_address() -> Place {
     return :floor(number - 1)
   }
 
-  :floor(first_unsolved() else 0)
+  :floor(next_unsolved(0) else 0)
 }
 
-pub fn first_unsolved() -> Size? {
-  for index in 0..floors.all.size {
+// Looks upward from this floor, and then goes round to those below it.
+pub fn next_unsolved(from: Size) -> Size? {
+  for step in 0..floors.all.size {
+    index = (from + step) % floors.all.size
     if not Place.floor(index).is_solved() { return index }
   }
 
