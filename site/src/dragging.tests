@@ -53,3 +53,14 @@ test "a finger can drag a door, and then tap it" {
   expect door_count(tab) == 1
   expect label_at(tab, 5, 2) == "Post 5, 2: the elbow, pointing north and east"
 }
+
+test "a drag that's cut short by the replay is forgotten" {
+  tab = with_elbow_at_3_3()
+  tab.hover(post(3, 3))
+  tab.pointer_down()
+  tab.point_at(post(5, 2), 20.0, 20.0)
+  tab.press("p")
+  tab.pointer_up()
+  tab.click("Back to the doors")
+  expect tab.count(css(".door.ghost-door")) == 0
+}

@@ -16,6 +16,9 @@ pub view Installer() {
 
   live hint = if game.hint is some(:try_this(door)) { some(door) } else { none }
 
+  // If the posts went away in the middle of a drag, nothing heard it end.
+  task forget_old_drag { dragging.cancel() }
+
   <PlanBoard plan={game.plan} night={game.tonight} ghost={ghost(@hovered)} hint={@hint}/>
   <div role="group" aria-label="Posts" on.pointerleave={@hovered = none}>
     for post in game.plan.lobby.posts() key (post.x, post.y) {
