@@ -1,5 +1,5 @@
 import test_tabs { css, open_tab }
-import ./helpers { post, win_by_hints }
+import ./helpers { label_at, post, win_by_hints }
 
 with test_tabs
 
@@ -28,4 +28,14 @@ test "a hint doesn't spoil doors that already work" {
   expect tab.is_visible("These doors will do nicely. Let them in!")
   tab.click(post(5, 3))
   expect not tab.is_visible("These doors will do nicely. Let them in!")
+}
+
+test "following a hint moves the door that's wrong, and not a newer one that's right" {
+  tab = open_tab("/?floor=3")
+  tab.click(post(2, 2))
+  for _ in 0..4 { tab.click(post(6, 3)) }
+  tab.click("Hint")
+  tab.click(post(5, 6))
+  expect label_at(tab, 2, 2) == "Post 2, 2"
+  expect label_at(tab, 6, 3) == "Post 6, 3: elbow 2, pointing south and west"
 }

@@ -70,10 +70,22 @@ pub fn press(post: Post) {
   chosen = @shape
   if @plan.door_at(post) is some(index) {
     change(it => it.rotate(index))
+  } else if stray_for_hint(post) is some(index) {
+    change(it => it.move(index, post))
   } else {
     change(it => it.put(post, chosen))
     if @plan.spare(chosen) == 0 { @shape = first_spare(@plan) else chosen }
   }
+}
+
+// When a hint needs a door to be brought over, it mustn't be one that's already in its place.
+fn stray_for_hint(post: Post) -> Size? {
+  some(:try_this(wanted)) = @hint else return none
+  if wanted.post != post or wanted.shape != @shape or @plan.spare(@shape) > 0 { return none }
+  solution = @here.solution()
+  @plan.doors.find_where(door => {
+    door.shape == wanted.shape and not solution.any(right => right.post == door.post)
+  })
 }
 
 // The door that a click on this empty post would put there, or none if that would be refused.
