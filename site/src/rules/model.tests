@@ -1,7 +1,7 @@
 // Plays generated plans a second way, sharing only the lobby with the rules, and compares them.
 // Everything here is a point that's measured in half cells, so cells' centers are odd and posts are
 // even, and a door is just the points along its wings.
-import ./blame
+import ./blame { Detour, Effect, Instant }
 import ./door { Door, Post }
 import ./floors
 import ./grid { Cell, Heading }
@@ -16,7 +16,14 @@ type Row = Int where 1 <= it <= 8
 type Point = (Int, Int)
 
 data Walker { at: Point, step: Point, room: Size? = none }
-data Turnstile { post: Point, spokes: List<Point>, last_turn: blame.Instant? = none }
+
+// `former_spokes` are where the spokes were before the last turn.
+data Turnstile {
+  post: Point,
+  spokes: List<Point>,
+  former_spokes: List<Point> = [],
+  last_turn: Instant? = none,
+}
 
 fn plus(a: Point, b: Point) -> Point { (a.0 + b.0, a.1 + b.1) }
 fn rotated(point: Point, sign: Int) -> Point { (-sign * point.1, sign * point.0) }
@@ -40,32 +47,63 @@ fn is_taken(walkers: [Walker], point: Point) -> Bool {
   walkers.any(walker => walker.room is none and walker.at == point)
 }
 
-// Turns the door if it can, for a guest whose step crosses this spoke.
-fn push(hall: Lobby, edit door: Turnstile, spoke: Point, pusher: Walker, all: [Walker]) -> Bool {
-  sign = if spoke.0 * pusher.step.1 - spoke.1 * pusher.step.0 > 0 { 1 } else { -1 }
-  for start in door.spokes {
-    for end in door.spokes.filter(other => other.0 * start.0 + other.1 * start.1 > 0) {
-      swept = plus(door.post, plus(start, rotated(end, sign)))
-      if not is_open(hall, swept) or (swept != pusher.at and is_taken(all, swept)) { return false }
-    }
+// The point that a walker's next step crosses, measured from the door's post.
+fn Turnstile.crossing(self, walker: Walker) -> Point {
+  (walker.at.0 + walker.step.0 - @post.0, walker.at.1 + walker.step.1 - @post.1)
+}
+
+fn Turnstile.sign(self, pusher: Walker) -> Int {
+  spoke = @crossing(pusher)
+  if spoke.0 * pusher.step.1 - spoke.1 * pusher.step.0 > 0 { 1 } else { -1 }
+}
+
+fn Turnstile.swept(self, spokes: [Point], pusher: Walker) -> List<Point> {
+  spokes.flat_map(start => {
+    spokes
+      .filter(end => end.0 * start.0 + end.1 * start.1 > 0)
+      .map(end => plus(@post, plus(start, rotated(end, @sign(pusher)))))
+  })
+}
+
+// Turns the door if it can, for a guest whose step crosses one of its spokes.
+fn Turnstile.push(edit self, hall: Lobby, pusher: Walker, all: [Walker]) -> Bool {
+  for point in @swept(@spokes, pusher) {
+    if not is_open(hall, point) or (point != pusher.at and is_taken(all, point)) { return false }
   }
 
-  door.spokes = door.spokes.map(each_spoke => rotated(each_spoke, sign))
+  sign = @sign(pusher)
+  @former_spokes = @spokes
+  @spokes = @spokes.map(spoke => rotated(spoke, sign))
   true
+}
+
+fn Turnstile.used_to_jam(self, hall: Lobby, walker: Walker) -> Bool {
+  @former_spokes.has(@crossing(walker))
+    and @swept(@former_spokes, walker).any(point => not is_open(hall, point))
+}
+
+// A guest's detours so far, and the one that would be blamed if the night ended now.
+data Diary { detours: List<Detour> = [], blamed: Detour? = none, has_culprit: Bool = false }
+
+fn Diary.add(edit self, who: Size, detour: Detour) {
+  @detours.push(detour)
+  is_by_another = (detour.last_turn?.guest else who) != who
+  if is_by_another or not @has_culprit { @blamed = detour }
+  if is_by_another { @has_culprit = true }
 }
 
 data Model {
   hall: Lobby,
   doors: List<Turnstile>,
+  diaries: List<Diary>,
   walkers: List<Walker> = [],
   last_arrival: Int = -9,
-  refusals: List<(blame.Instant, Size, blame.Instant?)> = [],
 }
 
 fn Model.play(edit self, beat: Size) {
   var pushed = Set<Size>()
   for who in 0..@walkers.size {
-    if @walkers[who].room is none { @move(blame.Instant { beat, guest: who }, edit pushed) }
+    if @walkers[who].room is none { @move(Instant { beat, guest: who }, edit pushed) }
   }
 
   mat = (3, 2 * @hall.entrance_row + 1)
@@ -77,17 +115,32 @@ fn Model.play(edit self, beat: Size) {
   }
 }
 
-fn Model.move(edit self, now: blame.Instant, edit pushed: Set<Size>) {
+fn Model.move(edit self, now: Instant, edit pushed: Set<Size>) {
   walker = copy @walkers[now.guest]
-  middle = plus(walker.at, walker.step)
-  ahead = plus(middle, walker.step)
+  ahead = plus(walker.at, plus(walker.step, walker.step))
+  freed = @doors.find_where(door => door.used_to_jam(@hall, walker))
+  turns = @doors.map(door => door.last_turn)
   var can_go = is_open(@hall, ahead) and not is_taken(@walkers, ahead)
+  var met: Size? = none
   for index, edit door in @doors {
-    spoke = (middle.0 - door.post.0, middle.1 - door.post.1)
-    if not is_open(@hall, ahead) or not door.spokes.has(spoke) { continue }
-    can_go = not pushed.has(index) and push(@hall, edit door, spoke, walker, @walkers)
+    if not is_open(@hall, ahead) or not door.spokes.has(door.crossing(walker)) { continue }
+    can_go = not pushed.has(index) and door.push(@hall, walker, @walkers)
     pushed.add(index)
-    if can_go { door.last_turn = now } else { @refusals.push((now, index, door.last_turn)) }
+    met = index
+    if can_go { door.last_turn = now }
+  }
+
+  (cause, effect) = if can_go { (freed, Effect.lets_by) } else { (met, Effect.turns_aside) }
+  if cause is some(door) {
+    detour = Detour {
+      beat: now.beat,
+      cell: cell_of(walker.at),
+      door,
+      effect,
+      last_turn: turns[door],
+    }
+
+    @diaries[now.guest].add(now.guest, detour)
   }
 
   @walkers[now.guest] = Walker {
@@ -107,6 +160,34 @@ fn Model.guests(self) -> List<Guest> {
   })
 }
 
+fn expect_model_agrees(hall: Lobby, doors: [Door]) {
+  played = night.run(hall, doors)
+  diaries = List.filled(hall.rooms.size, Diary {})
+  var model = Model { hall, doors: doors.map(turnstile), diaries }
+  for beat in 1..=played.length() {
+    model.play(beat)
+    expect model.guests() == played.scenes[beat].guests
+    for index, door in model.doors {
+      expect door.spokes.sorted() == turnstile(played.scenes[beat].doors[index]).spokes.sorted()
+      expect door.last_turn?.guest == blame.last_to_turn(played, index, beat)
+    }
+  }
+
+  for who, diary in model.diaries {
+    detours = blame.detours(hall, played, who)
+    expect detours == diary.detours
+    expect blame.misleading(detours, who) == diary.blamed
+  }
+
+  // A loop that's declared really does go round again.
+  if played.ending is :endless(from) {
+    for beat in from + 1..=played.length() {
+      model.play(beat - from + played.length())
+      expect model.guests() == played.scenes[beat].guests
+    }
+  }
+}
+
 // The generated doors go in beside some of the solution's, which makes sure that guests meet doors.
 test "nights and their blame match the model" (
   index: FloorIndex,
@@ -117,30 +198,10 @@ test "nights and their blame match the model" (
   wanted = floor.solution[..Int(kept) % floor.solution.size]
     + extra.map(((x, y, shape, facing)) => Door { post: Post { x, y }, shape, facing })
   doors = Plan(floor.lobby, wanted.map(door => door.shape), doors: wanted).doors
-  played = night.run(floor.lobby, doors)
+  expect_model_agrees(floor.lobby, doors)
+}
 
-  var model = Model { hall: floor.lobby, doors: doors.map(turnstile) }
-  for beat in 1..=played.length() {
-    model.play(beat)
-    expect model.guests() == played.scenes[beat].guests
-    expect model.doors.map(door => door.spokes.sorted())
-      == played.scenes[beat].doors.map(door => turnstile(door).spokes.sorted())
-  }
-
-  for who in 0..floor.lobby.rooms.size {
-    expect blame.detours(floor.lobby, played, who)
-        .filter(detour => detour.effect == :turns_aside)
-        .map(
-          detour => (blame.Instant { beat: detour.beat, guest: who }, detour.door, detour.last_turn)
-        )
-      == model.refusals.filter(refusal => refusal.0.guest == who)
-  }
-
-  // A loop that's declared really does go round again.
-  if played.ending is :endless(from) {
-    for beat in from + 1..=played.length() {
-      model.play(beat - from + played.length())
-      expect model.guests() == played.scenes[beat].guests
-    }
-  }
+test "so does each floor's whole solution" {
+  floor = floors.all[each(0..floors.all.size)]
+  expect_model_agrees(floor.lobby, floor.solution)
 }
