@@ -1,14 +1,17 @@
-// Plays generated plans a second way, sharing only the lobby with the rules, and compares them.
-// Everything here is a point that's measured in half cells, so cells' centers are odd and posts are
-// even, and a door is just the points along its wings.
+// Plays generated plans a second way, sharing only the lobby's layout with the rules, and compares
+// them. Everything here is a point that's measured in half cells, so cells' centers are odd and
+// posts are even, and a door is just the points along its wings.
+import random
+import ./beat { Move }
 import ./blame { Detour, Effect, Instant }
-import ./door { Door, Post }
+import ./door { Door, Post, Shape }
 import ./floors
 import ./grid { Cell, Heading }
 import ./lobby { Lobby }
-import ./night
+import ./night { Ending }
 import ./plan { Plan }
 import ./scene { Guest }
+import ./workshop
 
 type FloorIndex = Int where 0 <= it < 12
 type Column = Int where 1 <= it <= 10
@@ -41,7 +44,11 @@ fn turnstile(door: Door) -> Turnstile {
   Turnstile { post: (2 * door.post.x, 2 * door.post.y), spokes }
 }
 
-fn is_open(hall: Lobby, point: Point) -> Bool { hall.tile(cell_of(point)) == :floor }
+fn is_open(hall: Lobby, point: Point) -> Bool {
+  2 < point.0 < 2 * hall.width + 2
+    and 2 < point.1 < 2 * hall.height + 2
+    and not hall.palms.has(cell_of(point))
+}
 
 fn is_taken(walkers: [Walker], point: Point) -> Bool {
   walkers.any(walker => walker.room is none and walker.at == point)
@@ -98,6 +105,24 @@ data Model {
   diaries: List<Diary>,
   walkers: List<Walker> = [],
   last_arrival: Int = -9,
+  first_seen: Map<Snapshot, Size> = Map(),
+}
+
+// The beats since the last arrival stop mattering at three.
+data Snapshot { walkers: List<Walker>, spokes: List<List<Point>>, since_arrival: Int }
+
+// How the night has ended by this beat, if it has.
+fn Model.ending(edit self, beat: Size) -> Ending? {
+  if @walkers.count(walker => walker.room is not none) == @hall.rooms.size { return :settled }
+  now = Snapshot {
+    walkers: @walkers,
+    spokes: @doors.map(door => door.spokes),
+    since_arrival: min(beat - @last_arrival, 3),
+  }
+
+  if @first_seen.get(now) is some(earlier) { return :endless(earlier) }
+  @first_seen[now] = beat
+  if beat == 1000 { :undecided } else { none }
 }
 
 fn Model.play(edit self, beat: Size) {
@@ -165,6 +190,7 @@ fn expect_model_agrees(hall: Lobby, doors: [Door]) {
   diaries = List.filled(hall.rooms.size, Diary {})
   var model = Model { hall, doors: doors.map(turnstile), diaries }
   for beat in 1..=played.length() {
+    expect model.ending(beat - 1) is none
     model.play(beat)
     expect model.guests() == played.scenes[beat].guests
     for index, door in model.doors {
@@ -173,6 +199,7 @@ fn expect_model_agrees(hall: Lobby, doors: [Door]) {
     }
   }
 
+  expect model.ending(played.length()) == some(played.ending)
   for who, diary in model.diaries {
     detours = blame.detours(hall, played, who)
     expect detours == diary.detours
@@ -192,7 +219,7 @@ fn expect_model_agrees(hall: Lobby, doors: [Door]) {
 test "nights and their blame match the model" (
   index: FloorIndex,
   kept: u8,
-  extra: List<(Column, Row, door.Shape, Heading)>,
+  extra: List<(Column, Row, Shape, Heading)>,
 ) {
   floor = floors.all[index]
   wanted = floor.solution[..Int(kept) % floor.solution.size]
@@ -204,4 +231,83 @@ test "nights and their blame match the model" (
 test "so does each floor's whole solution" {
   floor = floors.all[each(0..floors.all.size)]
   expect_model_agrees(floor.lobby, floor.solution)
+}
+
+// A lobby that's built by the workshop's own clicks, with palms and doors that range from none to
+// a crush. Generated lists of clicks are too short for guests to get in each other's way.
+fn workshop_plan(seed: u64) -> Plan {
+  var rng = random.new(seed)
+  var hall = copy workshop.first_lobby
+  (palm_chance, room_chance) = (0.4 * rng.float() * rng.float(), 0.3 * rng.float())
+  var cells = hall.cells()
+  rng.shuffle(edit cells)
+  for cell in cells {
+    chance = match hall.tile(cell) {
+      :floor => palm_chance
+      :wall => room_chance
+      else => 0.8
+    }
+
+    if rng.chance(chance) {
+      hall = workshop.toggled(hall, cell) catch _ { continue }
+    }
+  }
+
+  var wanted = List<Door>()
+  for _ in 0..rng.below(40) {
+    post = Post { x: 1 + rng.below(hall.width + 1), y: 1 + rng.below(hall.height + 1) }
+    wanted.push(Door { post, shape: Shape.all[rng.below(4)], facing: Heading.all[rng.below(4)] })
+  }
+
+  Plan(hall, workshop.stock, doors: wanted)
+}
+
+test "so do the workshop's nights" (seed: u64) {
+  plan = workshop_plan(seed)
+  expect_model_agrees(plan.lobby, plan.doors)
+}
+
+// Without this, the comparison could go on passing on nights in which little happens.
+test "the workshop's nights reach every rule" {
+  set_time_limit(120s)
+  var moves = List<Move>(), endings = List<Ending>(), blamed = List<Detour>()
+  for seed in 0..200 {
+    plan = workshop_plan(u64(seed))
+    expect_model_agrees(plan.lobby, plan.doors)
+    played = night.run(plan.lobby, plan.doors)
+    moves.extend(played.moves.flat_map(row => row))
+    endings.push(played.ending)
+    for who in 0..plan.lobby.rooms.size {
+      if blame.misleading(blame.detours(plan.lobby, played, who), who) is some(detour) {
+        blamed.push(detour)
+      }
+    }
+  }
+
+  expect moves.any(move => move is :bump(:guest(_)))
+  expect moves.any(move => move is :push(push) and push.outcome is :jammed(_, :guest(_)))
+  expect moves.any(move => move is :push(push) and push.outcome is :lost_to(_))
+  expect endings.has(:settled) and endings.has(:undecided)
+  expect endings.any(ending => ending is :endless(_))
+  expect blamed.any(detour => detour.effect == :lets_by)
+  expect blamed.any(detour => detour.last_turn is none)
+}
+
+test "a guest who's shut in on the mat keeps the rest on the coach, which is a loop" {
+  hall = workshop.read_lobby("k4d8b3c4b5") else panic("the code is sound")
+  expect_model_agrees(hall, [])
+
+  // Ada faces east again every four beats, but the countdown runs out only at beat 4.
+  played = night.run(hall, [])
+  expect played.ending == :endless(4) and played.length() == 8
+  expect played.last_scene().guests == [:walking(hall.mat(), :north), :on_coach]
+}
+
+test "a guest who's turned round on the mat holds up the next only until it's free" {
+  // Ada turns south, west and north, and leaves at beat 5, when Ben comes in and does the same.
+  hall = workshop.read_lobby("b0d8k4c4b5") else panic("the code is sound")
+  expect_model_agrees(hall, [])
+  played = night.run(hall, [])
+  expect [0, 1, 2].map(who => played.moves.find_where(row => row[who] == :come_in))
+    == [some(0), some(4), some(8)]
 }
