@@ -34,6 +34,17 @@ fn Post.distance(self, cell: Cell, toward: Heading) -> Int {
 }
 
 pub fn Door.has_wing(self, side: Heading) -> Bool {
+  // Every door has a wing ahead. A bar's other wing is behind, an elbow's is to the right, and a
+  // tee's others are to both sides.
+  spec ahead = side.dx * @facing.dx + side.dy * @facing.dy
+  spec rightward = side.dy * @facing.dx - side.dx * @facing.dy
+  claim result == match @shape {
+    :gate => ahead == 1
+    :bar => rightward == 0
+    :elbow => ahead == 1 or rightward == 1
+    :tee => ahead != -1
+  }
+
   side == @facing or match @shape {
     :gate => false
     :elbow => side == @facing.right()
@@ -69,9 +80,22 @@ pub spec fn Door.lies_across(self, from: Cell, heading: Heading) -> Bool {
     or (@has_wing(:west) and y == 0 and 0 < -x < length)
 }
 
+// A step turns a door clockwise if it passes with the post on the guest's right.
+pub spec fn Door.spin_of(self, from: Cell, heading: Heading) -> Spin {
+  is_post_on_right = match heading {
+    :north => from.x < @post.x
+    :east => from.y < @post.y
+    :south => from.x >= @post.x
+    :west => from.y >= @post.y
+  }
+
+  if is_post_on_right { :clockwise } else { :counterclockwise }
+}
+
 // The way that a step from this cell would turn the door, or none if the step meets no wing.
 pub fn Door.spin_from(self, from: Cell, heading: Heading) -> Spin? {
   claim (result is not none) == @lies_across(from, heading)
+  claim if result is some(spin) { spin == @spin_of(from, heading) }
 
   // The wing swings away from the guest, over the cell that they're stepping into.
   claim if result is some(spin) { @passes_over(from.next(heading), spin) }
@@ -98,7 +122,7 @@ spec fn Door.is_alongside(self, cell: Cell, side: Heading) -> Bool {
 
 // The square of cells that the door's circle touches.
 pub fn Door.drum(self) -> List<Cell> {
-  claim every cell: Cell { result.has(cell) == @covers(cell) }
+  claim every cell: Cell { result.has(cell) == @touches(cell) }
 
   reach = @shape.reach
   var cells = List<Cell>()
@@ -109,7 +133,16 @@ pub fn Door.drum(self) -> List<Cell> {
   cells
 }
 
+// Whether any part of the cell is inside the circle that the wings' tips go round.
+pub spec fn Door.touches(self, cell: Cell) -> Bool {
+  across = max(cell.x - @post.x, @post.x - cell.x - 1)
+  down = max(cell.y - @post.y, @post.y - cell.y - 1)
+  across < @shape.reach and down < @shape.reach
+}
+
 pub fn Door.covers(self, cell: Cell) -> Bool {
+  claim result == @touches(cell)
+
   reach = @shape.reach
   @post.x - reach <= cell.x < @post.x + reach and @post.y - reach <= cell.y < @post.y + reach
 }
@@ -123,4 +156,13 @@ pub fn Door.sweep(self, spin: Spin) -> List<Cell> {
       side => @has_wing(side) and @reaches(cell, side) and @reaches(cell, side.turned(spin))
     )
   })
+}
+
+// No two of the doors' circles reach into the same cell.
+pub spec fn stand_apart(doors: [Door]) -> Bool {
+  every later, door in doors {
+    every earlier in 0..later {
+      every cell: Cell { not (doors[earlier].touches(cell) and door.touches(cell)) }
+    }
+  }
 }

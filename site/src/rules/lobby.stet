@@ -19,6 +19,11 @@ pub fn Lobby.is_inside(self, cell: Cell) -> Bool {
   1 <= cell.x <= @width and 1 <= cell.y <= @height
 }
 
+// Whether the cell is a room or the entrance.
+pub spec fn Lobby.is_doorway(self, cell: Cell) -> Bool {
+  not @is_inside(cell) and (@rooms.has(cell) or cell == @entrance())
+}
+
 pub fn Lobby.is_floor(self, cell: Cell) -> Bool { @is_inside(cell) and not @palms.has(cell) }
 
 // A post can stand at any corner of a cell that's inside, even against the outer wall.
@@ -31,6 +36,11 @@ pub fn Lobby.posts(self) -> List<Post> {
 }
 
 pub fn Lobby.tile(self, cell: Cell) -> Tile {
+  spec is_indoors = 0 < cell.x < @width + 1 and 0 < cell.y < @height + 1
+  claim (result == :floor) == (is_indoors and not @palms.has(cell))
+  claim (result is :room(_)) == (not is_indoors and @rooms.has(cell))
+  claim if result is :room(room) { @rooms[room] == cell }
+
   if @is_floor(cell) { return :floor }
   if @is_inside(cell) { return :palm }
   if @rooms.find(cell) is some(room) { return :room(room) }

@@ -1,6 +1,6 @@
 // The doors that the player has installed in a lobby. Each change proposes a new list of doors, and
 // one check decides whether it's allowed.
-import ./door { Door, Post, Shape }
+import ./door { Door, Post, Shape, stand_apart }
 import ./grid { Cell, Heading }
 import ./lobby { Lobby }
 
@@ -25,15 +25,37 @@ pub type Plan {
   claim is_allowed(@lobby, @stock, @doors)
 
 spec fn is_allowed(lobby: Lobby, stock: [Shape], doors: [Door]) -> Bool {
-  (every door in doors { misfit(lobby, door) is none })
-    and (every later, door in doors {
-      every earlier in 0..later { are_apart(doors[earlier], door) }
+  (every door in doors { fits(lobby, door) })
+    and stand_apart(doors)
+    and (every shape: Shape {
+      doors.count(door => door.shape == shape) <= stock.count(kind => kind == shape)
     })
-    and (every shape: Shape { spare_count(stock, doors, shape) >= 0 })
+}
+
+spec fn fits(lobby: Lobby, door: Door) -> Bool {
+  lobby.has_post(door.post) and is_clear_of_doorways(lobby, door) and is_in_the_open(lobby, door)
+}
+
+pub spec fn is_clear_of_doorways(lobby: Lobby, door: Door) -> Bool {
+  every cell: Cell { not (door.touches(cell) and lobby.is_doorway(cell)) }
+}
+
+// All along each wing, there's floor on at least one side.
+spec fn is_in_the_open(lobby: Lobby, door: Door) -> Bool {
+  every cell: Cell {
+    every heading: Heading {
+      if door.lies_across(cell, heading) {
+        lobby.is_floor(cell) or lobby.is_floor(cell.next(heading))
+      }
+    }
+  }
 }
 
 // Leaves out any door that isn't allowed, since a saved list may have been edited by hand.
 pub fn Plan.new(take lobby: Lobby, take stock: List<Shape>, doors: [Door] = []) -> Plan {
+  claim result.lobby == old lobby and result.stock == old stock
+  claim if is_allowed(old lobby, old stock, doors) { result.doors == doors }
+
   var plan = Plan { lobby, stock, doors: [] }
   for door in doors {
     _ = plan.set_doors(plan.doors + [door]) catch _ { continue }
@@ -91,7 +113,8 @@ pub fn Plan.set_doors(edit self, take doors: List<Door>) {
 }
 
 pub fn Plan.set_lobby(edit self, take lobby: Lobby) {
-  claim if fails { identical(self, old self) }
+  claim succeeds == is_allowed(old lobby, old @stock, old @doors)
+  claim if fails { identical(self, old self) } else { @lobby == old lobby and @doors == old @doors }
 
   if objection(lobby, @stock, @doors) is some(refusal) { fail refusal }
   @lobby = lobby
@@ -110,6 +133,8 @@ fn objection(lobby: Lobby, stock: [Shape], doors: [Door]) -> Refusal? {
 }
 
 fn misfit(lobby: Lobby, door: Door) -> Refusal? {
+  claim (result is none) == fits(lobby, door)
+
   if not lobby.has_post(door.post) { return :outside }
   if door.drum().any(cell => lobby.tile(cell) is :room(_) | :entrance) { return :in_doorway }
   if is_buried(lobby, door) { return :buried }
@@ -118,6 +143,8 @@ fn misfit(lobby: Lobby, door: Door) -> Refusal? {
 
 // Whether some part of a wing has no floor on either side of it.
 fn is_buried(lobby: Lobby, door: Door) -> Bool {
+  claim result == not is_in_the_open(lobby, door)
+
   door.drum().any(cell => {
     not lobby.is_floor(cell) and Heading.all.any(heading => {
       door.spin_from(cell, heading) is not none and not lobby.is_floor(cell.next(heading))
@@ -138,11 +165,17 @@ fn fitted(lobby: Lobby, door: Door) -> Door {
 
 fn are_apart(a: Door, b: Door) -> Bool {
   // Doors that share no cell can't swing into each other, and no step meets wings of both.
-  claim if result {
-    every cell: Cell { not (a.covers(cell) and b.covers(cell)) }
+  claim result == every cell: Cell { not (a.touches(cell) and b.touches(cell)) }
+
+  // If they share any cell, they share this one.
+  spec between = Cell {
+    x: max(min(a.post.x, b.post.x), max(a.post.x - a.shape.reach, b.post.x - b.shape.reach)),
+    y: max(min(a.post.y, b.post.y), max(a.post.y - a.shape.reach, b.post.y - b.shape.reach)),
   }
 
-  max((a.post.x - b.post.x).abs(), (a.post.y - b.post.y).abs()) >= a.shape.reach + b.shape.reach
+  gap = max((a.post.x - b.post.x).abs(), (a.post.y - b.post.y).abs())
+  prove if gap < a.shape.reach + b.shape.reach { a.touches(between) and b.touches(between) }
+  gap >= a.shape.reach + b.shape.reach
 }
 
 fn spare_count(stock: [Shape], doors: [Door], shape: Shape) -> Int {
