@@ -1,6 +1,7 @@
 // One beat of the hotel's clock, in which each guest makes one move, in the order of their arrival.
 import ./door { Door }
 import ./grid { Cell, Heading, Spin }
+import ./laws { Situation }
 import ./lobby { Lobby }
 import ./scene { Guest, Scene }
 
@@ -35,6 +36,9 @@ pub fn Move.is_blocked(self) -> Bool {
 pub fn play(lobby: Lobby, before: Scene) -> Beat {
   claim result.moves.size == before.guests.size == result.after.guests.size
   claim result.after.doors.size == before.doors.size
+
+  // Every move is the one that the rules call for, given what that guest finds.
+  claim laws.are_lawful(lobby, before, result.moves, result.after.guests)
 
   // Each guest goes one cell straight on, or else is blocked and turns right on the spot.
   claim every who, move in result.moves {
@@ -71,6 +75,8 @@ pub fn play(lobby: Lobby, before: Scene) -> Beat {
   var moves = List<Move>()
   for who in 0..before.guests.size {
     invariant moves.size == who and after.guests.size == before.guests.size
+    invariant laws.are_lawful(lobby, before, moves, after.guests)
+    invariant laws.situation(lobby, before, moves, after.guests, who).matches(after)
     invariant every done, made in moves { follows(before.guests[done], made, after.guests[done]) }
     invariant every index, door in before.doors {
       if every made in moves { not made.pushes(index) } { after.doors[index] == door }
@@ -84,6 +90,10 @@ pub fn play(lobby: Lobby, before: Scene) -> Beat {
     }
 
     prove had_room(lobby, before, midway.guests, who, move)
+    prove if before.guests[who] is :walking(from, heading) {
+      laws.situation(lobby, before, moves, midway.guests, who).calls_for(from, heading, move)
+    }
+
     moves.push(move)
   }
 
@@ -141,6 +151,12 @@ fn choose(lobby: Lobby, scene: Scene, from: Cell, heading: Heading, earlier: [Mo
   spec to = from.next(heading)
   spec meets_wing = any door in scene.doors { door.lies_across(from, heading) }
 
+  claim every found: Situation {
+    if found.lobby == lobby and found.moves == earlier and found.matches(scene) {
+      found.calls_for(from, heading, result)
+    }
+  }
+
   // A guest walks on whenever nothing is in the way, and never through a wing.
   claim (result == :walk) == (lobby.is_floor(to) and scene.is_vacant(to) and not meets_wing)
   claim (result is :push(_)) == (lobby.is_floor(to) and meets_wing)
@@ -179,6 +195,13 @@ fn choose(lobby: Lobby, scene: Scene, from: Cell, heading: Heading, earlier: [Mo
 // The pusher's own cell doesn't count, since they leave it as the door turns.
 fn try_sweep(lobby: Lobby, scene: Scene, door: Door, spin: Spin, pusher: Cell) -> Outcome {
   claim (result == :turned) == is_sweep_clear(lobby, scene, door, spin, pusher)
+  claim match result {
+    :turned => true
+    :jammed(cell, :wall) => door.passes_over(cell, spin) and not lobby.is_floor(cell)
+    :jammed(cell, :guest(other)) =>
+      door.passes_over(cell, spin) and cell != pusher and scene.guests[other].cell() == some(cell)
+    :lost_to(_) => false
+  }
 
   sweep = door.sweep(spin)
   for done, cell in sweep {

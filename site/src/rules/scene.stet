@@ -25,6 +25,7 @@ pub spec fn Scene.is_vacant(self, cell: Cell) -> Bool {
 
 pub fn Scene.guest_at(self, cell: Cell) -> Size? {
   claim (result is none) == @is_vacant(cell)
+  claim if result is some(who) { @guests[who].cell() == some(cell) }
 
   @guests.find_where(guest => guest.cell() == some(cell))
 }

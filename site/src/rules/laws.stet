@@ -1,0 +1,108 @@
+// What every move has to be, as the README's first three rules say. Nothing here runs: `play` is
+// proved to obey it.
+import ./beat { Move, Push }
+import ./door { Door }
+import ./grid { Cell, Heading }
+import ./lobby { Lobby }
+import ./scene { Guest, Scene }
+
+// Guests move one after another. So each finds the scene as it was `before` the beat, except that
+// the earlier arrivals have made their `moves`, and are where `moved` says.
+pub spec data Situation { lobby: Lobby, before: Scene, moves: [Move], moved: [Guest] }
+
+pub spec fn situation(
+  lobby: Lobby,
+  before: Scene,
+  moves: [Move],
+  after: [Guest],
+  who: Int,
+) -> Situation {
+  require 0 <= who <= moves.size and who <= after.size
+
+  Situation { lobby, before, moves: moves[..who], moved: after[..who] }
+}
+
+pub spec fn are_lawful(lobby: Lobby, before: Scene, moves: [Move], after: [Guest]) -> Bool {
+  moves.size <= before.guests.size == after.size and every who, move in moves {
+    if before.guests[who] is :walking(from, heading) {
+      situation(lobby, before, moves, after, who).calls_for(from, heading, move)
+    }
+  }
+}
+
+// No two of these cases can hold at once, so a guest makes a move whenever its condition holds.
+pub spec fn Situation.calls_for(self, from: Cell, heading: Heading, move: Move) -> Bool {
+  to = from.next(heading)
+  is_open = @lobby.is_floor(to)
+    and every index in 0..@before.doors.size { not @door(index).lies_across(from, heading) }
+
+  match move {
+    :walk => is_open and @is_vacant(to)
+    :bump(:guest(other)) => is_open and @is_at(other, to)
+    :bump(:wall) => not @lobby.is_floor(to) and @lobby.tile(to) is not :room(_)
+    :check_in(room) => @lobby.tile(to) == :room(room)
+    :push(push) => @lobby.is_floor(to) and @calls_for_push(from, heading, push)
+    :stay | :come_in => false
+  }
+}
+
+spec fn Situation.calls_for_push(self, from: Cell, heading: Heading, push: Push) -> Bool {
+  if push.door >= @before.doors.size { return false }
+  door = @door(push.door)
+  if not door.lies_across(from, heading) or push.spin != door.spin_of(from, heading) {
+    return false
+  }
+
+  is_first = every move in @moves { not move.pushes(push.door) }
+  match push.outcome {
+    :turned => is_first and every cell: Cell {
+      if door.passes_over(cell, push.spin) {
+        @lobby.is_floor(cell) and (cell == from or @is_vacant(cell))
+      }
+    }
+    :jammed(cell, :wall) =>
+      is_first and door.passes_over(cell, push.spin) and not @lobby.is_floor(cell)
+    :jammed(cell, :guest(other)) =>
+      is_first and door.passes_over(cell, push.spin) and cell != from and @is_at(other, cell)
+    :lost_to(rival) => rival < @moves.size
+      and @moves[rival].pushes(push.door)
+      and every move in @moves[..rival] { not move.pushes(push.door) }
+  }
+}
+
+pub spec fn Situation.door(self, index: Size) -> Door {
+  require index < @before.doors.size
+
+  door = @before.doors[index]
+  if any move in @moves { move.turn_of(index) == some(:clockwise) } {
+    return door.turned(:clockwise)
+  }
+
+  if any move in @moves { move.turn_of(index) == some(:counterclockwise) } {
+    return door.turned(:counterclockwise)
+  }
+
+  door
+}
+
+spec fn Situation.guest(self, who: Size) -> Guest {
+  require who < @before.guests.size
+
+  if who < @moved.size { @moved[who] } else { @before.guests[who] }
+}
+
+spec fn Situation.is_at(self, who: Size, cell: Cell) -> Bool {
+  who < @before.guests.size and @guest(who).cell() == some(cell)
+}
+
+spec fn Situation.is_vacant(self, cell: Cell) -> Bool {
+  every who in 0..@before.guests.size { not @is_at(who, cell) }
+}
+
+// Whether the scene has every guest and door just as they are in this situation.
+pub spec fn Situation.matches(self, scene: Scene) -> Bool {
+  scene.guests.size == @before.guests.size
+    and scene.doors.size == @before.doors.size
+    and (every who, guest in scene.guests { guest == @guest(who) })
+    and (every index, door in scene.doors { door == @door(index) })
+}
