@@ -40,9 +40,12 @@ pub fn play(lobby: Lobby, before: Scene) -> Beat {
   // Every move is the one that the rules call for, given what that guest finds.
   claim laws.are_lawful(lobby, before, result.moves, result.after.guests)
 
+  // The countdown starts again at three whenever somebody comes in.
+  claim result.after.pause == if result.moves.has(:come_in) { 3 } else { max(before.pause - 1, 0) }
+
   // Each guest goes one cell straight on, or else is blocked and turns right on the spot.
   claim every who, move in result.moves {
-    follows(before.guests[who], move, result.after.guests[who])
+    follows(lobby, before.guests[who], move, result.after.guests[who])
   }
 
   // A door ends the beat exactly one quarter round if somebody turned it, and otherwise as it was.
@@ -77,7 +80,11 @@ pub fn play(lobby: Lobby, before: Scene) -> Beat {
     invariant moves.size == who and after.guests.size == before.guests.size
     invariant laws.are_lawful(lobby, before, moves, after.guests)
     invariant laws.situation(lobby, before, moves, after.guests, who).matches(after)
-    invariant every done, made in moves { follows(before.guests[done], made, after.guests[done]) }
+    invariant after.pause == if moves.has(:come_in) { 3 } else { max(before.pause - 1, 0) }
+    invariant every done, made in moves {
+      follows(lobby, before.guests[done], made, after.guests[done])
+    }
+
     invariant every index, door in before.doors {
       if every made in moves { not made.pushes(index) } { after.doors[index] == door }
     }
@@ -104,7 +111,7 @@ pub fn play(lobby: Lobby, before: Scene) -> Beat {
 fn take_turn(lobby: Lobby, edit scene: Scene, who: Size, earlier: [Move]) -> Move {
   require who < scene.guests.size
   claim scene.guests.size == (old scene).guests.size and scene.doors.size == (old scene).doors.size
-  claim follows((old scene).guests[who], result, scene.guests[who])
+  claim follows(lobby, (old scene).guests[who], result, scene.guests[who])
   claim every other, guest in (old scene).guests { other == who or scene.guests[other] == guest }
   claim every index, door in (old scene).doors {
     scene.doors[index] == if result.turn_of(index) is some(spin) { door.turned(spin) } else { door }
@@ -112,6 +119,14 @@ fn take_turn(lobby: Lobby, edit scene: Scene, who: Size, earlier: [Move]) -> Mov
 
   claim if (old scene).guests[who] is :walking(cell, heading) {
     result == choose(lobby, old scene, cell, heading, earlier)
+  }
+
+  claim scene.pause == if result == :come_in { arrival_gap } else { (old scene).pause }
+  claim if (old scene).guests[who] == :on_coach {
+    (result == :come_in)
+      == ((who == 0 or (old scene).guests[who - 1] != :on_coach)
+        and (old scene).pause <= 0
+        and (old scene).is_vacant(lobby.mat()))
   }
 
   // A door turns only if its sweep is clear at that moment, and nobody has pushed it this beat.
@@ -227,10 +242,10 @@ fn walker_after(from: Cell, heading: Heading, move: Move) -> Guest {
   }
 }
 
-spec fn follows(before: Guest, move: Move, after: Guest) -> Bool {
+spec fn follows(lobby: Lobby, before: Guest, move: Move, after: Guest) -> Bool {
   match before {
     :on_coach => if move == :come_in {
-      after is :walking(_, :east)
+      after == :walking(lobby.mat(), :east)
     } else {
       move == :stay and after == before
     }

@@ -24,10 +24,23 @@ pub spec fn situation(
 
 pub spec fn are_lawful(lobby: Lobby, before: Scene, moves: [Move], after: [Guest]) -> Bool {
   moves.size <= before.guests.size == after.size and every who, move in moves {
-    if before.guests[who] is :walking(from, heading) {
-      situation(lobby, before, moves, after, who).calls_for(from, heading, move)
+    found = situation(lobby, before, moves, after, who)
+    match before.guests[who] {
+      :walking(from, heading) => found.calls_for(from, heading, move)
+      :on_coach => (move == :come_in) == found.lets_in(who)
+      :in_room(_) => move == :stay
     }
   }
+}
+
+// The head of the line comes in when the countdown runs out, if the mat is free.
+pub spec fn Situation.lets_in(self, who: Size) -> Bool {
+  require who < @before.guests.size
+
+  (who == 0 or @before.guests[who - 1] != :on_coach)
+    and @before.pause <= 1
+    and not @moves.has(:come_in)
+    and @is_vacant(@lobby.mat())
 }
 
 // No two of these cases can hold at once, so a guest makes a move whenever its condition holds.

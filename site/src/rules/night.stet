@@ -3,7 +3,7 @@
 import ./beat { Beat, Move }
 import ./door { Door }
 import ./lobby { Lobby }
-import ./scene { Scene }
+import ./scene { Guest, Scene }
 
 // Guests who circle separately can take very long to line up again, so the search has to stop.
 pub const max_beats = 1000
@@ -23,6 +23,7 @@ pub fn run(lobby: Lobby, doors: [Door], limit: Size = max_beats) -> Night {
   claim seen.size == last + 1 and last <= limit
   claim seen[0] == scene.opening(lobby.rooms.size, doors)
   claim is_played_out(lobby, seen, result.moves)
+  claim is_single_file(lobby, seen, result.moves)
 
   // A loop is declared when the complete state repeats an earlier one, and only then.
   claim match result.ending {
@@ -45,6 +46,10 @@ pub fn run(lobby: Lobby, doors: [Door], limit: Size = max_beats) -> Night {
   var scenes: List<Scene> = [scene.opening(lobby.rooms.size, doors)]
   var moves = List<List<Move>>()
   loop {
+    invariant scenes.size == moves.size + 1
+    invariant is_in_line(scenes[moves.size], moves)
+    invariant is_single_file(lobby, scenes, moves)
+
     now = scenes[moves.size]
     if now.is_settled() { return Night { scenes, moves, ending: :settled } }
     if scenes[..moves.size].find(now) is some(from) {
@@ -53,6 +58,7 @@ pub fn run(lobby: Lobby, doors: [Door], limit: Size = max_beats) -> Night {
 
     if moves.size >= limit { return Night { scenes, moves, ending: :undecided } }
     next = beat.play(lobby, now)
+    prove arrive_when_due(lobby, moves, now.guests, next.moves, next.after.guests)
     moves.push(next.moves)
     scenes.push(next.after)
   }
@@ -90,6 +96,58 @@ spec fn is_played_out(lobby: Lobby, scenes: [Scene], moves: [List<Move>]) -> Boo
   every at in 0..moves.size {
     beat.play(lobby, scenes[at]) == Beat { moves: moves[at], after: scenes[at + 1] }
   }
+}
+
+spec fn is_single_file(lobby: Lobby, scenes: [Scene], moves: [List<Move>]) -> Bool {
+  every at, row in moves {
+    arrive_when_due(lobby, moves[..at], scenes[at].guests, row, scenes[at + 1].guests)
+  }
+}
+
+// A guest leaves the coach for the mat in the first beat in which everybody ahead of them is in and
+// off the mat, and nobody came in during the two beats before. Nobody gets back on.
+spec fn arrive_when_due(
+  lobby: Lobby,
+  history: [List<Move>],
+  before: [Guest],
+  moves: [Move],
+  after: [Guest],
+) -> Bool {
+  moves.size == before.size == after.size and every who, move in moves {
+    is_due = before[who] == :on_coach
+      and (every ahead in 0..who {
+        before[ahead] != :on_coach and after[ahead].cell() != some(lobby.mat())
+      })
+      and not had_arrival(history, 1)
+      and not had_arrival(history, 2)
+    (move == :come_in) == is_due
+      and if is_due {
+        after[who] == :walking(lobby.mat(), :east)
+      } else {
+        (after[who] == :on_coach) == (before[who] == :on_coach)
+      }
+  }
+}
+
+spec fn had_arrival(history: [List<Move>], beats_ago: Int) -> Bool {
+  1 <= beats_ago <= history.size and history[history.size - beats_ago].has(:come_in)
+}
+
+// Those who are still on the coach are the end of the line, and the countdown tells how long ago
+// the last guest left it.
+spec fn is_in_line(scene: Scene, history: [List<Move>]) -> Bool {
+  (every who, guest in scene.guests {
+    if guest != :on_coach {
+      every ahead in 0..who { scene.guests[ahead] != :on_coach }
+    }
+  })
+    and if had_arrival(history, 1) {
+      scene.pause == 3
+    } else if had_arrival(history, 2) {
+      scene.pause == 2
+    } else {
+      scene.pause <= 1
+    }
 }
 
 spec fn are_all_new(scenes: [Scene]) -> Bool {
