@@ -74,6 +74,15 @@ pub fn play(lobby: Lobby, before: Scene) -> Beat {
   // The harm: nobody ever ends up in a wall, or on top of somebody else.
   claim if is_orderly(lobby, before) { is_orderly(lobby, result.after) }
 
+  // Nor does anybody walk through a wing.
+  claim if laws.are_well_placed(lobby, before.doors) {
+    laws.nobody_slips_by(lobby, before, result.moves, result.after.guests)
+  }
+
+  claim if laws.are_well_placed(lobby, before.doors) {
+    laws.are_well_placed(lobby, result.after.doors)
+  }
+
   var after = Scene { ..before, pause: max(before.pause - 1, 0) }
   var moves = List<Move>()
   for who in 0..before.guests.size {
@@ -284,7 +293,7 @@ spec fn had_room(lobby: Lobby, before: Scene, moved: [Guest], who: Int, move: Mo
   }
 }
 
-spec fn is_orderly(lobby: Lobby, scene: Scene) -> Bool {
+pub spec fn is_orderly(lobby: Lobby, scene: Scene) -> Bool {
   lobby.is_floor(lobby.mat()) and every who, guest in scene.guests {
     if guest.cell() is some(cell) {
       lobby.is_floor(cell) and every other in 0..who { scene.guests[other].cell() != some(cell) }

@@ -71,6 +71,9 @@ fn Door.reaches(self, cell: Cell, toward: Heading) -> Bool {
 // Whether a wing lies across the step from this cell. The middle of the step has to be on the wing.
 // It's measured from the post in half cells, which keeps the numbers whole.
 pub spec fn Door.lies_across(self, from: Cell, heading: Heading) -> Bool {
+  claim if result { @touches(from) }
+  claim if result and from.next(heading) returns to { @touches(to) }
+
   x = 2 * (from.x - @post.x) + 1 + heading.dx
   y = 2 * (from.y - @post.y) + 1 + heading.dy
   length = 2 * @shape.reach

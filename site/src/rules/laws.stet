@@ -1,9 +1,10 @@
 // What every move has to be, as the README's first three rules say. Nothing here runs: `play` is
 // proved to obey it.
 import ./beat { Move, Push }
-import ./door { Door }
+import ./door { Door, stand_apart }
 import ./grid { Cell, Heading }
 import ./lobby { Lobby }
+import ./plan { is_clear_of_doorways }
 import ./scene { Guest, Scene }
 
 // Guests move one after another. So each finds the scene as it was `before` the beat, except that
@@ -45,6 +46,14 @@ pub spec fn Situation.lets_in(self, who: Size) -> Bool {
 
 // No two of these cases can hold at once, so a guest makes a move whenever its condition holds.
 pub spec fn Situation.calls_for(self, from: Cell, heading: Heading, move: Move) -> Bool {
+  // A wing has its door's circle on both sides, so there's no room behind it and no second wing.
+  claim if result and are_well_placed(@lobby, @before.doors) {
+    every index in 0..@before.doors.size {
+      if @door(index).lies_across(from, heading) { move == :bump(:wall) or move.pushes(index) }
+    }
+  }
+
+  if not (from.next(heading) returns _) { return false }
   to = from.next(heading)
   is_open = @lobby.is_floor(to)
     and every index in 0..@before.doors.size { not @door(index).lies_across(from, heading) }
@@ -118,4 +127,26 @@ pub spec fn Situation.matches(self, scene: Scene) -> Bool {
     and scene.doors.size == @before.doors.size
     and (every who, guest in scene.guests { guest == @guest(who) })
     and (every index, door in scene.doors { door == @door(index) })
+}
+
+// A guest is let into a room without a look at the wings, and pushes only one door. That's safe
+// where doors stand like this, as they do in every plan.
+pub spec fn are_well_placed(lobby: Lobby, doors: [Door]) -> Bool {
+  stand_apart(doors) and every door in doors { is_clear_of_doorways(lobby, door) }
+}
+
+// Whoever gets past a wing has turned its door, even on the way in from the coach or into a room.
+pub spec fn nobody_slips_by(lobby: Lobby, before: Scene, moves: [Move], after: [Guest]) -> Bool {
+  moves.size == before.guests.size == after.size and every who, move in moves {
+    every index in 0..before.doors.size {
+      door = situation(lobby, before, moves, after, who).door(index)
+      if after[who].cell() != before.guests[who].cell() {
+        match before.guests[who] {
+          :walking(from, heading) =>
+            not door.lies_across(from, heading) or move.turn_of(index) is not none
+          else => not door.lies_across(lobby.entrance(), :east)
+        }
+      }
+    }
+  }
 }

@@ -2,6 +2,7 @@
 // be. It's worked out at once, and the page replays it.
 import ./beat { Beat, Move }
 import ./door { Door }
+import ./laws
 import ./lobby { Lobby }
 import ./scene { Guest, Scene }
 
@@ -24,6 +25,13 @@ pub fn run(lobby: Lobby, doors: [Door], limit: Size = max_beats) -> Night {
   claim seen[0] == scene.opening(lobby.rooms.size, doors)
   claim is_played_out(lobby, seen, result.moves)
   claim is_single_file(lobby, seen, result.moves)
+
+  // All night, nobody is in a wall or on top of somebody else, and nobody walks through a wing.
+  claim if lobby.is_floor(lobby.mat()) {
+    every scene in seen { beat.is_orderly(lobby, scene) }
+  }
+
+  claim if laws.are_well_placed(lobby, doors) { wings_hold(lobby, seen, result.moves) }
 
   // A loop is declared when the complete state repeats an earlier one, and only then.
   claim match result.ending {
@@ -49,6 +57,14 @@ pub fn run(lobby: Lobby, doors: [Door], limit: Size = max_beats) -> Night {
     invariant scenes.size == moves.size + 1
     invariant is_in_line(scenes[moves.size], moves)
     invariant is_single_file(lobby, scenes, moves)
+
+    invariant if lobby.is_floor(lobby.mat()) {
+      every scene in scenes { beat.is_orderly(lobby, scene) }
+    }
+
+    invariant if laws.are_well_placed(lobby, doors) {
+      laws.are_well_placed(lobby, scenes[moves.size].doors) and wings_hold(lobby, scenes, moves)
+    }
 
     now = scenes[moves.size]
     if now.is_settled() { return Night { scenes, moves, ending: :settled } }
@@ -95,6 +111,12 @@ pub fn Night.is_astray(self, who: Size) -> Bool {
 spec fn is_played_out(lobby: Lobby, scenes: [Scene], moves: [List<Move>]) -> Bool {
   every at in 0..moves.size {
     beat.play(lobby, scenes[at]) == Beat { moves: moves[at], after: scenes[at + 1] }
+  }
+}
+
+pub spec fn wings_hold(lobby: Lobby, scenes: [Scene], moves: [List<Move>]) -> Bool {
+  scenes.size == moves.size + 1 and every at, row in moves {
+    laws.nobody_slips_by(lobby, scenes[at], row, scenes[at + 1].guests)
   }
 }
 

@@ -3,6 +3,7 @@
 import ./door { Door, Post, Shape, stand_apart }
 import ./grid { Cell, Heading }
 import ./lobby { Lobby }
+import ./night { Night }
 
 pub table Refusal | message: Str {
   outside         | "A door has to stand inside the lobby."
@@ -62,6 +63,15 @@ pub fn Plan.new(take lobby: Lobby, take stock: List<Shape>, doors: [Door] = []) 
   }
 
   plan
+}
+
+pub fn Plan.play(self) -> Night {
+  claim result == night.run(@lobby, @doors)
+
+  // Whatever the player has built, no guest gets past a wing without turning its door.
+  claim night.wings_hold(@lobby, result.scenes, result.moves)
+
+  night.run(@lobby, @doors)
 }
 
 pub fn Plan.spare(self, shape: Shape) -> Int { spare_count(@stock, @doors, shape) }

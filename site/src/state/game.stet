@@ -2,7 +2,6 @@
 import extra/undo
 import ../rules/door { Door, Post, Shape }
 import ../rules/grid { Cell }
-import ../rules/night
 import ../rules/plan { Plan, Refusal }
 import ../rules/workshop
 import ./place { Place }
@@ -30,7 +29,7 @@ pub var complaint = ""
 pub type Hint = try_this(Door) | already_solved
 pub var hint: Hint? = none
 
-pub live tonight = night.run(@plan.lobby, @plan.doors)
+pub live tonight = @plan.play()
 pub live has_hints = not @here.solution().is_empty()
 pub live can_undo = @history.can_undo()
 pub live can_redo = @history.can_redo()
