@@ -42,7 +42,7 @@ test "the last door that somebody else turned gets the blame, or else the last d
   by_second = detour(8, :lets_by, Instant { beat: 6, guest: 1 })
   by_herself = detour(12, :turns_aside, Instant { beat: 9, guest: 2 })
   as_installed = detour(15, :turns_aside, none)
-  expect misleading([by_first, by_second, by_herself, as_installed], 2) == some(by_second)
-  expect misleading([by_herself, as_installed], 2) == some(as_installed)
-  expect misleading([], 2) is none
+  expect most_to_blame([by_first, by_second, by_herself, as_installed], 2) == some(by_second)
+  expect most_to_blame([by_herself, as_installed], 2) == some(as_installed)
+  expect most_to_blame([], 2) is none
 }

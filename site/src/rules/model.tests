@@ -201,9 +201,8 @@ fn expect_model_agrees(hall: Lobby, doors: [Door]) {
 
   expect model.ending(played.length()) == some(played.ending)
   for who, diary in model.diaries {
-    detours = blame.detours(hall, played, who)
-    expect detours == diary.detours
-    expect blame.misleading(detours, who) == diary.blamed
+    expect blame.detours(hall, played, who) == diary.detours
+    expect blame.misleading(hall, played, who) == diary.blamed
   }
 
   // A loop that's declared really does go round again.
@@ -278,9 +277,7 @@ test "the workshop's nights reach every rule" {
     moves.extend(played.moves.flat_map(row => row))
     endings.push(played.ending)
     for who in 0..plan.lobby.rooms.size {
-      if blame.misleading(blame.detours(plan.lobby, played, who), who) is some(detour) {
-        blamed.push(detour)
-      }
+      if blame.misleading(plan.lobby, played, who) is some(detour) { blamed.push(detour) }
     }
   }
 

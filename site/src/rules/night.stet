@@ -1,7 +1,7 @@
 // A whole night, from the coach's arrival until everyone is in a room or it's clear they never will
 // be. It's worked out at once, and the page replays it.
 import ./beat { Beat, Move }
-import ./door { Door }
+import ./door { Door, stand_apart }
 import ./laws
 import ./lobby { Lobby }
 import ./scene { Guest, Scene }
@@ -25,6 +25,7 @@ pub fn run(lobby: Lobby, doors: [Door], limit: Size = max_beats) -> Night {
   claim seen[0] == scene.opening(lobby.rooms.size, doors)
   claim is_played_out(lobby, seen, result.moves)
   claim is_single_file(lobby, seen, result.moves)
+  claim every scene in seen { are_on_same_posts(scene.doors, doors) }
 
   // All night, nobody is in a wall or on top of somebody else, and nobody walks through a wing.
   claim if lobby.is_floor(lobby.mat()) {
@@ -65,6 +66,8 @@ pub fn run(lobby: Lobby, doors: [Door], limit: Size = max_beats) -> Night {
     invariant if laws.are_well_placed(lobby, doors) {
       laws.are_well_placed(lobby, scenes[moves.size].doors) and wings_hold(lobby, scenes, moves)
     }
+
+    invariant every scene in scenes { are_on_same_posts(scene.doors, doors) }
 
     now = scenes[moves.size]
     if now.is_settled() { return Night { scenes, moves, ending: :settled } }
@@ -111,6 +114,19 @@ pub fn Night.is_astray(self, who: Size) -> Bool {
 spec fn is_played_out(lobby: Lobby, scenes: [Scene], moves: [List<Move>]) -> Bool {
   every at in 0..moves.size {
     beat.play(lobby, scenes[at]) == Beat { moves: moves[at], after: scenes[at + 1] }
+  }
+}
+
+// All night, each cell is in the circle of one door at most, and always the same one.
+pub spec fn Night.has_doors_apart(self) -> Bool {
+  first = @scenes.first() else return false
+  stand_apart(first.doors)
+    and every scene in @scenes { are_on_same_posts(scene.doors, first.doors) }
+}
+
+spec fn are_on_same_posts(doors: [Door], installed: [Door]) -> Bool {
+  doors.size == installed.size and every index, door in doors {
+    door.post == installed[index].post and door.shape == installed[index].shape
   }
 }
 

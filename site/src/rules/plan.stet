@@ -71,6 +71,9 @@ pub fn Plan.play(self) -> Night {
   // Whatever the player has built, no guest gets past a wing without turning its door.
   claim night.wings_hold(@lobby, result.scenes, result.moves)
 
+  // The claims about blame rely on this.
+  claim result.has_doors_apart()
+
   night.run(@lobby, @doors)
 }
 

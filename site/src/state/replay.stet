@@ -47,7 +47,7 @@ pub live misleading = find_misleading()
 fn find_misleading() -> Detour? {
   (shown, who) = (try @film, try @followed)
   if not @has_seen_end or not shown.night.is_astray(who) { return none }
-  blame.misleading(blame.detours(shown.lobby, shown.night, who), who)
+  blame.misleading(shown.lobby, shown.night, who)
 }
 
 pub fn start() {
