@@ -1,4 +1,5 @@
 import ./night
+import ./lobby
 import ./plan { Plan }
 
 test "every floor's solution can be installed, and wins" {
@@ -20,4 +21,10 @@ test "a solution needs every one of its doors" {
   for left_out in puzzle.solution {
     expect not night.run(puzzle.lobby, puzzle.solution.filter(door => door != left_out)).is_won()
   }
+}
+
+// The claim that nobody ends up in a wall needs a clear mat, and there are names for six guests.
+test "every floor has a clear mat, and a coachload of guests" {
+  hall = all[each(0..all.size)].lobby
+  expect hall.is_floor(hall.mat()) and 1 <= hall.rooms.size <= lobby.max_guests
 }

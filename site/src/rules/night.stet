@@ -85,6 +85,10 @@ pub fn run(lobby: Lobby, doors: [Door], limit: Size = max_beats) -> Night {
 
 // How many guests are in the rooms that they booked, in the last scene.
 pub fn Night.happy_count(self) -> Int {
+  spec guests = @last_scene().guests
+  claim result == range_list(0, guests.size)
+    .count(who => guests.get(who) is some(:in_room(room)) and room == who)
+
   var count = 0
   for who, guest in @last_scene().guests {
     if guest == :in_room(who) { count += 1 }
@@ -105,6 +109,9 @@ pub fn Night.is_won(self) -> Bool {
 
 // A guest who's still out when an undecided night is cut short may yet have got there.
 pub fn Night.is_astray(self, who: Size) -> Bool {
+  spec guest = @last_scene().guests[who]
+  claim result == (guest != :in_room(who) and (guest is :in_room(_) or @ending is :endless(_)))
+
   match @last_scene().guests[who] {
     :in_room(room) => room != who
     else => @ending is :endless(_)

@@ -1,4 +1,5 @@
 import ./door { Post }
+import ./helpers { workshop_plan }
 
 test "a code has the lobby, and just the doors that were used" {
   var solved = Plan(workshop.first_lobby, workshop.stock)
@@ -15,6 +16,19 @@ test "a code has the lobby, and just the doors that were used" {
   expect code_for(solved) == "k4d8h8e5i5e2i2-begtt"
   expect read_puzzle(code_for(solved))
     == some(Puzzle { lobby: workshop.first_lobby, stock: [:bar, :elbow, :gate, :tee, :tee] })
+}
+
+test "a friend gets the same lobby, and just the doors to build the same answer" (seed: u64) {
+  sent = workshop_plan(seed)
+  puzzle = read_puzzle(code_for(sent))
+  if sent.doors.is_empty() {
+    expect puzzle is none
+    return
+  }
+
+  Puzzle { lobby, stock } = puzzle else panic("the link doesn't read back")
+  expect lobby == sent.lobby and stock.size == sent.doors.size
+  expect Plan(lobby, stock, doors: sent.doors).doors == sent.doors
 }
 
 test "a damaged code is refused" {

@@ -32,7 +32,7 @@ pub fn toggled(lobby: Lobby, cell: Cell) -> Lobby {
   changed
 }
 
-spec fn is_playable(lobby: Lobby) -> Bool {
+pub spec fn is_playable(lobby: Lobby) -> Bool {
   1 <= lobby.rooms.size <= max_guests and lobby.is_floor(lobby.mat())
 }
 
@@ -42,6 +42,15 @@ pub fn faces_floor(lobby: Lobby, cell: Cell) -> Bool {
 
 // The lobby with each guest booked into the room that they found, if they all found different ones.
 pub fn rebooked(lobby: Lobby, night: Night) -> Lobby? {
+  spec guests = night.last_scene().guests
+  claim if result is some(booked) {
+    booked == Lobby { ..lobby, rooms: booked.rooms }
+      and booked.rooms.size == guests.size
+      and every who, guest in guests {
+        guest is :in_room(room) and booked.rooms[who] == lobby.rooms[room]
+      }
+  }
+
   var rooms = List<Cell>()
   for guest in night.last_scene().guests {
     :in_room(room) = guest else return none
