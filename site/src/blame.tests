@@ -96,3 +96,24 @@ test "guests are drawn in the rooms that they found, and a lone stranger gets no
   expect tab.attribute(css(".walker.guest-1"), "transform") == "translate(650 674) scale(0.80)"
   expect tab.texts(css(".room-badge")) == ["✓", "?"]
 }
+
+test "of several detours, the last that somebody else caused is the one that's shown" {
+  // An elbow that Ada turned sends Cleo south at beat 14. The tee lets her by at beat 19, thanks to
+  // Ben, and turns her aside at beat 22, which is her own doing.
+  doors = [(8, 2, "elbow", "south"), (5, 5, "elbow", "north"), (7, 7, "tee", "east")].map(
+    ((
+      x,
+      y,
+      shape,
+      facing,
+    )) => "\{\"post\":\{\"x\":{x},\"y\":{y}},\"shape\":\"{shape}\",\"facing\":\"{facing}\"}"
+  )
+  tab = open_tab("/?floor=11")
+  tab.store(:local, "revolving-door-hotel", `{"doors":{"floor-11":[` + doors.join(",") + "]}}")
+  tab.reload()
+  skip_through_night(tab)
+  expect blame_shown(tab) == ["At beat 19, the tee let Cleo by. Ben had turned it at beat 17."]
+  expect tab.texts(css(".accusation.guest-1")) == ["Ben turned it at beat 17"]
+  expect (tab.attribute(css(".halo"), "cx"), tab.attribute(css(".halo"), "cy"))
+    == (some("700"), some("700"))
+}

@@ -83,6 +83,19 @@ test "a lobby that needs no doors isn't offered as a puzzle" {
   expect tab.is_visible("It needs a door or two before it's a puzzle.")
 }
 
+test "a guest who's shut in on the mat makes a loop, with the rest still waiting" {
+  tab = open_tab("/?floor=workshop")
+  furnish(tab, [(1, 3), (2, 4), (1, 5)])
+  skip_through_night(tab)
+  expect tab.texts(css(".verdict h3")) == ["An endless loop"] and tab.value("Beat") == "8"
+  expect tab.texts(css(".whereabouts")) == ["Walking north", "Waiting", "Waiting"]
+  expect tab.texts(css(".blame span")) == ["No door changed Ada's way."]
+
+  tab.click(css("#follow-2"))
+  expect tab.texts(css(".blame span")) == ["No door changed Cleo's way."]
+  expect tab.count(css(".entry")) == 0
+}
+
 test "a damaged link says so, and opens a floor" {
   tab = open_tab("/?puzzle=k4d-e")
   expect tab.is_visible("That puzzle's link is damaged, so here's one of ours.")
