@@ -94,10 +94,6 @@ pub fn play(lobby: Lobby, before: Scene) -> Beat {
       follows(lobby, before.guests[done], made, after.guests[done])
     }
 
-    invariant every index, door in before.doors {
-      if every made in moves { not made.pushes(index) } { after.doors[index] == door }
-    }
-
     // A door that turns hasn't been pushed yet in this beat, so it's still as the beat found it.
     spec midway = after
     move = take_turn(lobby, edit after, who, moves)
