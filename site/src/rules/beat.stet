@@ -21,7 +21,16 @@ pub type Move = stay | come_in | walk | check_in(Size) | bump(Obstacle) | push(P
 // There's a move for each guest.
 pub data Beat { moves: List<Move>, after: Scene }
 
-pub fn Move.pushes(self, door: Size) -> Bool { self is :push(push) and push.door == door }
+pub fn Move.pushes(self, door: Size) -> Bool {
+  // A push counts even if the door doesn't turn.
+  claim every push: Push {
+    if self == :push(push) { result == (push.door == door) }
+  }
+
+  claim if result { self is :push(_) }
+
+  self is :push(push) and push.door == door
+}
 
 // The way that this move turns the door, if it does.
 pub fn Move.turn_of(self, door: Size) -> Spin? {

@@ -29,5 +29,10 @@ pub fn Heading.turned(self, spin: Spin) -> Heading {
   }
 }
 
-pub fn Heading.right(self) -> Heading { @turned(:clockwise) }
+pub fn Heading.right(self) -> Heading {
+  claim result.dx == -@dy and result.dy == @dx
+
+  @turned(:clockwise)
+}
+
 pub fn Heading.left(self) -> Heading { @turned(:counterclockwise) }

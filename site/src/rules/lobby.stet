@@ -13,7 +13,11 @@ pub data Lobby { width: Int, height: Int, entrance_row: Int, rooms: List<Cell>, 
 pub fn Lobby.entrance(self) -> Cell { Cell { x: 0, y: @entrance_row } }
 
 // The cell just inside the entrance, where each guest starts.
-pub fn Lobby.mat(self) -> Cell { Cell { x: 1, y: @entrance_row } }
+pub fn Lobby.mat(self) -> Cell {
+  claim result == @entrance().next(:east)
+
+  Cell { x: 1, y: @entrance_row }
+}
 
 pub fn Lobby.is_inside(self, cell: Cell) -> Bool {
   1 <= cell.x <= @width and 1 <= cell.y <= @height

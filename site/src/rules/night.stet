@@ -23,6 +23,7 @@ pub fn run(lobby: Lobby, doors: [Door], limit: Size = max_beats) -> Night {
   spec last = result.moves.size
   claim seen.size == last + 1 and last <= limit
   claim seen[0] == scene.opening(lobby.rooms.size, doors)
+  claim seen[0].doors == doors and every scene in seen { scene.guests.size == lobby.rooms.size }
   claim is_played_out(lobby, seen, result.moves)
   claim is_single_file(lobby, seen, result.moves)
   claim every scene in seen { are_on_same_posts(scene.doors, doors) }
@@ -41,6 +42,7 @@ pub fn run(lobby: Lobby, doors: [Door], limit: Size = max_beats) -> Night {
     :undecided => last == limit and are_all_new(seen) and not seen[last].is_settled()
   }
 
+  claim (result.ending == :settled) == every guest in seen[last].guests { guest is :in_room(_) }
   claim are_all_new(seen[..last])
 
   // The harm would be to give up on guests who'd have got to a room. But in every scene of a loop
