@@ -36,38 +36,56 @@ The first four are the brief's. The details, and the rest, were decided here.
 3. **Competing pushes go to the earlier arrival,** even if the door then jams for them. A later
    guest who meets one of its wings in that beat turns right.
 4. **An endless loop is declared only when every guest and door repeats an earlier complete state,**
-   which includes the countdown to the next arrival. After 1,000 beats with no repeat, the night is
-   called undecided, and not a loop.
+   which includes the countdown to the next arrival, and which way round a bar is. After 1,000 beats
+   with no repeat, the night is called undecided, and not a loop.
 5. Any room takes anybody who walks into it. A floor is won when every guest is in their own.
-6. Doors' circles can't overlap or reach a doorway, and no wing may be buried in a wall or between
-   palms. The one-winged gate is two squares long, because a short one could never jam.
+6. Doors' circles can't overlap, share a square or reach a doorway, and no wing may be buried in a
+   wall or between palms. The one-winged gate is two squares long, because a short one could never
+   jam.
 7. A door changes a guest's way if it turns them aside, or lets them by where, before its last turn,
    it would have jammed on a wall or a palm. The door that **misled** a guest is the last such door
    that somebody else had turned, or failing that, the last of any kind.
 
 ## What's proved, and what's only tested
 
-These are proved for every lobby and any doors, for calls that return. The claims are in
-site/src/rules.
+The claims are in site/src/rules, where laws.stet spells out what each move has to be. These are
+proved for every lobby, and for any doors that a plan allows:
 
-- In each beat, a walking guest goes one square ahead, enters the room ahead, or turns right on the
-  spot. They walk on whenever there's empty floor ahead and no wing across it, and never pass a wing
-  without pushing it.
-- After a beat, a door is exactly one quarter round if a guest turned it, and otherwise as it was.
-  A push turns it exactly when its sweep is clear and no earlier arrival has pushed it in that beat.
-- If the mat is clear floor, a beat never puts a guest in a wall or a palm, or on another guest.
-- A night is a run of those beats. It's called a loop only if its last state equals an earlier one,
-  and then each state in between leads to the next with somebody still out. It's called undecided
-  only at the limit, with no state repeated. It's won only if everyone is in their own room.
-- The search for who last turned a door finds the latest turn before the moment that it's asked
-  about. Which door gets the blame, and the moment that's passed to that search, are only tested.
-- A plan's doors never overlap or exceed the stock, and have all passed the check for doorways and
-  buried wings. That check itself is only tested.
-- A lobby that's read from a link or from storage has one to six rooms, and a clear mat.
+- **Walking.** In every beat of a night, each guest makes the move that rules 1 to 3 call for, given
+  what the earlier arrivals have just done. They walk on whenever there's empty floor ahead with no
+  wing across it, enter any room ahead, push a wing that has floor behind it, and turn right on the
+  spot if they're blocked. Whatever is recorded as being in their way really is.
+- **Turning.** A push turns the door exactly when its sweep is clear and no earlier arrival has
+  pushed it in that beat. It goes one quarter round, away from the guest. Nothing else moves a door,
+  and each shape has its one, two or three wings.
+- **Single file.** Guests come in in order, onto the mat. Each comes in three beats after the last,
+  or as soon after that as the mat is free.
+- **No harm.** Nobody gets past a wing without turning its door, even on the way in or into a room.
+  If the mat is clear floor, nobody is ever in a wall or a palm, or on another guest.
+- **The end.** A night is called a loop only if its last state equals an earlier one, and then each
+  state in between leads to the next with somebody still out. It's called undecided only at the
+  limit, with no state repeated. It's won exactly when everyone is in their own room, and a guest is
+  astray exactly when they're in somebody else's, or still out in a loop.
+- **Blame.** The door that's blamed is the one that rule 7 names, and there's none only if no door
+  changed that guest's way. The guest and beat that are named with it are its last turn before that
+  moment. If nobody is named, nobody had turned it.
+- **Plans.** A list of doors is accepted exactly when its posts are in the lobby, it keeps to rule 6
+  and it's within the stock. No plan holds any other list.
+- **Links.** A lobby that's read from a link or from storage has one to six rooms, and a clear mat.
 
-Everything else is only tested: which wings each shape has, the timing of arrivals, that each floor
-can be solved, that links read back, and all that the page says, draws and saves. Generated nights
-are compared with a second model of the rules, and page tests play every floor by its hints.
+The proofs stop here:
+
+- They're about calls that return. That nothing panics isn't proved: indexes and sums are checked as
+  the page runs.
+- They take as given a wing's length, where the entrance is, and the limit of 1,000 beats.
+- They end at the rules' answers. That the page asks about the right plan and guest is only tested,
+  and so is all that it says, draws and saves, including the words and the ring that show the blame.
+
+It's also only tested that each floor has a clear mat and can be solved, that a click or a drag
+proposes the right doors, and that links read back. A second model of the rules plays generated
+nights, in the twelve floors' lobbies and in the workshop's. It has to agree on every guest and door
+in every beat, on how the night ends, on every detour and on the blame. Page tests play every floor
+by its hints.
 
 ## The code
 
