@@ -77,7 +77,8 @@ The proofs stop here:
 
 - They're about calls that return. That nothing panics isn't proved: indexes and sums are checked as
   the page runs.
-- They take as given a wing's length, where the entrance is, and the limit of 1,000 beats.
+- They take as given a wing's length, where the entrance and the posts are, and the limit of 1,000
+  beats.
 - They end at the rules' answers. That the page asks about the right plan and guest is only tested,
   and so is all that it says, draws and saves, including the words and the ring that show the blame.
 
