@@ -68,3 +68,13 @@ test "a night that never repeats in a thousand beats is left undecided" {
   tab.click(css("#follow-1"))
   expect tab.count(css(".blame")) == 0
 }
+
+test "a loop is found though a bar has gone half way round in each lap" {
+  tab = open_tab("/?puzzle=c0d0e0f0g0h0g7h3-bb")
+  for (x, y) in [(4, 4), (8, 7)] { tab.click(post(x, y)) }
+  skip_through_night(tab)
+  expect verdict(tab) == [
+    "An endless loop",
+    "At beat 947, every guest and door is exactly as at beat 857, so those 90 beats will repeat for ever.",
+  ]
+}
