@@ -116,7 +116,7 @@ fn Model.ending(edit self, beat: Size) -> Ending? {
   if @walkers.count(walker => walker.room is not none) == @hall.rooms.size { return :settled }
   now = Snapshot {
     walkers: @walkers,
-    spokes: @doors.map(door => door.spokes),
+    spokes: @doors.map(door => door.spokes.sorted()),
     since_arrival: min(beat - @last_arrival, 3),
   }
 

@@ -2,6 +2,7 @@
 // be. It's worked out at once, and the page replays it.
 import ./beat { Beat, Move }
 import ./door { Door, stand_apart }
+import ./grid { Heading }
 import ./laws
 import ./lobby { Lobby }
 import ./scene { Guest, Scene }
@@ -199,6 +200,17 @@ spec fn is_in_line(scene: Scene, history: [List<Move>]) -> Bool {
 
 spec fn are_all_new(scenes: [Scene]) -> Bool {
   every later in 0..scenes.size {
-    every earlier in 0..later { scenes[earlier] != scenes[later] }
+    every earlier in 0..later { not are_alike(scenes[earlier], scenes[later]) }
   }
+}
+
+// Whether every guest and wing is in the same place, with the same countdown. This goes by what's
+// in the lobby, however a scene happens to record it.
+spec fn are_alike(a: Scene, b: Scene) -> Bool {
+  a.guests == b.guests
+    and a.pause == b.pause
+    and a.doors.size == b.doors.size
+    and every index, door in a.doors {
+      every side: Heading { door.has_wing(side) == b.doors[index].has_wing(side) }
+    }
 }
