@@ -36,8 +36,8 @@ The first four are the brief's. The details, and the rest, were decided here.
 3. **Competing pushes go to the earlier arrival,** even if the door then jams for them. A later
    guest who meets one of its wings in that beat turns right.
 4. **An endless loop is declared only when every guest and door repeats an earlier complete state,**
-   which includes the countdown to the next arrival, and which way round a bar is. After 1,000 beats
-   with no repeat, the night is called undecided, and not a loop.
+   which includes the countdown to the next arrival. A bar that has gone half way round is as it was.
+   After 1,000 beats with no repeat, the night is called undecided, and not a loop.
 5. Any room takes anybody who walks into it. A floor is won when every guest is in their own.
 6. Doors' circles can't overlap, share a square or reach a doorway, and no wing may be buried in a
    wall or between palms. The one-winged gate is two squares long, because a short one could never

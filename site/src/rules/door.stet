@@ -59,7 +59,16 @@ pub fn Door.turned(self, spin: Spin) -> Door {
   claim result.post == @post and result.shape == @shape
   claim every side: Heading { result.has_wing(side.turned(spin)) == @has_wing(side) }
 
-  Door { ..self, facing: @facing.turned(spin) }
+  Door { ..self, facing: if @shape == :bar { crosswise(@facing) } else { @facing.turned(spin) } }
+}
+
+// A bar has only two positions, so it goes back and forth between two facings. That way, a door
+// whose wings are back where they were is equal to what it was.
+pub table crosswise(facing: Heading) -> Heading {
+  :north => :east
+  :east  => :north
+  :south => :west
+  :west  => :south
 }
 
 fn Door.reaches(self, cell: Cell, toward: Heading) -> Bool {

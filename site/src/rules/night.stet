@@ -1,7 +1,7 @@
 // A whole night, from the coach's arrival until everyone is in a room or it's clear they never will
 // be. It's worked out at once, and the page replays it.
 import ./beat { Beat, Move }
-import ./door { Door, stand_apart }
+import ./door { Door, crosswise, stand_apart }
 import ./grid { Heading }
 import ./laws
 import ./lobby { Lobby }
@@ -71,8 +71,16 @@ pub fn run(lobby: Lobby, doors: [Door], limit: Size = max_beats) -> Night {
     }
 
     invariant every scene in scenes { are_on_same_posts(scene.doors, doors) }
+    invariant every scene in scenes { bars_keep_two_facings(scene.doors, doors) }
+    invariant are_all_new(scenes[..moves.size])
 
     now = scenes[moves.size]
+    prove every earlier in scenes {
+      if are_alike(earlier, now) { earlier == now }
+    } by {
+      alike_scenes_are_equal(earlier, now, doors)
+    }
+
     if now.is_settled() { return Night { scenes, moves, ending: :settled } }
     if scenes[..moves.size].find(now) is some(from) {
       return Night { scenes, moves, ending: :endless(from) }
@@ -137,6 +145,14 @@ pub spec fn Night.has_doors_apart(self) -> Bool {
 spec fn are_on_same_posts(doors: [Door], installed: [Door]) -> Bool {
   doors.size == installed.size and every index, door in doors {
     door.post == installed[index].post and door.shape == installed[index].shape
+  }
+}
+
+spec fn bars_keep_two_facings(doors: [Door], installed: [Door]) -> Bool {
+  doors.size == installed.size and every index, first in installed {
+    if first.shape == :bar {
+      doors[index].facing == first.facing or doors[index].facing == crosswise(first.facing)
+    }
   }
 }
 
@@ -213,4 +229,11 @@ spec fn are_alike(a: Scene, b: Scene) -> Bool {
     and every index, door in a.doors {
       every side: Heading { door.has_wing(side) == b.doors[index].has_wing(side) }
     }
+}
+
+// This is why `run` can look for a repeat with `==`.
+proof fn alike_scenes_are_equal(a: Scene, b: Scene, installed: [Door]) {
+  require are_on_same_posts(a.doors, installed) and bars_keep_two_facings(a.doors, installed)
+  require are_on_same_posts(b.doors, installed) and bars_keep_two_facings(b.doors, installed)
+  claim if are_alike(a, b) { a == b }
 }

@@ -46,6 +46,14 @@ test "a door against the wall skips the ways that would bury a wing" {
   expect plan.install(at(1, 6), :tee) fails Refusal.buried
 }
 
+test "a bar along the wall has nowhere to turn, so trying leaves nothing to undo" {
+  var plan = Plan(hall, [:bar])
+  plan.install(at(3, 1), :bar)
+  before = copy plan
+  plan.rotate(0)
+  expect plan == before
+}
+
 test "a door can move to the next post, where it would have overlapped itself" {
   var plan = empty_plan()
   plan.install(at(3, 3), :elbow)
