@@ -39,3 +39,12 @@ test "following a hint moves the door that's wrong, and not a newer one that's r
   expect label_at(tab, 2, 2) == "Post 2, 2"
   expect label_at(tab, 6, 3) == "Post 6, 3: elbow 2, pointing south and west"
 }
+
+test "following hints brings over a door that's on the post meant for another kind" {
+  // The solution has a tee here, and its two elbows elsewhere.
+  tab = open_tab("/?floor=11")
+  tab.click(post(7, 7))
+  expect label_at(tab, 7, 7) == "Post 7, 7: the elbow, pointing north and west"
+  win_by_hints(tab)
+  expect tab.texts(css(".verdict h3")) == ["Sweet dreams"]
+}
