@@ -2,6 +2,7 @@
 import extra/undo
 import ../rules/door { Door, Post, Shape }
 import ../rules/grid { Cell }
+import ../rules/hints
 import ../rules/plan { Plan, Refusal }
 import ../rules/workshop
 import ./place { Place }
@@ -69,22 +70,16 @@ pub fn press(post: Post) {
   chosen = @shape
   if @plan.door_at(post) is some(index) {
     change(it => it.rotate(index))
-  } else if stray_for_hint(post) is some(index) {
-    change(it => it.move(index, post))
+    return
+  }
+
+  if @hint is some(:try_this(wanted)) and wanted.post == post and wanted.shape == chosen {
+    change(it => hints.follow(edit it, wanted, @here.solution()))
   } else {
     change(it => it.put(post, chosen))
-    if @plan.spare(chosen) == 0 { @shape = first_spare(@plan) else chosen }
   }
-}
 
-// When a hint needs a door to be brought over, it mustn't be one that's already in its place.
-fn stray_for_hint(post: Post) -> Size? {
-  some(:try_this(wanted)) = @hint else return none
-  if wanted.post != post or wanted.shape != @shape or @plan.spare(@shape) > 0 { return none }
-  solution = @here.solution()
-  @plan.doors.find_where(door => {
-    door.shape == wanted.shape and not solution.any(right => right.post == door.post)
-  })
+  if @plan.spare(chosen) == 0 { @shape = first_spare(@plan) else chosen }
 }
 
 // The door that a click on this empty post would put there, or none if that would be refused.
@@ -125,7 +120,7 @@ pub fn ask_for_hint() {
   if not @has_hints { return }
   if @tonight.is_won() {
     @hint = :already_solved
-  } else if @here.solution().first_where(door => not @plan.has(door)) is some(door) {
+  } else if hints.next(@plan, @here.solution()) is some(door) {
     @hint = :try_this(door)
     @shape = door.shape
   }

@@ -1,0 +1,27 @@
+// Hints lead the player to a floor's own solution, one door at a time.
+import ./door { Door }
+import ./plan { Plan }
+
+pub fn next(plan: Plan, solution: [Door]) -> Door? {
+  solution.first_where(door => not plan.has(door))
+}
+
+// Stands a door of the wanted shape on the wanted post. With none to spare, it brings over a stray.
+pub fn follow(edit plan: Plan, wanted: Door, solution: [Door]) {
+  // Following a hint never costs the player a door that's on its proper post.
+  claim every door in (old plan).doors {
+    if any right in solution { right.post == door.post and right.shape == door.shape } {
+      plan.doors.has(door)
+    }
+  }
+
+  stray = plan.doors.find_where(door => {
+    door.shape == wanted.shape and not solution.any(right => right.post == door.post)
+  })
+
+  if plan.spare(wanted.shape) == 0 and stray is some(index) {
+    plan.move(index, wanted.post)
+  } else {
+    plan.put(wanted.post, wanted.shape)
+  }
+}
