@@ -16,12 +16,13 @@ pub fn follow(edit plan: Plan, wanted: Door, solution: [Door]) {
   }
 
   stray = plan.doors.find_where(door => {
-    door.shape == wanted.shape and not solution.any(right => right.post == door.post)
+    door.shape == wanted.shape
+      and not solution.any(right => right.post == door.post and right.shape == door.shape)
   })
 
   if plan.spare(wanted.shape) == 0 and stray is some(index) {
     plan.move(index, wanted.post)
   } else {
-    plan.put(wanted.post, wanted.shape)
+    plan.install(wanted.post, wanted.shape)
   }
 }
