@@ -48,3 +48,13 @@ test "following hints brings over a door that's on the post meant for another ki
   win_by_hints(tab)
   expect tab.texts(css(".verdict h3")) == ["Sweet dreams"]
 }
+
+test "a hinted post has a stud when the door beside it is the one that would be brought over" {
+  tab = open_tab("/?floor=3")
+  tab.click(post(4, 5))
+  for _ in 0..4 { tab.click(post(6, 3)) }
+  tab.click("Hint")
+  expect tab.count(css("#post-5-6.is-free")) == 1
+  tab.click(post(5, 6))
+  expect label_at(tab, 5, 6) == "Post 5, 6: elbow 1, pointing north and west"
+}
