@@ -17,7 +17,7 @@ pub fn skip_through_night(tab: BrowserTab) {
 pub fn win_by_hints(tab: BrowserTab) {
   for _ in 0..5 {
     tab.click("Hint")
-    if tab.count(css(".blueprint")) == 1 { follow_hint(tab) }
+    follow_hint(tab)
   }
 
   skip_through_night(tab)
@@ -25,11 +25,14 @@ pub fn win_by_hints(tab: BrowserTab) {
 
 // Clicks the hinted post until the door there matches, as a player would.
 fn follow_hint(tab: BrowserTab) {
-  place = tab.attribute(css(".blueprint"), "transform") else panic("no hint is drawn")
-  [x, y] =
-    place.replace("translate(", "").replace(")", "").words().list() else panic("it isn't a point")
-  target = css("#post-{x.strip_suffix("00") else ""}-{y.strip_suffix("00") else ""}")
   for _ in 0..4 {
-    if tab.count(css(".blueprint")) == 1 { tab.click(target) }
+    if hinted_post(tab) is some((x, y)) { tab.click(post(x, y)) }
   }
+}
+
+pub fn hinted_post(tab: BrowserTab) -> (Int, Int)? {
+  if tab.count(css(".blueprint")) == 0 { return none }
+  place = tab.attribute(css(".blueprint"), "transform") else panic("it has no place")
+  numbers = place.replace("translate(", "").replace(")", "").words().list().filter_map(word => word.to_int())
+  (numbers[0] / 100, numbers[1] / 100)
 }
