@@ -33,6 +33,11 @@ fn follow_hint(tab: BrowserTab) {
 pub fn hinted_post(tab: BrowserTab) -> (Int, Int)? {
   if tab.count(css(".blueprint")) == 0 { return none }
   place = tab.attribute(css(".blueprint"), "transform") else panic("it has no place")
-  numbers = place.replace("translate(", "").replace(")", "").words().list().filter_map(word => word.to_int())
+  numbers = place
+    .replace("translate(", "")
+    .replace(")", "")
+    .words()
+    .list()
+    .filter_map(word => word.to_int())
   (numbers[0] / 100, numbers[1] / 100)
 }

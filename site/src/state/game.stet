@@ -67,26 +67,28 @@ pub fn pick(chosen: Shape) {
 
 // A click on a door turns it, and a click on an empty post puts a door there.
 pub fn press(post: Post) {
-  chosen = @shape
   if @plan.door_at(post) is some(index) {
     change(it => it.rotate(index))
-    return
-  }
-
-  if @hint is some(:try_this(wanted)) and wanted.post == post and wanted.shape == chosen {
-    change(it => hints.follow(edit it, wanted, @here.solution()))
   } else {
-    change(it => it.put(post, chosen))
+    change(it => put_chosen_door(edit it, post))
+    if @plan.spare(@shape) == 0 { @shape = first_spare(@plan) else @shape }
   }
+}
 
-  if @plan.spare(chosen) == 0 { @shape = first_spare(@plan) else chosen }
+// A click and its preview both go through this, so that they agree.
+fn put_chosen_door(edit changed: Plan, post: Post) {
+  if @hint is some(:try_this(wanted)) and wanted.post == post and wanted.shape == @shape {
+    hints.follow(edit changed, wanted, @here.solution())
+  } else {
+    changed.put(post, @shape)
+  }
 }
 
 // The door that a click on this empty post would put there, or none if that would be refused.
 pub fn preview(post: Post) -> Door? {
   if @plan.door_at(post) is not none { return none }
   var trial = copy @plan
-  trial.put(post, @shape) catch _ { return none }
+  put_chosen_door(edit trial, post) catch _ { return none }
   trial.doors[try trial.door_at(post)]
 }
 
