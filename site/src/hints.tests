@@ -58,3 +58,12 @@ test "a hinted post has a stud when the door beside it is the one that would be 
   tab.click(post(5, 6))
   expect label_at(tab, 5, 6) == "Post 5, 6: elbow 1, pointing north and west"
 }
+
+test "doors aren't called right once another tab has taken them away" {
+  (first, second) = (open_tab("/?floor=1"), open_tab("/?floor=1"))
+  first.click(post(5, 3))
+  first.click("Hint")
+  expect first.texts(css(".advice")) == ["These doors will do nicely. Let them in!"]
+  second.click("Remove all doors")
+  expect first.texts(css(".advice")) == ["Click a brass stud to stand a door on it."]
+}
