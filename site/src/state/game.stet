@@ -30,6 +30,10 @@ pub var complaint = ""
 pub type Hint = try_this(Door) | already_solved
 pub var hint: Hint? = none
 
+// However the plan came to change, a hint that's showing is true of it.
+tested claim if @hint is some(:already_solved) { @tonight.is_won() }
+tested claim if @hint is some(:try_this(door)) { not @plan.has(door) and @here.solution().has(door) }
+
 pub live tonight = @plan.play()
 pub live has_hints = not @here.solution().is_empty()
 pub live can_undo = @history.can_undo()
