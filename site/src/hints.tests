@@ -67,3 +67,12 @@ test "doors aren't called right once another tab has taken them away" {
   second.click("Remove all doors")
   expect first.texts(css(".advice")) == ["Click a brass stud to stand a door on it."]
 }
+
+test "a hint and a refusal both go once another tab has copied the hint" {
+  (first, second) = (open_tab("/?floor=1"), open_tab("/?floor=1"))
+  first.click("Hint")
+  first.click(post(1, 2))
+  expect first.count(css(".blueprint")) == 1 and first.count(css(".complaint")) == 1
+  second.click(post(5, 3))
+  expect first.count(css(".blueprint")) == 0 and first.count(css(".complaint")) == 0
+}

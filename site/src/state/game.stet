@@ -32,7 +32,10 @@ pub var hint: Hint? = none
 
 // However the plan came to change, a hint that's showing is true of it.
 tested claim if @hint is some(:already_solved) { @tonight.is_won() }
-tested claim if @hint is some(:try_this(door)) { not @plan.has(door) and @here.solution().has(door) }
+
+tested claim if @hint is some(:try_this(door)) {
+  not @plan.has(door) and @here.solution().has(door)
+}
 
 pub live tonight = @plan.play()
 pub live has_hints = not @here.solution().is_empty()
@@ -56,6 +59,7 @@ task follow_other_tabs {
   if latest != @plan {
     @plan = latest
     @history.clear()
+    drop_old_advice()
   }
 }
 
@@ -154,9 +158,13 @@ fn change(make: fn(edit Plan) fails Refusal) {
 }
 
 fn after_change() {
+  drop_old_advice()
+  @here.keep(@plan)
+}
+
+fn drop_old_advice() {
   @complaint = ""
   if not (@hint is some(:try_this(door)) and not @plan.has(door)) { @hint = none }
-  @here.keep(@plan)
 }
 
 fn first_spare(of: Plan) -> Shape? { Shape.all.first_where(kind => of.spare(kind) > 0) }
