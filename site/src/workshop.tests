@@ -33,6 +33,15 @@ test "a room can't be opened behind a door" {
   expect tab.count(css(".room")) == 3 and door_count(tab) == 1
 }
 
+test "gates whose circles just miss are told that they share a square" {
+  tab = open_tab("/?floor=workshop")
+  tab.click(post(4, 2))
+  tab.click(post(7, 5))
+  expect door_count(tab) == 1
+  expect tab.texts(css(".advice"))
+    == ["That's too close to another door. Their circles can't share a square."]
+}
+
 test "the other floors can't be furnished" {
   tab = open_tab("/?floor=workshop")
   furnish(tab, [])
