@@ -28,9 +28,13 @@ pub type Plan {
 spec fn is_allowed(lobby: Lobby, stock: [Shape], doors: [Door]) -> Bool {
   (every door in doors { fits(lobby, door) })
     and stand_apart(doors)
-    and (every shape: Shape {
-      doors.count(door => door.shape == shape) <= stock.count(kind => kind == shape)
-    })
+    and is_within_stock(stock, doors)
+}
+
+spec fn is_within_stock(stock: [Shape], doors: [Door]) -> Bool {
+  every shape: Shape {
+    doors.count(door => door.shape == shape) <= stock.count(kind => kind == shape)
+  }
 }
 
 spec fn fits(lobby: Lobby, door: Door) -> Bool {
@@ -135,6 +139,17 @@ pub fn Plan.set_lobby(edit self, take lobby: Lobby) {
 
 fn objection(lobby: Lobby, stock: [Shape], doors: [Door]) -> Refusal? {
   claim (result is none) == is_allowed(lobby, stock, doors)
+
+  // The reason that's given is true.
+  claim match result {
+    none => true
+    some(:outside) => any door in doors { not lobby.has_post(door.post) }
+    some(:in_doorway) => any door in doors { not is_clear_of_doorways(lobby, door) }
+    some(:buried) => any door in doors { not is_in_the_open(lobby, door) }
+    some(:crowded) => not stand_apart(doors)
+    some(:out_of_stock) => not is_within_stock(stock, doors)
+    else => false
+  }
 
   for later, door in doors {
     if misfit(lobby, door) is some(refusal) { return refusal }

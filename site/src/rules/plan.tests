@@ -23,6 +23,21 @@ test "doors can touch but not overlap, and a gate needs more room" {
   expect plan.doors.size == 3
 }
 
+test "whatever two doors are said to do, when they're too close, they really do" {
+  (first, second) = (each(Shape.all), each(Shape.all))
+  ballroom = Lobby { width: 15, height: 15, entrance_row: 1, rooms: [], palms: [] }
+  for post in ballroom.posts() {
+    a = Door { post: at(8, 8), shape: first, facing: :west }
+    b = Door { post, shape: second, facing: :west }
+    said = objection(ballroom, [first, second], [a, b])?.message else continue
+    if said.contains("overlap") {
+      expect (post.x - 8).pow(2) + (post.y - 8).pow(2) < (first.reach + second.reach).pow(2)
+    } else if said.contains("too close") {
+      expect said.contains("share a square") and a.drum().any(cell => b.covers(cell))
+    }
+  }
+}
+
 test "doorways are kept clear, and the stock runs out" {
   var plan = empty_plan()
   expect plan.install(at(1, 2), :elbow) fails Refusal.in_doorway
