@@ -39,8 +39,8 @@ The first four are the brief's. The details, and the rest, were decided here.
    which includes the countdown to the next arrival. A bar that has gone half way round is as it was.
    After 1,000 beats with no repeat, the night is called undecided, and not a loop.
 5. Any room takes anybody who walks into it. A floor is won when every guest is in their own.
-6. Doors' circles can't overlap, share a square or reach a doorway, and no wing may be buried in a
-   wall or between palms. The one-winged gate is two squares long, because a short one could never
+6. Doors' circles can't share a square or reach a doorway, and no wing may be buried in a wall or
+   between palms. The one-winged gate is two squares long, because a short one could never
    jam.
 7. A door changes a guest's way if it turns them aside, or lets them by where, before its last turn,
    it would have jammed on a wall or a palm. The door that **misled** a guest is the last such door

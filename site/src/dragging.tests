@@ -25,7 +25,7 @@ test "a drop on another door is refused, and a drop outside removes the door" {
   tab = with_elbow_at_3_3()
   tab.click(post(6, 5))
   tab.drag(post(3, 3), post(6, 5))
-  expect tab.is_visible("That's too close to another door. Their circles can't overlap.")
+  expect tab.is_visible("That's too close to another door. Their circles can't share a square.")
   expect label_at(tab, 3, 3) == "Post 3, 3: elbow 1, pointing north and west"
   tab.drag(post(3, 3), css("h2"))
   expect door_count(tab) == 1 and label_at(tab, 3, 3) == "Post 3, 3"

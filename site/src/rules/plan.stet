@@ -9,7 +9,7 @@ pub table Refusal | message: Str {
   outside         | "A door has to stand inside the lobby."
   in_doorway      | "That would have a door swinging across a doorway."
   buried          | "That would leave a wing stuck inside a wall or between two palms."
-  crowded         | "That's too close to another door. Their circles can't overlap."
+  crowded         | "That's too close to another door. Their circles can't share a square."
   out_of_stock    | "There are no more doors of that kind."
   blocks_entrance | "The way in has to stay clear."
   in_corner       | "A room has to open onto the lobby."

@@ -23,18 +23,14 @@ test "doors can touch but not overlap, and a gate needs more room" {
   expect plan.doors.size == 3
 }
 
-test "whatever two doors are said to do, when they're too close, they really do" {
+test "two doors are said to share a square exactly when they do" {
   (first, second) = (each(Shape.all), each(Shape.all))
   ballroom = Lobby { width: 15, height: 15, entrance_row: 1, rooms: [], palms: [] }
   for post in ballroom.posts() {
     a = Door { post: at(8, 8), shape: first, facing: :west }
     b = Door { post, shape: second, facing: :west }
-    said = objection(ballroom, [first, second], [a, b])?.message else continue
-    if said.contains("overlap") {
-      expect (post.x - 8).pow(2) + (post.y - 8).pow(2) < (first.reach + second.reach).pow(2)
-    } else if said.contains("too close") {
-      expect said.contains("share a square") and a.drum().any(cell => b.covers(cell))
-    }
+    said = objection(ballroom, [first, second], [a, b])?.message else ""
+    expect said.contains("share a square") == a.drum().any(cell => b.covers(cell))
   }
 }
 
