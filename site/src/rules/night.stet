@@ -17,7 +17,12 @@ pub type Ending = settled | endless(Size) | undecided
 pub data Night { scenes: List<Scene>, moves: List<List<Move>>, ending: Ending }
 
 pub fn Night.length(self) -> Size { @moves.size }
-pub fn Night.last_scene(self) -> read Scene { @scenes[@length()] }
+
+pub fn Night.last_scene(self) -> read Scene {
+  claim if @scenes.size == @moves.size + 1 { @scenes.last() == some(result) }
+
+  @scenes[@length()]
+}
 
 pub fn run(lobby: Lobby, doors: [Door], limit: Size = max_beats) -> Night {
   spec seen = result.scenes
@@ -25,6 +30,7 @@ pub fn run(lobby: Lobby, doors: [Door], limit: Size = max_beats) -> Night {
   claim seen.size == last + 1 and last <= limit
   claim seen[0] == scene.opening(lobby.rooms.size, doors)
   claim seen[0].doors == doors and every scene in seen { scene.guests.size == lobby.rooms.size }
+  claim every guest in seen[0].guests { guest == :on_coach }
   claim is_played_out(lobby, seen, result.moves)
   claim is_single_file(lobby, seen, result.moves)
   claim every scene in seen { are_on_same_posts(scene.doors, doors) }

@@ -33,7 +33,7 @@ pub fn toggled(lobby: Lobby, cell: Cell) -> Lobby {
 }
 
 pub spec fn is_playable(lobby: Lobby) -> Bool {
-  1 <= lobby.rooms.size <= max_guests and lobby.is_floor(lobby.mat())
+  1 <= lobby.rooms.size <= 6 and lobby.is_floor(lobby.mat())
 }
 
 pub fn faces_floor(lobby: Lobby, cell: Cell) -> Bool {
@@ -49,6 +49,24 @@ pub fn rebooked(lobby: Lobby, night: Night) -> Lobby? {
       and every who, guest in guests {
         guest is :in_room(room) and booked.rooms[who] == lobby.rooms[room]
       }
+  }
+
+  // A room that's listed twice would be bricked up when the lobby is read back.
+  claim if result is some(booked) {
+    every later, room in booked.rooms {
+      every earlier in 0..later { booked.rooms[earlier] != room }
+    }
+  }
+
+  // It's refused only if somebody is still out, or shares a room.
+  claim if result is none {
+    any who, guest in guests {
+      if guest is :in_room(room) {
+        any earlier in 0..who {
+          guests[earlier] is :in_room(other) and lobby.rooms.get(other) == lobby.rooms.get(room)
+        }
+      }
+    }
   }
 
   var rooms = List<Cell>()
