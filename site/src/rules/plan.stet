@@ -95,6 +95,8 @@ pub fn Plan.has(self, wanted: Door) -> Bool {
 
 // A new door goes in facing west if it can, which lays a wing across the path of the arrivals.
 pub fn Plan.install(edit self, post: Post, shape: Shape) {
+  claim every door in old @doors { @doors.has(door) }
+
   @set_doors(@doors + [fitted(@lobby, Door { post, shape, facing: :west })])
 }
 
@@ -108,18 +110,31 @@ pub fn Plan.put(edit self, post: Post, shape: Shape) {
 }
 
 pub fn Plan.rotate(edit self, index: Size) {
+  claim differ_only_at(old @doors, @doors, index)
+
   var doors = copy @doors
   doors[index] = fitted(@lobby, doors[index].turned(:clockwise))
   @set_doors(doors)
 }
 
 pub fn Plan.move(edit self, index: Size, post: Post) {
+  claim differ_only_at(old @doors, @doors, index)
+
   var doors = copy @doors
   doors[index] = fitted(@lobby, Door { ..doors[index], post })
   @set_doors(doors)
 }
 
-pub fn Plan.remove(edit self, post: Post) { @set_doors(@doors.filter(door => door.post != post)) }
+spec fn differ_only_at(before: [Door], after: [Door], changed: Size) -> Bool {
+  before.size == after.size
+    and every index, door in before { index == changed or after[index] == door }
+}
+
+pub fn Plan.remove(edit self, post: Post) {
+  claim every door in old @doors { door.post == post or @doors.has(door) }
+
+  @set_doors(@doors.filter(door => door.post != post))
+}
 
 pub fn Plan.set_doors(edit self, take doors: List<Door>) {
   claim succeeds == is_allowed(old @lobby, old @stock, old doors)

@@ -76,3 +76,13 @@ test "a door can move to the next post, where it would have overlapped itself" {
 test "any saved doors at all give a plan, with only doors from that list" (doors: List<Door>) {
   expect Plan(hall, [:gate, :elbow], doors: doors).doors.all(door => doors.has(door))
 }
+
+test "a saved door that isn't allowed doesn't take the later ones with it" {
+  doors = [at(99, 1), at(3, 3), at(4, 4), at(6, 5)].map(post => Door {
+    post,
+    shape: :elbow,
+    facing: :west,
+  })
+
+  expect Plan(hall, [:elbow, :elbow], doors: doors).doors == [doors[1], doors[3]]
+}

@@ -15,6 +15,16 @@ pub const first_lobby: Lobby = read_lobby("k4d8h8e5i5e2i2") else panic("the firs
 pub fn toggled(lobby: Lobby, cell: Cell) -> Lobby {
   claim if succeeds and is_playable(lobby) { is_playable(result) }
 
+  // No other palm or room comes or goes.
+  claim if succeeds {
+    every other: Cell {
+      if other != cell {
+        result.palms.has(other) == lobby.palms.has(other)
+          and result.rooms.has(other) == lobby.rooms.has(other)
+      }
+    }
+  }
+
   if cell == lobby.entrance() or cell == lobby.mat() { fail Refusal.blocks_entrance }
   var changed = copy lobby
   match lobby.tile(cell) {
