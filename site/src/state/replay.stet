@@ -128,7 +128,7 @@ fn arrive() {
 fn finish() {
   shown = @film else return
   @has_seen_end = true
-  if shown.night.is_won() { saved.mark_solved(game.here.key()) }
+  saved.mark_if_won(game.here.key(), shown.night)
   for who in 0..shown.lobby.rooms.size {
     if @followed is none and shown.night.is_astray(who) { @followed = who }
   }

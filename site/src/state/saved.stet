@@ -2,6 +2,7 @@
 import json { Json }
 import storage
 import ../rules/door { Door }
+import ../rules/night { Night }
 
 // `workshop` is the code of the lobby that the player has designed, if any.
 data Saved { doors: Map<Text, List<Door>> = Map(), solved: List<Text> = [], workshop: Text = "" }
@@ -27,7 +28,9 @@ pub fn keep_workshop(key: Str, code: Text, doors: List<Door>) {
   })
 }
 
-pub fn mark_solved(key: Str) {
+// This is the only way to mark a place solved, so no caller can do that without a win.
+pub fn mark_if_won(key: Str, night: Night) {
+  if not night.is_won() { return }
   @store.change(it => {
     if not it.solved.has(key) { it.solved.push(key) }
   })
