@@ -14,6 +14,7 @@ pub fn code_for(solved: Plan) -> Text {
 
 pub fn read_puzzle(code: Str) -> Puzzle? {
   claim if result is some(puzzle) { workshop.is_playable(puzzle.lobby) and puzzle.stock.size > 0 }
+  claim never panics
 
   (layout, some(letters)) = code.cut('-') else return none
   if not 1 <= letters.size <= workshop.stock.size { return none }

@@ -96,6 +96,7 @@ pub fn lobby_code(lobby: Lobby) -> Text {
 
 pub fn read_lobby(code: Str) -> Lobby? {
   claim if result is some(read_back) { is_playable(read_back) }
+  claim never panics
 
   var built = bare
   for pair in code.bytes.chunks(2) {
