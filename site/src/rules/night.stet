@@ -81,10 +81,10 @@ pub fn run(lobby: Lobby, doors: [Door], limit: Size = max_beats) -> Night {
     invariant are_all_new(scenes[..moves.size])
 
     now = scenes[moves.size]
+
+    // This is why `find` misses no repeat.
     prove every earlier in scenes {
       if are_alike(earlier, now) { earlier == now }
-    } by {
-      alike_scenes_are_equal(earlier, now, doors)
     }
 
     if now.is_settled() { return Night { scenes, moves, ending: :settled } }
@@ -235,11 +235,4 @@ spec fn are_alike(a: Scene, b: Scene) -> Bool {
     and every index, door in a.doors {
       every side: Heading { door.has_wing(side) == b.doors[index].has_wing(side) }
     }
-}
-
-// This is why `run` can look for a repeat with `==`.
-proof fn alike_scenes_are_equal(a: Scene, b: Scene, installed: [Door]) {
-  require are_on_same_posts(a.doors, installed) and bars_keep_two_facings(a.doors, installed)
-  require are_on_same_posts(b.doors, installed) and bars_keep_two_facings(b.doors, installed)
-  claim if are_alike(a, b) { a == b }
 }
