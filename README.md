@@ -12,6 +12,22 @@ own. There are twelve floors, and a workshop where you can lay out a lobby and s
 
 It's written in Stet, whose pages are experimental. It has been tried only in Chromium.
 
+## Questions for the owner
+
+1. **Should a bystander get the blame?** If a door jams on a guest in its sweep, rule 7 still names
+   whoever last turned it, or says "just as you had installed it". Only the guest's story names the
+   bystander. The blame could name them too.
+2. **Should the blame look further back?** Rule 7 goes by a door's last turn, and a guest's last
+   detour. So a door that was freed two turns ago isn't blamed, and in a loop the blame can fall on
+   the last lap, and not on the way in. It could compare with the doors as they were installed.
+3. **Is 1,000 beats enough?** At `?puzzle=c0d0e0f0g0h0h5f7h6-bt`, with the bar on post 6, 7 and the
+   tee on 6, 3, the night is left undecided, though everyone would be in a room at beat 1,195. A win
+   that late wouldn't count. A higher limit would make each click slower in such lobbies.
+4. **Should gates be allowed three squares apart diagonally?** Their circles just miss, but share a
+   square, so rule 6 refuses them. Allowing it needs a rule for which door is blamed there.
+5. **Should the bare address stay on its floor?** It always leads to the first unsolved floor, which
+   suits a bookmark. But after a win there, Back and Reload both land on the next one.
+
 ## Playing
 
 - Click a brass stud to stand a door on it. Click the door's post to turn it, drag it to move it,
@@ -58,25 +74,31 @@ proved for every lobby, and for any doors that a plan allows:
 - **Turning.** A push turns the door exactly when its sweep is clear and no earlier arrival has
   pushed it in that beat. It goes one quarter round, away from the guest. Nothing else moves a door,
   and each shape has its one, two or three wings.
-- **Single file.** Guests come in in order, onto the mat. Each comes in three beats after the last,
-  or as soon after that as the mat is free.
+- **Single file.** Guests start on the coach, and come in in order, onto the mat. Each comes in
+  three beats after the last, or as soon after that as the mat is free.
 - **No harm.** Nobody gets past a wing without turning its door, even on the way in or into a room.
   If the mat is clear floor, nobody is ever in a wall or a palm, or on another guest.
 - **The end.** A night is called a loop only if its last state equals an earlier one, and then each
-  state in between leads to the next with somebody still out. It's called undecided only at the
-  limit, with no state repeated. It's won exactly when everyone is in their own room, and a guest is
+  state in between leads to the next with somebody still out. It ends the first time that every
+  guest, every wing and the countdown are back as they were, and is called undecided only at the
+  limit, with no such repeat. It's won exactly when everyone is in their own room, and a guest is
   astray exactly when they're in somebody else's, or still out in a loop.
 - **Blame.** The door that's blamed is the one that rule 7 names, and there's none only if no door
   changed that guest's way. The guest and beat that are named with it are its last turn before that
   moment. If nobody is named, nobody had turned it.
 - **Plans.** A list of doors is accepted exactly when its posts are in the lobby, it keeps to rule 6
-  and it's within the stock. No plan holds any other list.
+  and it's within the stock. No plan holds any other list, and the reason that's picked for refusing
+  one is true of it.
+- **Edits.** Installing, turning, moving or removing a door leaves the others as they were. Changing
+  a square adds or removes no palm or room elsewhere. Bringing a door to a hint never disturbs one
+  that's on a post where the solution has its kind.
 - **Links.** A lobby that's read from a link or from storage has one to six rooms, and a clear mat.
+  No text makes those readers panic.
 
 The proofs stop here:
 
-- They're about calls that return. That nothing panics isn't proved: indexes and sums are checked as
-  the page runs.
+- They're about calls that return. That nothing else panics isn't proved: indexes and sums are
+  checked as the page runs.
 - They take as given a wing's length, where the entrance and the posts are, and the limit of 1,000
   beats.
 - They end at the rules' answers. That the page asks about the right plan and guest is only tested,
@@ -86,7 +108,9 @@ It's also only tested that each floor has a clear mat and can be solved, that a 
 proposes the right doors, and that links read back. A second model of the rules plays generated
 nights, in the twelve floors' lobbies and in the workshop's. It has to agree on every guest and door
 in every beat, on how the night ends, on every detour and on the blame. Page tests play every floor
-by its hints.
+by its hints, and hints also have to win from generated starts, once any door in their way is
+removed. Random clicks have to do what their previews showed, and after every event in a page test,
+any hint that's showing has to be true.
 
 ## The code
 
