@@ -6,6 +6,28 @@ with test_tabs
 fn blame_shown(tab: BrowserTab) -> List<Text> { tab.texts(css(".blame span")) }
 fn label_shown(tab: BrowserTab) -> List<Text> { tab.texts(css(".accusation")) }
 
+fn line_for_beat(tab: BrowserTab, beat: Int) -> List<Text> {
+  tab.texts(css(".entry")).filter(line => line.starts_with("{beat} "))
+}
+
+// The end of a night with just these doors, each given by its post, its shape and its facing.
+fn night_with(floor: Int, doors: [(Int, Int, Str, Str)]) -> BrowserTab {
+  saved = doors.map(((x, y, shape, facing)) => {
+    "\{\"post\":\{\"x\":{x},\"y\":{y}},\"shape\":\"{shape}\",\"facing\":\"{facing}\"}"
+  })
+
+  tab = open_tab("/?floor={floor}")
+  tab.store(:local, "revolving-door-hotel", "\{\"doors\":\{\"floor-{floor}\":[{saved.join(",")}]}}")
+  tab.reload()
+  skip_through_night(tab)
+  tab
+}
+
+// Picks out this guest, unless the end already has.
+fn follow(tab: BrowserTab, who: Int) {
+  if tab.count(css(".followed.guest-{who}")) == 0 { tab.click(css("#follow-{who}")) }
+}
+
 // The fourth floor with only its tee. Ada turns it at beat 2, and it turns Ben aside at beat 5. He
 // swings it back at beat 6 on his way to his own room, so at beat 8 it lets Cleo follow Ada.
 fn night_with_only_the_tee() -> BrowserTab {
@@ -100,20 +122,36 @@ test "guests are drawn in the rooms that they found, and a lone stranger gets no
 test "of several detours, the last that somebody else caused is the one that's shown" {
   // An elbow that Ada turned sends Cleo south at beat 14. The tee lets her by at beat 19, thanks to
   // Ben, and turns her aside at beat 22, which is her own doing.
-  doors = [(8, 2, "elbow", "south"), (5, 5, "elbow", "north"), (7, 7, "tee", "east")].map(
-    ((
-      x,
-      y,
-      shape,
-      facing,
-    )) => "\{\"post\":\{\"x\":{x},\"y\":{y}},\"shape\":\"{shape}\",\"facing\":\"{facing}\"}"
-  )
-  tab = open_tab("/?floor=11")
-  tab.store(:local, "revolving-door-hotel", `{"doors":{"floor-11":[` + doors.join(",") + "]}}")
-  tab.reload()
-  skip_through_night(tab)
+  tab = night_with(11, [(8, 2, "elbow", "south"), (5, 5, "elbow", "north"), (7, 7, "tee", "east")])
   expect blame_shown(tab) == ["At beat 19, the tee let Cleo by. Ben had turned it at beat 17."]
   expect tab.texts(css(".accusation.guest-1")) == ["Ben turned it at beat 17"]
   expect (tab.attribute(css(".halo"), "cx"), tab.attribute(css(".halo"), "cy"))
     == (some("700"), some("700"))
+}
+
+test "a guest in the sweep isn't named if a palm is in it too" {
+  // Dev is in the sweep of Eva's push.
+  tab = night_with(12, [(6, 4, "tee", "east"), (4, 8, "elbow", "west")])
+  follow(tab, 4)
+  expect blame_shown(tab)
+    == ["At beat 18, the tee turned Eva aside. It was just as you had installed it."]
+  expect label_shown(tab) == ["As you installed it"]
+  expect line_for_beat(tab, 18) == ["18 A palm jams the tee, so Eva turns right."]
+  tab.type("Beat", "18")
+  expect tab.attribute(css(".jam"), "transform") == "translate(650 450)"
+}
+
+test "nor is a guest who has hold of the door, if a palm would have jammed it anyway" {
+  // Ada has hold of elbow 1 when Dev pushes it.
+  tab = night_with(12, [(3, 4, "elbow", "west"), (7, 4, "elbow", "north")])
+  follow(tab, 3)
+  expect blame_shown(tab) == ["At beat 12, elbow 1 turned Dev aside. Ada had turned it at beat 3."]
+  expect tab.texts(css(".accusation.guest-0")) == ["Ada turned it at beat 3"]
+  expect line_for_beat(tab, 12) == ["12 A palm jams elbow 1, so Dev turns right."]
+
+  // Ada's own push jams on Dev, so he's marked as well as the palm.
+  tab.type("Beat", "12")
+  expect tab.count(css(".jam")) == 2
+  expect tab.count(css(".jam[transform='translate(250 350)']")) == 1
+  expect tab.count(css(".jam[transform='translate(350 450)']")) == 1
 }
