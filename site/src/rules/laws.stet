@@ -76,19 +76,26 @@ spec fn Situation.calls_for_push(self, from: Cell, heading: Heading, push: Push)
   }
 
   is_first = every move in @moves { not move.pushes(push.door) }
+
+  // Another guest is the reason only if no wall or palm would have jammed the push anyway.
+  is_all_floor = every cell: Cell {
+    if door.passes_over(cell, push.spin) { @lobby.is_floor(cell) }
+  }
+
   match push.outcome {
-    :turned => is_first and every cell: Cell {
-      if door.passes_over(cell, push.spin) {
-        @lobby.is_floor(cell) and (cell == from or @is_vacant(cell))
-      }
-    }
-    :jammed(cell, :wall) =>
-      is_first and door.passes_over(cell, push.spin) and not @lobby.is_floor(cell)
-    :jammed(cell, :guest(other)) =>
-      is_first and door.passes_over(cell, push.spin) and cell != from and @is_at(other, cell)
-    :lost_to(rival) => rival < @moves.size
+    :jammed(cell, :wall) => door.passes_over(cell, push.spin) and not @lobby.is_floor(cell)
+    :lost_to(rival) => is_all_floor
+      and rival < @moves.size
       and @moves[rival].pushes(push.door)
       and every move in @moves[..rival] { not move.pushes(push.door) }
+    :jammed(cell, :guest(other)) => is_all_floor
+      and is_first
+      and door.passes_over(cell, push.spin)
+      and cell != from
+      and @is_at(other, cell)
+    :turned => is_all_floor and is_first and every cell: Cell {
+      if door.passes_over(cell, push.spin) { cell == from or @is_vacant(cell) }
+    }
   }
 }
 
