@@ -70,7 +70,8 @@ proved for every lobby, and for any doors that a plan allows:
 - **Walking.** In every beat of a night, each guest makes the move that rules 1 to 3 call for, given
   what the earlier arrivals have just done. They walk on whenever there's empty floor ahead with no
   wing across it, enter any room ahead, push a wing that has floor behind it, and turn right on the
-  spot if they're blocked. Whatever is recorded as being in their way really is.
+  spot if they're blocked. Whatever is recorded as being in their way really is, and a door is put
+  down to another guest only if no wall or palm would have jammed that push.
 - **Turning.** A push turns the door exactly when its sweep is clear and no earlier arrival has
   pushed it in that beat. It goes one quarter round, away from the guest. Nothing else moves a door,
   and each shape has its one, two or three wings.

@@ -155,3 +155,11 @@ test "nor is a guest who has hold of the door, if a palm would have jammed it an
   expect tab.count(css(".jam[transform='translate(250 350)']")) == 1
   expect tab.count(css(".jam[transform='translate(350 450)']")) == 1
 }
+
+test "a wall that stops two guests in one beat is marked once" {
+  tab = night_with(6, [(1, 2, "gate", "east"), (4, 6, "tee", "east")])
+  tab.type("Beat", "17")
+  expect tab.texts(css(".news")).count(line => line.starts_with("The wall jams the gate")) == 2
+  expect tab.count(css(".jam")) == 1
+  expect tab.attribute(css(".jam"), "transform") == "translate(150 50)"
+}

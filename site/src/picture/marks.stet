@@ -28,20 +28,10 @@ pub view Dusk(lobby: Lobby, has_fallen: Bool) {
   />
 }
 
-// Rings whatever kept a door from turning in this beat.
+// Rings whatever kept a door from turning in this beat, and only once if it stopped two guests.
 pub view Jams(moves: List<Move>) {
-  for who, move in moves key who {
-    if move is :push(push) and push.outcome is :jammed(cell, _) {
-      <rect
-        class="jam"
-        transform={move_to(center(cell))}
-        x="-47"
-        y="-47"
-        width="94"
-        height="94"
-        rx="14"
-      />
-    }
+  for cell in Set.of(moves.filter_map(move => move.jammed_on())) key (cell.x, cell.y) {
+    <rect class="jam" transform={move_to(center(cell))} x="-47" y="-47" width="94" height="94" rx="14"/>
   }
 }
 

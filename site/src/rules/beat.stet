@@ -11,7 +11,7 @@ pub const arrival_gap = 3
 pub type Obstacle = wall | guest(Size)
 
 // A door jams on something in one cell of its sweep, or is lost to an earlier guest who's pushing
-// it.
+// it. A guest is given as the reason only if there's no wall or palm in the sweep.
 pub type Outcome = turned | jammed(Cell, Obstacle) | lost_to(Size)
 
 pub data Push { door: Size, spin: Spin, outcome: Outcome }
@@ -35,6 +35,11 @@ pub fn Move.pushes(self, door: Size) -> Bool {
 // The way that this move turns the door, if it does.
 pub fn Move.turn_of(self, door: Size) -> Spin? {
   if self is :push(push) and push.door == door and push.outcome == :turned { return push.spin }
+  none
+}
+
+pub fn Move.jammed_on(self) -> Cell? {
+  if self is :push(push) and push.outcome is :jammed(cell, _) { return cell }
   none
 }
 
@@ -210,35 +215,48 @@ fn choose(lobby: Lobby, scene: Scene, from: Cell, heading: Heading, earlier: [Mo
 
   for index, door in scene.doors {
     spin = door.spin_from(from, heading) else continue
-    outcome = match earlier.find_where(move => move.pushes(index)) {
-      some(rival) => Outcome.lost_to(rival)
-      none => try_sweep(lobby, scene, door, spin, from)
-    }
-
+    rival = earlier.find_where(move => move.pushes(index))
+    outcome = try_push(lobby, scene, door, spin, from, rival)
     return :push(Push { door: index, spin, outcome })
   }
 
   if scene.guest_at(ahead) is some(other) { :bump(:guest(other)) } else { :walk }
 }
 
-// The pusher's own cell doesn't count, since they leave it as the door turns.
-fn try_sweep(lobby: Lobby, scene: Scene, door: Door, spin: Spin, pusher: Cell) -> Outcome {
-  claim (result == :turned) == is_sweep_clear(lobby, scene, door, spin, pusher)
+// `rival` is the earlier arrival who has hold of the door, if any. The pusher's own cell doesn't
+// count, since they leave it as the door turns.
+fn try_push(
+  lobby: Lobby,
+  scene: Scene,
+  door: Door,
+  spin: Spin,
+  pusher: Cell,
+  rival: Size?,
+) -> Outcome {
+  claim (result == :turned) == (rival is none and is_sweep_clear(lobby, scene, door, spin, pusher))
+  claim (result is :jammed(_, :wall))
+    == any cell: Cell { door.passes_over(cell, spin) and not lobby.is_floor(cell) }
+
   claim match result {
     :turned => true
     :jammed(cell, :wall) => door.passes_over(cell, spin) and not lobby.is_floor(cell)
-    :jammed(cell, :guest(other)) =>
-      door.passes_over(cell, spin) and cell != pusher and scene.guests[other].cell() == some(cell)
-    :lost_to(_) => false
+    :jammed(cell, :guest(other)) => rival is none
+      and door.passes_over(cell, spin)
+      and cell != pusher
+      and other < scene.guests.size
+      and scene.guests[other].cell() == some(cell)
+    :lost_to(other) => rival == some(other)
   }
 
   sweep = door.sweep(spin)
-  for done, cell in sweep {
-    invariant every seen in sweep[..done] {
-      lobby.is_floor(seen) and (seen == pusher or scene.is_vacant(seen))
-    }
+  if sweep.first_where(cell => not lobby.is_floor(cell)) is some(cell) {
+    return :jammed(cell, :wall)
+  }
 
-    if not lobby.is_floor(cell) { return :jammed(cell, :wall) }
+  if rival is some(other) { return :lost_to(other) }
+  for done, cell in sweep {
+    invariant every seen in sweep[..done] { seen == pusher or scene.is_vacant(seen) }
+
     if cell != pusher and scene.guest_at(cell) is some(other) {
       return :jammed(cell, :guest(other))
     }
