@@ -163,3 +163,43 @@ test "a wall that stops two guests in one beat is marked once" {
   expect tab.count(css(".jam")) == 1
   expect tab.attribute(css(".jam"), "transform") == "translate(150 50)"
 }
+
+test "a guest who had hold of the door is blamed" {
+  tab = night_with(6, [(9, 6, "tee", "north")])
+  follow(tab, 2)
+  expect blame_shown(tab) == [
+    "At beat 17, the tee turned Cleo aside, because Ada had hold of it. Cleo had turned it at beat 15.",
+  ]
+
+  expect tab.texts(css(".accusation.guest-0")) == ["Ada had hold of it"]
+  expect line_for_beat(tab, 17)
+    == ["17 Ada arrived earlier and has hold of the tee, so Cleo turns right."]
+  expect tab.count(css(".thread.faded")) == 1 and tab.count(css(".thread.faded.guest-1")) == 1
+}
+
+test "so is a guest who was in its sweep" {
+  tab = night_with(3, [(6, 4, "elbow", "south"), (8, 5, "elbow", "south")])
+  follow(tab, 0)
+  expect blame_shown(tab) == [
+    "At beat 12, elbow 1 turned Ada aside, because Cleo was in its sweep. It was just as you had installed it.",
+  ]
+
+  expect tab.texts(css(".accusation.guest-2")) == ["Cleo was in its sweep"]
+  expect line_for_beat(tab, 12) == ["12 Cleo is in the sweep of elbow 1, so Ada turns right."]
+  expect tab.texts(css(".verdict p")) == [
+    "At beat 44, every guest and door is exactly as at beat 22, so those 22 beats will repeat for ever.",
+  ]
+}
+
+test "a guest in the way outranks an earlier door that somebody else had turned" {
+  // The tee lets Ben by at beat 10, thanks to Ada.
+  tab = night_with(6, [(7, 6, "tee", "north"), (7, 3, "gate", "east")])
+  follow(tab, 1)
+  expect blame_shown(tab) == [
+    "At beat 23, the gate turned Ben aside, because Ada was in its sweep. It was just as you had installed it.",
+  ]
+
+  expect tab.texts(css(".accusation.guest-0")) == ["Ada was in its sweep"]
+  expect ["cx", "cy", "r"].map(name => tab.attribute(css(".halo"), name))
+    == [some("700"), some("300"), some("200")]
+}
