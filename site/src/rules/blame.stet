@@ -2,6 +2,7 @@
 import ./beat { Move, Push }
 import ./door { Door }
 import ./grid { Cell, Heading }
+import ./laws
 import ./lobby { Lobby }
 import ./night { Night }
 
@@ -11,8 +12,19 @@ pub data Instant { beat: Size, guest: Size }
 // A door `lets_by` a guest whom it would have turned aside before it was last turned.
 pub type Effect = turns_aside | lets_by
 
+// Another guest who was in the way of a push that no wall or palm would have jammed.
+pub data Blocker { guest: Size, how: Hindrance }
+pub type Hindrance = had_hold | in_sweep
+
 // `last_turn` is none if the door was still as the player installed it.
-pub data Detour { beat: Size, cell: Cell, door: Size, effect: Effect, last_turn: Instant? }
+pub data Detour {
+  beat: Size,
+  cell: Cell,
+  door: Size,
+  effect: Effect,
+  last_turn: Instant?,
+  blocker: Blocker? = none,
+}
 
 // The detour that's blamed for a guest going astray. It's the last one at a door that somebody else
 // had turned, or failing that, the last of any kind.
@@ -26,6 +38,14 @@ pub fn misleading(lobby: Lobby, night: Night, guest: Size) -> Detour? {
       if happened(lobby, night, guest, other) {
         result is some(blamed) and outranks(blamed, other, guest)
       }
+    }
+  }
+
+  // The harm would be to accuse a guest who wasn't in the way, or to let off one who was.
+  claim if night.is_lawful(lobby) and result is some(blamed) and blamed.effect == :turns_aside {
+    match blamed.blocker {
+      some(named) => was_in_the_way(lobby, night, guest, blamed, named)
+      none => every other: Blocker { not was_in_the_way(lobby, night, guest, blamed, other) }
     }
   }
 
@@ -139,12 +159,35 @@ spec fn happened(lobby: Lobby, night: Night, guest: Size, detour: Detour) -> Boo
   }
 
   match detour.effect {
-    :turns_aside => move is :push(push) and push.door == detour.door and push.outcome != :turned
+    :turns_aside => move is :push(push) and push.door == detour.door and match push.outcome {
+      :turned => false
+      :jammed(_, :wall) => detour.blocker is none
+      :jammed(_, :guest(other)) => detour.blocker == some(Blocker { guest: other, how: :in_sweep })
+      :lost_to(rival) => detour.blocker == some(Blocker { guest: rival, how: :had_hold })
+    }
     :lets_by => {
       turn = detour.last_turn else return false
       unturned = night.scenes.get(turn.beat - 1)?.doors.get(detour.door) else return false
       move is :walk | :push(Push { outcome: :turned, .. })
         and bars_the_way(lobby, unturned, cell, heading)
+        and detour.blocker is none
+    }
+  }
+}
+
+// This goes by where everybody stood and who pushed first, and not by the reason that was recorded.
+spec fn was_in_the_way(lobby: Lobby, night: Night, guest: Size, detour: Detour, blocker: Blocker) -> Bool {
+  require night.is_lawful(lobby) and happened(lobby, night, guest, detour)
+
+  (before, after) = (night.scenes[detour.beat - 1], night.scenes[detour.beat])
+  :walking(from, heading) = before.guests[guest] else return false
+  if detour.door >= before.doors.size { return false }
+  found = laws.situation(lobby, before, night.moves[detour.beat - 1], after.guests, guest)
+  door = found.door(detour.door)
+  blocker.guest != guest and not bars_the_way(lobby, door, from, heading) and match blocker.how {
+    :had_hold => found.has_hold(blocker.guest, detour.door)
+    :in_sweep => found.is_unheld(detour.door) and any cell: Cell {
+      door.passes_over(cell, door.spin_of(from, heading)) and found.is_at(blocker.guest, cell)
     }
   }
 }
@@ -167,7 +210,7 @@ spec fn outranks(blamed: Detour, other: Detour, guest: Size) -> Bool {
 }
 
 spec fn is_by_another(detour: Detour, guest: Size) -> Bool {
-  (detour.last_turn?.guest else guest) != guest
+  detour.blocker is not none or (detour.last_turn?.guest else guest) != guest
 }
 
 spec fn is_in_order(detours: [Detour]) -> Bool {

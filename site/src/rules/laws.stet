@@ -75,8 +75,6 @@ spec fn Situation.calls_for_push(self, from: Cell, heading: Heading, push: Push)
     return false
   }
 
-  is_first = every move in @moves { not move.pushes(push.door) }
-
   // Another guest is the reason only if no wall or palm would have jammed the push anyway.
   is_all_floor = every cell: Cell {
     if door.passes_over(cell, push.spin) { @lobby.is_floor(cell) }
@@ -84,19 +82,27 @@ spec fn Situation.calls_for_push(self, from: Cell, heading: Heading, push: Push)
 
   match push.outcome {
     :jammed(cell, :wall) => door.passes_over(cell, push.spin) and not @lobby.is_floor(cell)
-    :lost_to(rival) => is_all_floor
-      and rival < @moves.size
-      and @moves[rival].pushes(push.door)
-      and every move in @moves[..rival] { not move.pushes(push.door) }
+    :lost_to(rival) => is_all_floor and @has_hold(rival, push.door)
     :jammed(cell, :guest(other)) => is_all_floor
-      and is_first
+      and @is_unheld(push.door)
       and door.passes_over(cell, push.spin)
       and cell != from
       and @is_at(other, cell)
-    :turned => is_all_floor and is_first and every cell: Cell {
+    :turned => is_all_floor and @is_unheld(push.door) and every cell: Cell {
       if door.passes_over(cell, push.spin) { cell == from or @is_vacant(cell) }
     }
   }
+}
+
+// The first guest to push a door has hold of it for the rest of that beat.
+pub spec fn Situation.has_hold(self, who: Size, door: Size) -> Bool {
+  who < @moves.size
+    and @moves[who].pushes(door)
+    and every move in @moves[..who] { not move.pushes(door) }
+}
+
+pub spec fn Situation.is_unheld(self, door: Size) -> Bool {
+  every move in @moves { not move.pushes(door) }
 }
 
 pub spec fn Situation.door(self, index: Size) -> Door {
@@ -120,7 +126,7 @@ spec fn Situation.guest(self, who: Size) -> Guest {
   if who < @moved.size { @moved[who] } else { @before.guests[who] }
 }
 
-spec fn Situation.is_at(self, who: Size, cell: Cell) -> Bool {
+pub spec fn Situation.is_at(self, who: Size, cell: Cell) -> Bool {
   who < @before.guests.size and @guest(who).cell() == some(cell)
 }
 

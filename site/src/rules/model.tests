@@ -2,15 +2,17 @@
 // them. Everything here is a point that's measured in half cells, so cells' centers are odd and
 // posts are even, and a door is just the points along its wings.
 import ./beat { Move }
-import ./blame { Detour, Effect, Instant }
+import ./blame { Blocker, Detour, Effect, Instant }
 import ./door { Door, Post, Shape }
 import ./floors
 import ./grid { Cell, Heading }
 import ./helpers { workshop_plan }
 import ./lobby { Lobby }
+import ./names
 import ./night { Ending }
 import ./plan { Plan }
 import ./scene { Guest }
+import ./story
 import ./workshop
 
 type FloorIndex = Int where 0 <= it < 12
@@ -84,6 +86,19 @@ fn Turnstile.push(edit self, hall: Lobby, pusher: Walker, all: [Walker]) -> Bool
   true
 }
 
+// Who's in the way of this push. Of several in the sweep, it's the first in reading order.
+fn Turnstile.blocker(self, hall: Lobby, pusher: Walker, all: [Walker], holder: Size?) -> Blocker? {
+  swept = @swept(@spokes, pusher)
+  if swept.any(point => not is_open(hall, point)) { return none }
+  if holder is some(guest) { return Blocker { guest, how: :had_hold } }
+  taken = swept.filter(point => point != pusher.at and is_taken(all, point))
+  first = try taken.min_by(point => (point.1, point.0))
+  Blocker {
+    guest: try all.find_where(walker => walker.room is none and walker.at == first),
+    how: :in_sweep,
+  }
+}
+
 fn Turnstile.used_to_jam(self, hall: Lobby, walker: Walker) -> Bool {
   @former_spokes.has(@crossing(walker))
     and @swept(@former_spokes, walker).any(point => not is_open(hall, point))
@@ -94,7 +109,7 @@ data Diary { detours: List<Detour> = [], blamed: Detour? = none, has_culprit: Bo
 
 fn Diary.add(edit self, who: Size, detour: Detour) {
   @detours.push(detour)
-  is_by_another = (detour.last_turn?.guest else who) != who
+  is_by_another = detour.blocker is not none or (detour.last_turn?.guest else who) != who
   if is_by_another or not @has_culprit { @blamed = detour }
   if is_by_another { @has_culprit = true }
 }
@@ -126,9 +141,9 @@ fn Model.ending(edit self, beat: Size) -> Ending? {
 }
 
 fn Model.play(edit self, beat: Size) {
-  var pushed = Set<Size>()
+  var holders = Map<Size, Size>()
   for who in 0..@walkers.size {
-    if @walkers[who].room is none { @move(Instant { beat, guest: who }, edit pushed) }
+    if @walkers[who].room is none { @move(Instant { beat, guest: who }, edit holders) }
   }
 
   mat = (3, 2 * @hall.entrance_row + 1)
@@ -140,17 +155,19 @@ fn Model.play(edit self, beat: Size) {
   }
 }
 
-fn Model.move(edit self, now: Instant, edit pushed: Set<Size>) {
+// `holders` has the first guest to push each door in this beat.
+fn Model.move(edit self, now: Instant, edit holders: Map<Size, Size>) {
   walker = copy @walkers[now.guest]
   ahead = plus(walker.at, plus(walker.step, walker.step))
   freed = @doors.find_where(door => door.used_to_jam(@hall, walker))
   turns = @doors.map(door => door.last_turn)
   var can_go = is_open(@hall, ahead) and not is_taken(@walkers, ahead)
-  var met: Size? = none
+  var met: Size? = none, blocker: Blocker? = none
   for index, edit door in @doors {
     if not is_open(@hall, ahead) or not door.spokes.has(door.crossing(walker)) { continue }
-    can_go = not pushed.has(index) and door.push(@hall, walker, @walkers)
-    pushed.add(index)
+    blocker = door.blocker(@hall, walker, @walkers, holders.get(index))
+    can_go = not holders.has(index) and door.push(@hall, walker, @walkers)
+    if not holders.has(index) { holders[index] = now.guest }
     met = index
     if can_go { door.last_turn = now }
   }
@@ -163,6 +180,7 @@ fn Model.move(edit self, now: Instant, edit pushed: Set<Size>) {
       door,
       effect,
       last_turn: turns[door],
+      blocker,
     }
 
     @diaries[now.guest].add(now.guest, detour)
@@ -185,6 +203,24 @@ fn Model.guests(self) -> List<Guest> {
   })
 }
 
+// The blame and the story both name whoever was in the way, and otherwise neither names anybody.
+fn expect_words_agree(blamed: Str, line: Str, in_the_way: Blocker?) {
+  blocker = in_the_way else {
+    expect blamed.contains(" aside. ")
+    expect line.starts_with("A palm jams") or line.starts_with("The wall jams")
+    return
+  }
+
+  name = names.guest(blocker.guest)
+  (reason, opening) = match blocker.how {
+    :had_hold => ("had hold of it", "arrived earlier and has hold of")
+    :in_sweep => ("was in its sweep", "is in the sweep of")
+  }
+
+  expect blamed.contains(" aside, because {name} {reason}. ")
+  expect line.starts_with("{name} {opening}")
+}
+
 fn expect_model_agrees(hall: Lobby, doors: [Door]) {
   played = night.run(hall, doors)
   diaries = List.filled(hall.rooms.size, Diary {})
@@ -200,9 +236,14 @@ fn expect_model_agrees(hall: Lobby, doors: [Door]) {
   }
 
   expect model.ending(played.length()) == some(played.ending)
+  told = story.entries(hall, played)
   for who, diary in model.diaries {
     expect blame.detours(hall, played, who) == diary.detours
     expect blame.misleading(hall, played, who) == diary.blamed
+    if diary.blamed is some(detour) and detour.effect == :turns_aside {
+      line = told.first_where(entry => entry.beat == detour.beat and entry.guest == who)
+      expect_words_agree(story.explain(played, who, detour), line?.text else "", detour.blocker)
+    }
   }
 
   // A loop that's declared really does go round again.
@@ -259,6 +300,8 @@ test "the workshop's nights reach every rule" {
   expect endings.any(ending => ending is :endless(_))
   expect blamed.any(detour => detour.effect == :lets_by)
   expect blamed.any(detour => detour.last_turn is none)
+  expect blamed.any(detour => detour.blocker?.how == some(:had_hold))
+  expect blamed.any(detour => detour.blocker?.how == some(:in_sweep))
 }
 
 test "a guest who's shut in on the mat keeps the rest on the coach, which is a loop" {

@@ -32,6 +32,7 @@ pub fn run(lobby: Lobby, doors: [Door], limit: Size = max_beats) -> Night {
   claim seen[0].doors == doors and every scene in seen { scene.guests.size == lobby.rooms.size }
   claim every guest in seen[0].guests { guest == :on_coach }
   claim is_played_out(lobby, seen, result.moves)
+  claim result.is_lawful(lobby)
   claim is_single_file(lobby, seen, result.moves)
   claim every scene in seen { are_on_same_posts(scene.doors, doors) }
 
@@ -138,6 +139,14 @@ pub fn Night.is_astray(self, who: Size) -> Bool {
 spec fn is_played_out(lobby: Lobby, scenes: [Scene], moves: [List<Move>]) -> Bool {
   every at in 0..moves.size {
     beat.play(lobby, scenes[at]) == Beat { moves: moves[at], after: scenes[at + 1] }
+  }
+}
+
+// Every guest has a move in every beat, and it's the one that the laws call for.
+pub spec fn Night.is_lawful(self, lobby: Lobby) -> Bool {
+  @scenes.size == @moves.size + 1 and every at, row in @moves {
+    row.size == @scenes[at].guests.size
+      and laws.are_lawful(lobby, @scenes[at], row, @scenes[at + 1].guests)
   }
 }
 

@@ -75,8 +75,8 @@ pub fn Plan.play(self) -> Night {
   // Whatever the player has built, no guest gets past a wing without turning its door.
   claim night.wings_hold(@lobby, result.scenes, result.moves)
 
-  // The claims about blame rely on this.
-  claim result.has_doors_apart()
+  // The claims about blame rely on these.
+  claim result.has_doors_apart() and result.is_lawful(@lobby)
 
   night.run(@lobby, @doors)
 }
