@@ -12,22 +12,6 @@ own. There are twelve floors, and a workshop where you can lay out a lobby and s
 
 It's written in Stet, whose pages are experimental. It has been tried only in Chromium.
 
-## Questions for the owner
-
-1. **Should a bystander get the blame?** If a door jams on a guest in its sweep, rule 7 still names
-   whoever last turned it, or says "just as you had installed it". Only the guest's story names the
-   bystander. The blame could name them too.
-2. **Should the blame look further back?** Rule 7 goes by a door's last turn, and a guest's last
-   detour. So a door that was freed two turns ago isn't blamed, and in a loop the blame can fall on
-   the last lap, and not on the way in. It could compare with the doors as they were installed.
-3. **Is 1,000 beats enough?** At `?puzzle=c0d0e0f0g0h0h5f7h6-bt`, with the bar on post 6, 7 and the
-   tee on 6, 3, the night is left undecided, though everyone would be in a room at beat 1,195. A win
-   that late wouldn't count. A higher limit would make each click slower in such lobbies.
-4. **Should gates be allowed three squares apart diagonally?** Their circles just miss, but share a
-   square, so rule 6 refuses them. Allowing it needs a rule for which door is blamed there.
-5. **Should the bare address stay on its floor?** It always leads to the first unsolved floor, which
-   suits a bookmark. But after a win there, Back and Reload both land on the next one.
-
 ## Playing
 
 - Click a brass stud to stand a door on it. Click the door's post to turn it, drag it to move it,
@@ -35,8 +19,10 @@ It's written in Stet, whose pages are experimental. It has been tried only in Ch
   brings one over. The dotted line is the first guest's walk.
 - **Let them in** plays the night, which you can pause, step and wind back. Each guest leaves a
   colored thread, and a door's hub takes the color of the last guest to turn it.
-- If somebody goes astray, the end rings the door that misled them and names who had turned it.
-  **Show me** replays that. Click any guest in the list for their story.
+- If somebody goes astray, the end rings the door that misled them, and names who had turned it and
+  anybody who was in the way. The ring takes the color of the guest in the way, if there was one,
+  and the threads of all who are named stay bright. **Show me** replays it. Click any guest in the
+  list for their story.
 - The handbook shows each kind of door at work, and lists the keys. Doors and solved floors are kept
   in the browser.
 
@@ -53,14 +39,20 @@ The first four are the brief's. The details, and the rest, were decided here.
    guest who meets one of its wings in that beat turns right.
 4. **An endless loop is declared only when every guest and door repeats an earlier complete state,**
    which includes the countdown to the next arrival. A bar that has gone half way round is as it was.
-   After 1,000 beats with no repeat, the night is called undecided, and not a loop.
+   After 1,000 beats with no repeat, the night is called undecided, and not a loop. A win that would
+   come later doesn't count.
 5. Any room takes anybody who walks into it. A floor is won when every guest is in their own.
 6. Doors' circles can't share a square or reach a doorway, and no wing may be buried in a wall or
-   between palms. The one-winged gate is two squares long, because a short one could never
-   jam.
+   between palms. That refuses even two gates three squares apart diagonally, whose circles just
+   miss. The one-winged gate is two squares long, because a short one could never jam.
 7. A door changes a guest's way if it turns them aside, or lets them by where, before its last turn,
    it would have jammed on a wall or a palm. The door that **misled** a guest is the last such door
-   that somebody else had turned, or failing that, the last of any kind.
+   where somebody else had turned it or was in the way, or failing that, the last of any kind. The
+   blame goes by a door's last turn, and looks no further back. In a loop it may fall on the last lap.
+8. When a door turns a guest aside, another guest is **in the way** if they had hold of it (rule 3),
+   or else were in its sweep. Of several in the sweep, the blame and the story name the same one. If
+   a wall or a palm would have jammed that push anyway, nobody is in the way, and the story and the
+   replay's mark point to the wall or the palm.
 
 ## What's proved, and what's only tested
 
@@ -85,8 +77,10 @@ proved for every lobby, and for any doors that a plan allows:
   limit, with no such repeat. It's won exactly when everyone is in their own room, and a guest is
   astray exactly when they're in somebody else's, or still out in a loop.
 - **Blame.** The door that's blamed is the one that rule 7 names, and there's none only if no door
-  changed that guest's way. The guest and beat that are named with it are its last turn before that
-  moment. If nobody is named, nobody had turned it.
+  changed that guest's way. The turn that's given with it is its last before that moment, and if
+  none is given, nobody had turned it. A guest is given as being in the way only if they were, by
+  rule 8, and whenever anybody was, one of them is given: the one in the record that the story is
+  told from.
 - **Plans.** A list of doors is accepted exactly when its posts are in the lobby, it keeps to rule 6
   and it's within the stock. No plan holds any other list, and the reason that's picked for refusing
   one is true of it.
@@ -108,7 +102,8 @@ The proofs stop here:
 It's also only tested that each floor has a clear mat and can be solved, that a click or a drag
 proposes the right doors, and that links read back. A second model of the rules plays generated
 nights, in the twelve floors' lobbies and in the workshop's. It has to agree on every guest and door
-in every beat, on how the night ends, on every detour and on the blame. Page tests play every floor
+in every beat, on how the night ends, on every detour and on the blame, whose words and the story's
+have to name the guest whom it finds in the way. Page tests play every floor
 by its hints, and hints also have to win from generated starts, once any door in their way is
 removed. Random clicks have to do what their previews showed, and after every event in a page test,
 any hint that's showing has to be true.

@@ -120,11 +120,25 @@ test "guests are drawn in the rooms that they found, and a lone stranger gets no
 }
 
 test "of several detours, the last that somebody else caused is the one that's shown" {
+  // The tee lets Cleo by at beat 9, thanks to Ben, and the gate at beat 19, thanks to Ada. The tee
+  // lets her by again at beat 24, which is her own doing.
+  tab = night_with(6, [(8, 7, "gate", "north"), (3, 6, "tee", "west")])
+  follow(tab, 2)
+  expect blame_shown(tab) == ["At beat 19, the gate let Cleo by. Ada had turned it at beat 8."]
+  expect tab.texts(css(".accusation.guest-0")) == ["Ada turned it at beat 8"]
+  expect (tab.attribute(css(".halo"), "cx"), tab.attribute(css(".halo"), "cy"))
+    == (some("800"), some("700"))
+}
+
+test "a door that the guest had turned herself is somebody else's doing if they're in its way" {
   // An elbow that Ada turned sends Cleo south at beat 14. The tee lets her by at beat 19, thanks to
-  // Ben, and turns her aside at beat 22, which is her own doing.
+  // Ben, and turns her aside at beat 22.
   tab = night_with(11, [(8, 2, "elbow", "south"), (5, 5, "elbow", "north"), (7, 7, "tee", "east")])
-  expect blame_shown(tab) == ["At beat 19, the tee let Cleo by. Ben had turned it at beat 17."]
-  expect tab.texts(css(".accusation.guest-1")) == ["Ben turned it at beat 17"]
+  expect blame_shown(tab) == [
+    "At beat 22, the tee turned Cleo aside, because Dev was in its sweep. Cleo had turned it at beat 19.",
+  ]
+
+  expect tab.texts(css(".accusation.guest-3")) == ["Dev was in its sweep"]
   expect (tab.attribute(css(".halo"), "cx"), tab.attribute(css(".halo"), "cy"))
     == (some("700"), some("700"))
 }

@@ -46,7 +46,7 @@ pub view PlanBoard(plan: Plan, night: Night, ghost: Door? = none, hint: Door? = 
   </Frame>
 }
 
-// While a guest is followed, every thread fades but theirs and that of whoever misled them.
+// While a guest is followed, every thread fades but theirs and those of whoever the blame names.
 pub view NightBoard(
   lobby: Lobby,
   night: Night,
@@ -59,14 +59,18 @@ pub view NightBoard(
   live done = now.beats_done()
   live doors = night.scenes[@beat].doors
   live is_asleep = @done == night.length() and night.is_won()
-  live culprit = misleading?.last_turn?.guest
+  live blocker = misleading?.blocker?.guest
+  live turner = misleading?.last_turn?.guest
 
   <Frame lobby={lobby} is_close_up={is_close_up}>
     <Scenery lobby={lobby}>
       for index, door in @doors key index { <Drum door={door}/> }
       <marks.Dusk lobby={lobby} has_fallen={@is_asleep}/>
       for who in 0..lobby.rooms.size {
-        is_faded = followed is some(guest) and who != guest and @culprit != some(who)
+        is_faded = followed is some(guest)
+          and who != guest
+          and @blocker != some(who)
+          and @turner != some(who)
         <threads.Thread
           lobby={lobby}
           night={night}

@@ -5,6 +5,7 @@ import ../rules/door { Door }
 import ../rules/lobby { Lobby }
 import ../rules/names
 import ../rules/scene { Scene }
+import ../rules/story
 import ./figures
 import ./layout { Point, cell_size, center, move_to }
 
@@ -31,7 +32,15 @@ pub view Dusk(lobby: Lobby, has_fallen: Bool) {
 // Rings whatever kept a door from turning in this beat, and only once if it stopped two guests.
 pub view Jams(moves: List<Move>) {
   for cell in Set.of(moves.filter_map(move => move.jammed_on())) key (cell.x, cell.y) {
-    <rect class="jam" transform={move_to(center(cell))} x="-47" y="-47" width="94" height="94" rx="14"/>
+    <rect
+      class="jam"
+      transform={move_to(center(cell))}
+      x="-47"
+      y="-47"
+      width="94"
+      height="94"
+      rx="14"
+    />
   }
 }
 
@@ -55,17 +64,19 @@ pub view RoomBadges(lobby: Lobby, scene: Scene) {
   }
 }
 
-// Rings the door that misled a guest, in the color of whoever had turned it, and labels it.
+// Rings the door that misled a guest, in the color of whoever is to blame, and labels it.
 pub view Accusation(lobby: Lobby, door: Door, detour: Detour) {
   live post = Point { x: door.post.x * cell_size, y: door.post.y * cell_size }
   live radius = door.shape.reach * cell_size
 
-  <g class="accusation {layout.color_class(detour.last_turn?.guest)}">
+  <g class="accusation {layout.color_class(detour.culprit())}">
     <circle class="halo" cx={@post.x} cy={@post.y} r={@radius}/>
     <g transform={move_to(label_place(lobby, @post, @radius))}>
       <rect x="-170" y="-23" width="340" height="46" rx="23"/>
       <text y="9">
-        if detour.last_turn is some(turn) {
+        if detour.blocker is some(blocker) {
+          {story.in_the_way(blocker)}
+        } else if detour.last_turn is some(turn) {
           "{names.guest(turn.guest)} turned it at beat {turn.beat}"
         } else {
           "As you installed it"

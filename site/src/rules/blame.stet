@@ -1,5 +1,5 @@
 // Finds where doors changed a guest's way, and who had turned them.
-import ./beat { Move, Push }
+import ./beat { Move, Outcome, Push }
 import ./door { Door }
 import ./grid { Cell, Heading }
 import ./laws
@@ -26,8 +26,13 @@ pub data Detour {
   blocker: Blocker? = none,
 }
 
-// The detour that's blamed for a guest going astray. It's the last one at a door that somebody else
-// had turned, or failing that, the last of any kind.
+// Whoever was in the way, or else whoever had turned the door.
+pub fn Detour.culprit(self) -> Size? {
+  if @blocker is some(blocker) { blocker.guest } else { @last_turn?.guest }
+}
+
+// The detour that's blamed for a guest going astray. It's the last one where somebody else was in
+// the way or had turned the door, or failing that, the last of any kind.
 pub fn misleading(lobby: Lobby, night: Night, guest: Size) -> Detour? {
   // What's told did happen.
   claim if result is some(blamed) { happened(lobby, night, guest, blamed) }
@@ -77,7 +82,10 @@ fn most_to_blame(all: [Detour], guest: Size) -> Detour? {
     every other in all { outranks(blamed, other, guest) }
   }
 
-  by_another = all.last_where(detour => detour.last_turn is some(turn) and turn.guest != guest)
+  by_another = all.last_where(detour => {
+    detour.blocker is not none or (detour.last_turn is some(turn) and turn.guest != guest)
+  })
+
   if by_another is some(detour) { return detour }
   all.last()
 }
@@ -112,7 +120,14 @@ fn detour_at(lobby: Lobby, night: Night, now: Instant) -> Detour? {
   move = night.moves[now.beat - 1][now.guest]
   if move is :push(push) and move.is_blocked() {
     turn = last_turn(night.moves, push.door, now)
-    return Detour { beat: now.beat, cell, door: push.door, effect: :turns_aside, last_turn: turn }
+    return Detour {
+      beat: now.beat,
+      cell,
+      door: push.door,
+      effect: :turns_aside,
+      last_turn: turn,
+      blocker: blocker_in(push.outcome),
+    }
   }
 
   if move is not (:walk | :push(_)) { return none }
@@ -122,6 +137,14 @@ fn detour_at(lobby: Lobby, night: Night, now: Instant) -> Detour? {
   turn = try last_turn(night.moves, door, now)
   if not would_jam(lobby, night.scenes[turn.beat - 1].doors[door], cell, heading) { return none }
   Detour { beat: now.beat, cell, door, effect: :lets_by, last_turn: turn }
+}
+
+fn blocker_in(outcome: Outcome) -> Blocker? {
+  match outcome {
+    :lost_to(guest) => Blocker { guest, how: :had_hold }
+    :jammed(_, :guest(guest)) => Blocker { guest, how: :in_sweep }
+    :jammed(_, :wall) | :turned => none
+  }
 }
 
 fn would_jam(lobby: Lobby, door: Door, from: Cell, heading: Heading) -> Bool {
@@ -176,7 +199,13 @@ spec fn happened(lobby: Lobby, night: Night, guest: Size, detour: Detour) -> Boo
 }
 
 // This goes by where everybody stood and who pushed first, and not by the reason that was recorded.
-spec fn was_in_the_way(lobby: Lobby, night: Night, guest: Size, detour: Detour, blocker: Blocker) -> Bool {
+spec fn was_in_the_way(
+  lobby: Lobby,
+  night: Night,
+  guest: Size,
+  detour: Detour,
+  blocker: Blocker,
+) -> Bool {
   require night.is_lawful(lobby) and happened(lobby, night, guest, detour)
 
   (before, after) = (night.scenes[detour.beat - 1], night.scenes[detour.beat])

@@ -46,3 +46,15 @@ test "the last door that somebody else turned gets the blame, or else the last d
   expect most_to_blame([by_herself, as_installed], 2) == some(as_installed)
   expect most_to_blame([], 2) is none
 }
+
+test "a guest in the way ranks with a door that somebody else turned, so the later is blamed" {
+  blocked = Detour {
+    ..detour(8, :turns_aside, none),
+    blocker: Blocker { guest: 1, how: :in_sweep },
+  }
+
+  before = detour(5, :turns_aside, Instant { beat: 2, guest: 0 })
+  after = detour(12, :lets_by, Instant { beat: 9, guest: 0 })
+  expect most_to_blame([before, blocked, detour(15, :turns_aside, none)], 2) == some(blocked)
+  expect most_to_blame([blocked, after], 2) == some(after)
+}

@@ -1,6 +1,6 @@
 // A night put into words.
 import ./beat { Move, Push }
-import ./blame { Detour }
+import ./blame { Blocker, Detour }
 import ./lobby { Lobby }
 import ./names
 import ./night { Night }
@@ -46,12 +46,21 @@ pub fn explain(night: Night, who: Size, misleading: Detour?) -> Text {
     :lets_by => "{door} let {name} by"
   }
 
+  because = if detour.blocker is some(blocker) { ", because {in_the_way(blocker)}" } else { "" }
   cause = match detour.last_turn {
     some(turn) => "{names.guest(turn.guest)} had turned it at beat {turn.beat}"
     none => "It was just as you had installed it"
   }
 
-  "At beat {detour.beat}, {effect}. {cause}."
+  "At beat {detour.beat}, {effect}{because}. {cause}."
+}
+
+pub fn in_the_way(blocker: Blocker) -> Text {
+  name = names.guest(blocker.guest)
+  match blocker.how {
+    :had_hold => "{name} had hold of it"
+    :in_sweep => "{name} was in its sweep"
+  }
 }
 
 // Something that happened to a guest, other than walking on or meeting a wall.
