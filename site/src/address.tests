@@ -33,3 +33,73 @@ test "a damaged link gets its warning, and then stays on the floor that it opene
   tab.reload()
   expect floor_shown(tab) == ["Floor 1 of 12"]
 }
+
+table Nameless  | address: Str {
+  bare          | "/"
+  damaged_link  | "/?puzzle=junk"
+  no_such_floor | "/?floor=13"
+  other_query   | "/?from=friend#top"
+}
+
+type FloorNumber = Int where 1 <= it <= 4
+type Step = open(Nameless) | take_lift(FloorNumber) | solve_next | back | forward | reload
+
+// Each step is followed by a look at the floor, so an extra entry in the history shows up too.
+fn expect_history_keeps_floors(steps: [Step]) {
+  tab = open_tab("/")
+  var history: List<Int> = [1], at = 0, solved = 0
+  for step in steps {
+    var arrival: Int? = none
+    match step {
+      :open(nameless) => {
+        tab.visit(nameless.address)
+        expect tab.is_visible(warning) == (nameless == :damaged_link)
+        arrival = solved % 12 + 1
+      }
+      :take_lift(number) if number != history[at] => {
+        tab.click(css("nav a", text: "{number}"))
+        arrival = number
+      }
+      :solve_next if solved < 12 => {
+        solved += 1
+        keys = List.filled_by(solved, index => "\"floor-{index + 1}\"")
+        tab.store(:local, "revolving-door-hotel", "\{\"solved\":[{keys.join(",")}]}")
+      }
+      :back if at > 0 => {
+        tab.back()
+        at -= 1
+      }
+      :forward if at + 1 < history.size => {
+        tab.forward()
+        at += 1
+      }
+      :reload => tab.reload()
+      else => continue
+    }
+
+    if arrival is some(floor) {
+      at += 1
+      history.truncate(at)
+      history.push(floor)
+    }
+
+    expect floor_shown(tab) == ["Floor {history[at]} of 12"]
+  }
+}
+
+test "every entry in the history keeps its floor, whatever is solved later" (steps: List<Step>) {
+  expect_history_keeps_floors(steps)
+}
+
+test "an address that names no place takes one step to go back through" {
+  opening = Step.open(Nameless.all[each(0..Nameless.all.size)])
+  expect_history_keeps_floors([
+    :take_lift(4),
+    opening,
+    :solve_next,
+    :back,
+    :forward,
+    :reload,
+    opening,
+  ])
+}
