@@ -25,6 +25,8 @@ It's written in Stet, whose pages are experimental. It has been tried only in Ch
   list for their story.
 - The handbook shows each kind of door at work, and lists the keys. Doors and solved floors are kept
   in the browser.
+- An address that names no place, such as the bare one or a damaged link, opens the first unsolved
+  floor. The address then changes to name that floor, so Back, Forward and Reload keep to it.
 
 ## The rules
 
@@ -106,7 +108,8 @@ in every beat, on how the night ends, on every detour and on the blame, whose wo
 have to name the guest whom it finds in the way. Page tests play every floor
 by its hints, and hints also have to win from generated starts, once any door in their way is
 removed. Random clicks have to do what their previews showed, and after every event in a page test,
-any hint that's showing has to be true.
+any hint that's showing has to be true. In generated sessions, Back, Forward and Reload have to bring
+the floor that was showing there.
 
 ## The code
 

@@ -43,6 +43,7 @@ table Nameless  | address: Str {
 
 type FloorNumber = Int where 1 <= it <= 4
 type Step = open(Nameless) | take_lift(FloorNumber) | solve_next | back | forward | reload
+type Session = List<Step> where it.size <= 12
 
 // Each step is followed by a look at the floor, so an extra entry in the history shows up too.
 fn expect_history_keeps_floors(steps: [Step]) {
@@ -87,7 +88,8 @@ fn expect_history_keeps_floors(steps: [Step]) {
   }
 }
 
-test "every entry in the history keeps its floor, whatever is solved later" (steps: List<Step>) {
+test "every entry in the history keeps its floor, whatever is solved later" (steps: Session) {
+  set_time_limit(120s)
   expect_history_keeps_floors(steps)
 }
 

@@ -30,6 +30,11 @@ task follow_address {
     replay.close()
     game.go_to(destination)
   }
+
+  // The first unsolved floor changes with each win, so Back and Reload need this one by its number.
+  if place.named_by_address() is none and destination is :floor(index) {
+    router.replace("?floor={index + 1}")
+  }
 }
 
 view Page() {

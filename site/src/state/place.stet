@@ -11,7 +11,9 @@ import ./saved
 pub type Place = floor(Size) | workshop | shared(code: Text, puzzle: Puzzle)
 
 // An address that names no place leads to the first floor that hasn't been solved.
-pub fn from_address() -> Place {
+pub fn from_address() -> Place { named_by_address() else :floor(next_unsolved(0) else 0) }
+
+pub fn named_by_address() -> Place? {
   if router.query("puzzle") is some(code) and puzzle_link.read_puzzle(code) is some(puzzle) {
     return :shared(code, puzzle)
   }
@@ -21,7 +23,7 @@ pub fn from_address() -> Place {
     return :floor(number - 1)
   }
 
-  :floor(next_unsolved(0) else 0)
+  none
 }
 
 // Looks upward from this floor, and then goes round to those below it.
