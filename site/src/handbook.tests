@@ -1,4 +1,4 @@
-import test_tabs { css, open_tab, wait }
+import test_tabs { BrowserTab, css, open_tab, wait }
 import ./helpers { door_count, post }
 
 with test_tabs
@@ -40,4 +40,32 @@ test "Escape closes the handbook without ending the replay behind it" {
   tab.click("Handbook")
   tab.press("escape")
   expect tab.count(css("figure")) == 0 and tab.is_visible("Back to the doors")
+}
+
+// A replay that's paused at beat 2.
+fn paused_replay() -> BrowserTab {
+  tab = open_tab("/")
+  tab.set_frame_rate(10)
+  tab.click("Let them in")
+  wait(600ms)
+  tab.click("Pause")
+  wait(1s)
+  expect tab.value("Beat") == "2"
+  tab
+}
+
+// The wait gives any tooltip time to appear.
+fn expect_one_escape_closes_handbook(tab: BrowserTab) {
+  wait(1s)
+  expect tab.count(css("figure")) == 4
+  tab.press("escape")
+  expect tab.count(css("figure")) == 0
+  wait(1s)
+  expect tab.value("Beat") == "2" and tab.is_visible("Play")
+}
+
+test "one Escape closes a handbook that was opened from the keyboard" {
+  tab = paused_replay()
+  if each(true, false) { tab.press("?") } else { tab.press_in("Handbook", "enter") }
+  expect_one_escape_closes_handbook(tab)
 }
