@@ -69,3 +69,22 @@ test "one Escape closes a handbook that was opened from the keyboard" {
   if each(true, false) { tab.press("?") } else { tab.press_in("Handbook", "enter") }
   expect_one_escape_closes_handbook(tab)
 }
+
+test "one Escape closes it however it was opened, and wherever the focus or the pointer is" {
+  set_time_limit(120s)
+  tab = paused_replay()
+  match each("click", "?", "enter", "space") {
+    "click" => tab.click("Handbook")
+    "?" => tab.press("?")
+    key => tab.press_in("Handbook", key)
+  }
+
+  match each("rest", "hover", "focus", "click the text") {
+    "hover" => tab.hover("Close")
+    "focus" => tab.focus("Close")
+    "click the text" => tab.click(css("dialog h2"))
+    else => {}
+  }
+
+  expect_one_escape_closes_handbook(tab)
+}
