@@ -23,8 +23,8 @@ It's written in Stet, whose pages are experimental. It has been tried only in Ch
   anybody who was in the way. The ring takes the color of the guest in the way, if there was one,
   and the threads of all who are named stay bright. **Show me** replays it. Click any guest in the
   list for their story.
-- The handbook shows each kind of door at work, and lists the keys. Doors and solved floors are kept
-  in the browser.
+- The handbook shows each kind of door at work, and lists the keys. One Escape closes it, and leaves
+  any replay as it was. Doors and solved floors are kept in the browser.
 - An address that names no place, such as the bare one or a damaged link, opens the first unsolved
   floor. The address then changes to name that floor, so Back, Forward and Reload keep to it.
 

@@ -27,6 +27,12 @@ pub view HouseRules() {
 }
 
 pub view Handbook() {
+  // The dialog doesn't hear an Escape that hides a tooltip, such as Close's, but this does.
+  task close_on_escape {
+    await Window.wait_for_key("Escape")
+    @is_open = false
+  }
+
   <dialog.Dialog class="handbook" aria-label="The porter's handbook" on.close={@is_open = false}>
     <div class="top">
       <h2>"The porter's handbook"</h2>
