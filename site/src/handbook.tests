@@ -88,3 +88,12 @@ test "one Escape closes it however it was opened, and wherever the focus or the 
 
   expect_one_escape_closes_handbook(tab)
 }
+
+test "an Escape that's held down closes only the handbook" {
+  tab = paused_replay()
+  tab.press("?")
+  tab.key_down("escape")
+  tab.key_repeat("escape")
+  tab.key_up("escape")
+  expect tab.count(css("figure")) == 0 and tab.is_visible("Back to the doors")
+}
