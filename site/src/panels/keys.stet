@@ -37,7 +37,8 @@ pub fn press(event: KeyEvent) {
     :play_or_pause => replay.play_or_pause()
     :back => replay.step_back()
     :forward => replay.step_forward()
-    :leave => replay.close()
+    // An Escape that's still held down from closing the handbook leaves the replay alone.
+    :leave => if not event.repeat { replay.close() }
     :help => handbook.open()
   }
 }
