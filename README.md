@@ -48,9 +48,10 @@ The first four are the brief's. The details, and the rest, were decided here.
    between palms. That refuses even two gates three squares apart diagonally, whose circles just
    miss. The one-winged gate is two squares long, because a short one could never jam.
 7. A door changes a guest's way if it turns them aside, or lets them by where, before its last turn,
-   it would have jammed on a wall or a palm. The door that **misled** a guest is the last such door
-   where somebody else had turned it or was in the way, or failing that, the last of any kind. The
-   blame goes by a door's last turn, and looks no further back. In a loop it may fall on the last lap.
+   it would have jammed on a wall or a palm. Such a detour is somebody else's doing if they had
+   turned the door, or were in the way. The door that **misled** a guest is the one at their last
+   detour that was somebody else's doing, or failing that, at their last of any kind. The blame goes
+   by a door's last turn, and looks no further back. In a loop it may fall on the last lap.
 8. When a door turns a guest aside, another guest is **in the way** if they had hold of it (rule 3),
    or else were in its sweep. Of several in the sweep, the blame and the story name the same one. If
    a wall or a palm would have jammed that push anyway, nobody is in the way, and the story and the
@@ -80,9 +81,9 @@ proved for every lobby, and for any doors that a plan allows:
   astray exactly when they're in somebody else's, or still out in a loop.
 - **Blame.** The door that's blamed is the one that rule 7 names, and there's none only if no door
   changed that guest's way. The turn that's given with it is its last before that moment, and if
-  none is given, nobody had turned it. A guest is given as being in the way only if they were, by
-  rule 8, and whenever anybody was, one of them is given: the one in the record that the story is
-  told from.
+  none is given, nobody had turned it. A guest is named as being in the way only if they were, by
+  rule 8, and somebody is named whenever anybody was. That the story names the same guest is only
+  tested.
 - **Plans.** A list of doors is accepted exactly when its posts are in the lobby, it keeps to rule 6
   and it's within the stock. No plan holds any other list, and the reason that's picked for refusing
   one is true of it.
@@ -104,12 +105,12 @@ The proofs stop here:
 It's also only tested that each floor has a clear mat and can be solved, that a click or a drag
 proposes the right doors, and that links read back. A second model of the rules plays generated
 nights, in the twelve floors' lobbies and in the workshop's. It has to agree on every guest and door
-in every beat, on how the night ends, on every detour and on the blame, whose words and the story's
-have to name the guest whom it finds in the way. Page tests play every floor
-by its hints, and hints also have to win from generated starts, once any door in their way is
-removed. Random clicks have to do what their previews showed, and after every event in a page test,
-any hint that's showing has to be true. In generated sessions, Back, Forward and Reload have to bring
-the floor that was showing there.
+in every beat, on how the night ends, on every detour and on the blame. The blame's words and the
+story both have to name the guest whom the model finds in the way. Page tests play every floor by
+its hints, and hints also have to win from generated starts, once any door in their way is removed.
+Random clicks have to do what their previews showed, and after every event in a page test, any hint
+that's showing has to be true. In generated sessions, Back, Forward and Reload have to bring the
+floor that was showing there.
 
 ## The code
 
