@@ -16,15 +16,20 @@ It's written in Stet, whose pages are experimental. It has been tried only in Ch
 
 - Click a brass stud to stand a door on it. Click the door's post to turn it, drag it to move it,
   and drag it off the floor or press its × to remove it. With no spare of the chosen kind, a click
-  brings one over. The dotted line is the first guest's walk.
+  brings one over.
+- The **forecast** lists where each guest would end up. Click a guest's line, or press 1 to 6, to
+  see their walk as the dotted line, the doors as they'd find them, and where they part from the
+  guest they follow. Point at an empty post, reach it by the keyboard or drag a door, and the
+  forecast is for that change. Switch it off, and only Ada's walk shows.
 - **Let them in** plays the night, which you can pause, step and wind back. Each guest leaves a
   colored thread, and a door's hub takes the color of the last guest to turn it.
 - If somebody goes astray, the end rings the door that misled them, and names who had turned it and
   anybody who was in the way. The ring takes the color of the guest in the way, if there was one,
-  and the threads of all who are named stay bright. **Show me** replays it. Click any guest in the
-  list for their story.
+  and the threads of all who are named stay bright. **Show me** replays it. Beneath any blame but
+  Ada's is that guest's sentence from the forecast, even if that's off. Click any guest in the list
+  for their story.
 - The handbook shows each kind of door at work, and lists the keys. One Escape closes it, and leaves
-  any replay as it was. Doors and solved floors are kept in the browser.
+  any replay as it was. Doors, solved floors and the forecast's switch are kept in the browser.
 - An address that names no place, such as the bare one or a damaged link, opens the first unsolved
   floor. The address then changes to name that floor, so Back, Forward and Reload keep to it.
 
@@ -56,6 +61,28 @@ The first four are the brief's. The details, and the rest, were decided here.
    or else were in its sweep. Of several in the sweep, the blame and the story name the same one. If
    a wall or a palm would have jammed that push anyway, nobody is in the way, and the story and the
    replay's mark point to the wall or the palm.
+
+## The forecast's rules
+
+9. **The forecast never lies.** All that it says and draws is what happens when those doors are let
+   in. It looks no further than the night's end, so in an undecided night, a guest who "never gets
+   in" is one who's still on the coach after 1,000 beats.
+10. **Looking changes nothing.** It moves no door, adds no Undo step and solves no floor.
+11. A guest **follows** the earlier arrival whose moves match theirs for longest, counting from the
+    mat, and in a tie the nearest ahead. Two moves match if both go on or both turn right, whatever
+    the reason. The square where the two first differ is marked.
+12. A guest **finds** each door as it stands just before their first move from a square that its
+    circle reaches into, which is after the earlier arrivals' moves in that beat. If its wings then
+    differ from those installed, they're drawn thinly, in the color of whoever last turned it.
+13. While a door is being **tried,** the forecast is the one that the click or drop would give. So
+    the doors are numbered as they would be then, and one that would leave its post is dimmed. A
+    standing door, or a change that would be refused, tries nothing.
+14. Of the pointer and the keyboard, the one that was used last says which post is tried. The keys
+    that count are those that move the focus or work a post, so choosing a guest, asking for a hint
+    or undoing leaves the pointer's door on trial. Either one shows the faint door, even with the
+    forecast off.
+15. The chosen guest goes back to Ada on arriving at a place, or when that name leaves the list, and
+    at no other time. With the forecast off, the keys 1 to 6 do nothing.
 
 ## What's proved, and what's only tested
 
