@@ -12,6 +12,8 @@
   --faded: #b4c4b9;
   --ink: #22201c;
   --alarm: #e5402f;
+  --right: #8fe0a6;
+  --wrong: #ffa79b;
   --toolbox-height: 7.5rem;
   --font-size: 1rem;
   --font-heading: "Didot", "Bodoni MT", "Playfair Display", Georgia, "Liberation Serif", serif;

@@ -4,6 +4,7 @@ import widgets/toasts
 import widgets/tooltips
 import ./panels/bulletin { Bulletin }
 import ./panels/decorator { Decorator }
+import ./panels/forecast_panel { ForecastPanel }
 import ./panels/handbook { Handbook, HouseRules }
 import ./panels/icon_button { IconButton }
 import ./panels/keys
@@ -57,7 +58,12 @@ view Page() {
       <div class="desk">
         if replay.film is some(film) { <Bulletin film={film}/> } else { <Toolbox/> }
         <MainButton/>
-        if replay.film is some(film) { <Register film={film}/> } else { <HouseRules/> }
+        if replay.film is some(film) {
+          <Register film={film}/>
+        } else {
+          <ForecastPanel/>
+          <HouseRules/>
+        }
       </div>
     </main>
     if handbook.is_open { <Handbook/> }

@@ -1,5 +1,5 @@
 import test_tabs { BrowserTab, css, open_tab, wait }
-import ./helpers { post, skip_through_night }
+import ./helpers { floor_with, post, skip_through_night }
 
 with test_tabs
 
@@ -10,15 +10,8 @@ fn line_for_beat(tab: BrowserTab, beat: Int) -> List<Text> {
   tab.texts(css(".entry")).filter(line => line.starts_with("{beat} "))
 }
 
-// The end of a night with just these doors, each given by its post, its shape and its facing.
 fn night_with(floor: Int, doors: [(Int, Int, Str, Str)]) -> BrowserTab {
-  saved = doors.map(((x, y, shape, facing)) => {
-    "\{\"post\":\{\"x\":{x},\"y\":{y}},\"shape\":\"{shape}\",\"facing\":\"{facing}\"}"
-  })
-
-  tab = open_tab("/?floor={floor}")
-  tab.store(:local, "revolving-door-hotel", "\{\"doors\":\{\"floor-{floor}\":[{saved.join(",")}]}}")
-  tab.reload()
+  tab = floor_with(floor, doors)
   skip_through_night(tab)
   tab
 }

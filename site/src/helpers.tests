@@ -1,4 +1,4 @@
-import test_tabs { BrowserTab, css }
+import test_tabs { BrowserTab, css, open_tab }
 
 pub fn post(x: Int, y: Int) -> Text { css("#post-{x}-{y}") }
 
@@ -8,6 +8,23 @@ pub fn label_at(tab: BrowserTab, x: Int, y: Int) -> Text {
 }
 
 pub fn door_count(tab: BrowserTab) -> Int { tab.count(css(".board .installed")) }
+
+// A floor with just these doors, each given by its post, its shape and its facing.
+pub fn floor_with(floor: Int, doors: [(Int, Int, Str, Str)]) -> BrowserTab {
+  saved = doors.map(((x, y, shape, facing)) => {
+    "\{\"post\":\{\"x\":{x},\"y\":{y}},\"shape\":\"{shape}\",\"facing\":\"{facing}\"}"
+  })
+
+  tab = open_tab("/?floor={floor}")
+  tab.store(:local, "revolving-door-hotel", "\{\"doors\":\{\"floor-{floor}\":[{saved.join(",")}]}}")
+  tab.reload()
+  tab
+}
+
+// What each guest's line in the forecast says.
+pub fn fates(tab: BrowserTab) -> List<Text> { tab.texts(css(".forecast .fate")) }
+
+pub fn outlook(tab: BrowserTab) -> Text { tab.texts(css(".forecast h3")).join("") }
 
 pub fn skip_through_night(tab: BrowserTab) {
   tab.click("Let them in")

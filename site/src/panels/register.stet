@@ -1,21 +1,19 @@
 // The list of guests, and where each has got to. The guest who's being followed has their story.
-import ../rules/names
 import ../rules/story
 import ../state/replay { Film }
+import ./guest_line { GuestLine }
 
 pub view Register(film: Film) {
   <ul class="register" aria-label="Guests">
     for who, guest in film.night.scenes[replay.beats_done].guests key who {
       is_followed = replay.followed == some(who)
       <li class="guest-{who}" class.followed={is_followed}>
-        <button
-          class="plain line"
+        <GuestLine
+          who={who}
           id="follow-{who}"
           aria-expanded={is_followed}
           on.click={replay.toggle_following(who)}
         >
-          <span class="hat" aria-hidden="true">{names.initial(who)}</span>
-          <b>{names.guest(who)}</b>
           <span
             class="whereabouts"
             class.right={guest == :in_room(who)}
@@ -23,7 +21,7 @@ pub view Register(film: Film) {
           >
             {story.whereabouts(guest, who)}
           </span>
-        </button>
+        </GuestLine>
         if is_followed {
           if replay.has_seen_end and film.night.is_astray(who) { <Blame film={film} who={who}/> }
           <Diary film={film} who={who}/>

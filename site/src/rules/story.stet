@@ -1,6 +1,7 @@
 // A night put into words.
 import ./beat { Move, Push }
 import ./blame { Blocker, Detour }
+import ./forecast { Fate }
 import ./lobby { Lobby }
 import ./names
 import ./night { Night }
@@ -33,6 +34,19 @@ pub fn whereabouts(guest: Guest, who: Size) -> Text {
     :walking(_, heading) => "Walking {heading.name}"
     :in_room(room) if room == who => "In the right room"
     :in_room(room) => "In {names.guest(room)}'s room"
+  }
+}
+
+pub fn outlook(night: Night) -> Text {
+  "{night.happy_count()} of {night.last_scene().guests.size} would find the right room."
+}
+
+pub fn destination(fate: Fate, who: Size) -> Text {
+  match fate {
+    :room(room) if room == who => "Right room"
+    :room(room) => "{names.guest(room)}'s room"
+    :endless_loop => "Endless loop"
+    :undecided => "Undecided"
   }
 }
 

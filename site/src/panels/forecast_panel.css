@@ -1,0 +1,13 @@
+.forecast { font-size: 0.95rem }
+h3 { margin-bottom: 0.3rem; color: var(--brass); font-size: 1.15rem; font-weight: 400; line-height: 1.3 }
+ul { margin: 0; padding: 0; list-style: none }
+li { margin: 0; border-bottom: 1px solid var(--border) }
+li .prospect { min-height: 0; padding-block: 0.2rem }
+
+.fate { margin-left: auto; color: var(--wrong); white-space: nowrap }
+.right { color: var(--right) }
+.undecided { color: var(--faded) }
+
+@media (pointer: coarse) {
+  li .prospect { padding-block: 0.35rem }
+}

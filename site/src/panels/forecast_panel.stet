@@ -1,0 +1,26 @@
+// The list of where each guest would end up, while the doors are being installed.
+import ../rules/forecast
+import ../rules/story
+import ../state/game
+import ./guest_line { GuestLine }
+
+pub view ForecastPanel() {
+  <section class="forecast">
+    <h3>{story.outlook(game.tonight)}</h3>
+    <ul aria-label="Guests">
+      for who in 0..game.plan.lobby.rooms.size { <Prospect who={who}/> }
+    </ul>
+  </section>
+}
+
+view Prospect(who: Size) {
+  fate = forecast.fate(game.tonight, who)
+
+  <li class="guest-{who}">
+    <GuestLine who={who} class="prospect" id="choose-{who}">
+      <span class="fate" class.right={fate == :room(who)} class.undecided={fate == :undecided}>
+        {story.destination(fate, who)}
+      </span>
+    </GuestLine>
+  </li>
+}
