@@ -25,10 +25,10 @@ test "a click installs a door, and more clicks turn it" {
 test "the dotted line is Ada's walk, and follows each change" {
   tab = open_tab("/")
   tab.click(post(5, 3))
-  expect tab.attribute(css(".first-walk"), "points")
+  expect tab.attribute(css(".dotted-line"), "points")
     == "50,250 150,250 250,250 350,250 450,250 550,250 650,250 750,250 850,250"
   tab.click(post(5, 3))
-  expect tab.attribute(css(".first-walk"), "points")
+  expect tab.attribute(css(".dotted-line"), "points")
     == "50,250 150,250 250,250 350,250 450,250 450,350 450,450 450,550 450,650"
 }
 

@@ -1,5 +1,5 @@
-import test_tabs { css, open_tab }
-import ./helpers { fates, floor_with, outlook, post }
+import test_tabs { BrowserTab, css, open_tab }
+import ./helpers { dotted_line, fates, floor_with, outlook, post, skip_through_night }
 
 with test_tabs
 
@@ -33,4 +33,72 @@ test "the list is in both of the workshop's tabs" {
   tab.click(css("#cell-2-0"))
   expect outlook(tab) == "1 of 4 would find the right room."
   expect fates(tab) == ["Right room", "Ada's room", "Ada's room", "Ada's room"]
+}
+
+fn chosen(tab: BrowserTab) -> List<Text> { tab.texts(css(".prospect[aria-pressed=true] b")) }
+
+test "a click or a key makes the dotted line that guest's walk, in their color" {
+  tab = floor_with(1, [(5, 3, "elbow", "west")])
+  expect chosen(tab) == ["Ada"] and tab.count(css(".dotted-line.guest-0")) == 1
+  if each(true, false) { tab.click(css("#choose-1")) } else { tab.press("2") }
+  expect chosen(tab) == ["Ben"] and tab.count(css(".dotted-line.guest-1")) == 1
+  expect dotted_line(tab)
+    == "50,250 150,250 250,250 350,250 450,250 450,350 450,450 450,550 450,650"
+
+  // There's no third guest on this floor.
+  tab.press("3")
+  expect chosen(tab) == ["Ben"] and tab.is_disabled("Undo")
+}
+
+test "the choice survives edits, Undo and replays, but not a change of place" {
+  tab = open_tab("/?floor=12")
+  tab.press("6")
+  tab.click(post(3, 4))
+  tab.click("Undo")
+  skip_through_night(tab)
+  tab.press("2")
+  tab.click("Back to the doors")
+  expect chosen(tab) == ["Finn"]
+
+  tab.press("2")
+  tab.click("Floor 11")
+  expect chosen(tab) == ["Ada"]
+  tab.press("2")
+  tab.back()
+  expect chosen(tab) == ["Ada"]
+}
+
+test "the choice goes back to Ada when its name leaves the list, and stays there" {
+  tab = open_tab("/?floor=workshop")
+  tab.click("Palms and rooms")
+  tab.click(css("#choose-2"))
+  expect tab.count(css(".dotted-line.guest-2")) == 1
+  tab.click(css("#cell-7-8"))
+  expect fates(tab).size == 2 and chosen(tab) == ["Ada"]
+  tab.click("Undo")
+  expect fates(tab).size == 3 and chosen(tab) == ["Ada"]
+  tab.press("3")
+  tab.click("Redo")
+  expect chosen(tab) == ["Ada"]
+
+  // When Ben's room is bricked up, Cleo's becomes his, so it's her name that goes.
+  tab.click("Undo")
+  tab.press("2")
+  tab.click(css("#cell-3-8"))
+  expect chosen(tab) == ["Ben"]
+}
+
+test "so it does when another tab bricks up the room" {
+  (first, second) = (open_tab("/?floor=workshop"), open_tab("/?floor=workshop"))
+  first.press("3")
+  second.click("Palms and rooms")
+  second.click(css("#cell-7-8"))
+  expect fates(first).size == 2 and chosen(first) == ["Ada"]
+}
+
+test "a guest who never gets in has no dotted line" {
+  tab = open_tab("/?puzzle=k4d8b3c4b5-e")
+  expect dotted_line(tab) == "50,450 150,450"
+  tab.press("2")
+  expect dotted_line(tab) is none
 }

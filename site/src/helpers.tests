@@ -26,6 +26,11 @@ pub fn fates(tab: BrowserTab) -> List<Text> { tab.texts(css(".forecast .fate")) 
 
 pub fn outlook(tab: BrowserTab) -> Text { tab.texts(css(".forecast h3")).join("") }
 
+pub fn dotted_line(tab: BrowserTab) -> Text? {
+  if tab.count(css(".dotted-line")) == 0 { return none }
+  tab.attribute(css(".dotted-line"), "points")
+}
+
 pub fn skip_through_night(tab: BrowserTab) {
   tab.click("Let them in")
   tab.click("Skip to the end")

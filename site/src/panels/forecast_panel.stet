@@ -17,7 +17,7 @@ view Prospect(who: Size) {
   fate = forecast.fate(game.tonight, who)
 
   <li class="guest-{who}">
-    <GuestLine who={who} class="prospect" id="choose-{who}">
+    <GuestLine who={who} class="prospect" id="choose-{who}" aria-pressed={game.chosen_guest == who} on.click={game.choose_guest(who)}>
       <span class="fate" class.right={fate == :room(who)} class.undecided={fate == :undecided}>
         {story.destination(fate, who)}
       </span>

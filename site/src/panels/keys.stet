@@ -1,11 +1,12 @@
 // The keyboard's shortcuts. Those for the posts are in posts.stet.
 import widgets/shortcuts { Command }
 import ../rules/grid { Heading }
+import ../rules/names
 import ../state/game
 import ../state/replay
 import ./handbook
 
-pub type Action = start | undo | redo | hint | play_or_pause | back | forward | leave | help
+pub type Action = choose(Size) | start | undo | redo | hint | play_or_pause | back | forward | leave | help
 
 const while_installing: List<Command<Action>> = [
   Command { id: :start, label: "Let them in", keys: "p" },
@@ -23,13 +24,18 @@ const while_watching: List<Command<Action>> = [
   Command { id: :help, label: "Open the handbook", keys: "?" },
 ]
 
-pub live commands = if replay.film is none { while_installing } else { while_watching }
+live choices = List.filled_by(game.plan.lobby.rooms.size, who => {
+  Command { id: Action.choose(who), label: "Forecast {names.guest(who)}'s night", keys: "{who + 1}" }
+})
+
+pub live commands = if replay.film is none { while_installing + @choices } else { while_watching }
 
 var listener = shortcuts.Listener()
 
 pub fn press(event: KeyEvent) {
   chosen = @listener.press(event, @commands) else return
   match chosen {
+    :choose(who) => game.choose_guest(who)
     :start => replay.start()
     :hint => game.ask_for_hint()
     :undo => game.undo_change()

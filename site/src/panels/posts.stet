@@ -19,7 +19,7 @@ pub view Installer() {
   // If the posts went away in the middle of a drag, nothing heard it end.
   task forget_old_drag { dragging.cancel() }
 
-  <PlanBoard plan={game.plan} night={game.tonight} ghost={ghost(@hovered)} hint={@hint}/>
+  <PlanBoard plan={game.plan} night={game.tonight} who={game.chosen_guest} ghost={ghost(@hovered)} hint={@hint}/>
   <div role="group" aria-label="Posts" on.pointerleave={@hovered = none}>
     for post in game.plan.lobby.posts() key (post.x, post.y) {
       <Spot

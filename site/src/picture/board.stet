@@ -27,12 +27,12 @@ view Frame(lobby: Lobby, is_close_up: Bool = false, children: view()) {
 }
 
 // The lobby before the coach unloads. `ghost` is a door that the player is thinking of.
-pub view PlanBoard(plan: Plan, night: Night, ghost: Door? = none, hint: Door? = none) {
+pub view PlanBoard(plan: Plan, night: Night, who: Size, ghost: Door? = none, hint: Door? = none) {
   <Frame lobby={plan.lobby}>
     <Scenery lobby={plan.lobby}>
       for index, door in plan.doors key index { <Drum door={door}/> }
       if ghost is some(door) { <g class="ghost-door"><Drum door={door}/></g> }
-      <threads.FirstWalk lobby={plan.lobby} night={night}/>
+      <threads.DottedLine lobby={plan.lobby} night={night} who={who}/>
     </Scenery>
     <Coach lobby={plan.lobby}/>
     for index, door in plan.doors key (index, door.facing) {
@@ -40,8 +40,8 @@ pub view PlanBoard(plan: Plan, night: Night, ghost: Door? = none, hint: Door? = 
     }
     if hint is some(door) { <marks.Blueprint door={door}/> }
     if ghost is some(door) { <Wings class="ghost-door" door={door}/> }
-    for who in 0..plan.lobby.rooms.size {
-      <Walker who={who} pose={motion.at_rest(plan.lobby, night.scenes[0], who)}/>
+    for guest in 0..plan.lobby.rooms.size {
+      <Walker who={guest} pose={motion.at_rest(plan.lobby, night.scenes[0], guest)}/>
     }
   </Frame>
 }

@@ -29,9 +29,11 @@ fn points(cells: [Cell]) -> Text {
   cells.map(cell => "{center(cell).x},{center(cell).y}").join(" ")
 }
 
-// The first guest's walk is shown in advance. The rest are for the player to work out.
-pub view FirstWalk(lobby: Lobby, night: Night) {
-  <polyline class="first-walk guest-0" points={points(route(lobby, night, 0, night.length()))}/>
+// A guest's whole walk, shown in advance. One who never gets in has none.
+pub view DottedLine(lobby: Lobby, night: Night, who: Size) {
+  cells = route(lobby, night, who, night.length())
+
+  if cells.size > 1 { <polyline class="dotted-line guest-{who}" points={points(cells)}/> }
 }
 
 // The thread that a guest has unwound so far. Each is set a little to one side, so that guests who

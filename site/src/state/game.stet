@@ -37,6 +37,10 @@ tested claim if @hint is some(:try_this(door)) {
   not @plan.has(door) and @here.solution().has(door)
 }
 
+// The guest whose night is forecast. However the plan came to change, they're on its coach.
+pub var chosen_guest: Size = 0
+tested claim @chosen_guest < @plan.lobby.rooms.size
+
 pub live tonight = @plan.play()
 pub live has_hints = not @here.solution().is_empty()
 pub live can_undo = @history.can_undo()
@@ -47,6 +51,7 @@ pub fn go_to(destination: Place) {
   @plan = destination.saved_plan()
   @history.clear()
   @hint = none
+  @chosen_guest = 0
   @job = :doors
   pick(first_choice(@plan))
 }
@@ -59,7 +64,7 @@ task follow_other_tabs {
   if latest != @plan {
     @plan = latest
     @history.clear()
-    drop_old_advice()
+    drop_what_is_outdated()
   }
 }
 
@@ -72,6 +77,8 @@ pub fn pick(chosen: Shape) {
   @shape = chosen
   @complaint = ""
 }
+
+pub fn choose_guest(who: Size) { @chosen_guest = who }
 
 // A click on a door turns it, and a click on an empty post puts a door there.
 pub fn press(post: Post) {
@@ -158,13 +165,14 @@ fn change(make: fn(edit Plan) fails Refusal) {
 }
 
 fn after_change() {
-  drop_old_advice()
+  drop_what_is_outdated()
   @here.keep(@plan)
 }
 
-fn drop_old_advice() {
+fn drop_what_is_outdated() {
   @complaint = ""
   if not (@hint is some(:try_this(door)) and not @plan.has(door)) { @hint = none }
+  if @chosen_guest >= @plan.lobby.rooms.size { @chosen_guest = 0 }
 }
 
 fn first_spare(of: Plan) -> Shape? { Shape.all.first_where(kind => of.spare(kind) > 0) }
