@@ -26,6 +26,11 @@ pub fn fates(tab: BrowserTab) -> List<Text> { tab.texts(css(".forecast .fate")) 
 
 pub fn outlook(tab: BrowserTab) -> Text { tab.texts(css(".forecast h3")).join("") }
 
+pub fn sentence(tab: BrowserTab) -> Text { tab.texts(css(".sentence")).join(" ") }
+
+// The square that's marked as the one where two guests part.
+pub fn parting(tab: BrowserTab) -> (Int, Int)? { place_of(tab, ".parting") }
+
 pub fn dotted_line(tab: BrowserTab) -> Text? {
   if tab.count(css(".dotted-line")) == 0 { return none }
   tab.attribute(css(".dotted-line"), "points")
@@ -52,9 +57,12 @@ fn follow_hint(tab: BrowserTab) {
   }
 }
 
-pub fn hinted_post(tab: BrowserTab) -> (Int, Int)? {
-  if tab.count(css(".blueprint")) == 0 { return none }
-  place = tab.attribute(css(".blueprint"), "transform") else panic("it has no place")
+pub fn hinted_post(tab: BrowserTab) -> (Int, Int)? { place_of(tab, ".blueprint") }
+
+// The post or the square that something is drawn on, if it's drawn.
+pub fn place_of(tab: BrowserTab, selector: Str) -> (Int, Int)? {
+  if tab.count(css(selector)) == 0 { return none }
+  place = tab.attribute(css(selector), "transform") else panic("it has no place")
   numbers = place
     .replace("translate(", "")
     .replace(")", "")

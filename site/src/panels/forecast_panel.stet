@@ -10,6 +10,7 @@ pub view ForecastPanel() {
     <ul aria-label="Guests">
       for who in 0..game.plan.lobby.rooms.size { <Prospect who={who}/> }
     </ul>
+    <p class="sentence">{story.sentence(game.tonight, game.chosen_guest)}</p>
   </section>
 }
 

@@ -7,7 +7,8 @@
 
 .followed { background: var(--panel); box-shadow: inset 3px 0 var(--guest) }
 .entry:hover { background: var(--wall) }
-.blame { padding: 0.1rem 0.6rem 0.5rem 0.75rem; line-height: 1.35 }
+.blame, .sentence { padding: 0.1rem 0.6rem 0.5rem 0.75rem; line-height: 1.35 }
+.sentence { color: var(--faded) }
 
 .diary { max-height: 8.5rem; margin: 0; padding: 0 0 0.3rem 3px; overflow-y: auto; list-style: none }
 .diary li { margin: 0 }

@@ -39,6 +39,7 @@ view Blame(film: Film, who: Size) {
       <button class="link" on.click={replay.show_detour(detour)}>"Show me"</button>
     }
   </p>
+  if who > 0 { <p class="sentence">{story.sentence(film.night, who)}</p> }
 }
 
 view Diary(film: Film, who: Size) {

@@ -1,5 +1,6 @@
 import ../rules/blame { Detour }
 import ../rules/door { Door }
+import ../rules/forecast
 import ../rules/lobby { Lobby }
 import ../rules/names
 import ../rules/night { Night }
@@ -32,6 +33,7 @@ pub view PlanBoard(plan: Plan, night: Night, who: Size, ghost: Door? = none, hin
     <Scenery lobby={plan.lobby}>
       for index, door in plan.doors key index { <Drum door={door}/> }
       if ghost is some(door) { <g class="ghost-door"><Drum door={door}/></g> }
+      if forecast.course(night, who).parting_square() is some(cell) { <marks.PartingSquare cell={cell} who={who}/> }
       <threads.DottedLine lobby={plan.lobby} night={night} who={who}/>
     </Scenery>
     <Coach lobby={plan.lobby}/>

@@ -2,6 +2,8 @@
 .blueprint path { stroke-dasharray: 6 14 }
 .blueprint circle { stroke-width: 5 }
 
+.parting { fill: var(--guest); fill-opacity: 0.2; stroke: var(--guest); stroke-width: 4 }
+
 .dusk { fill: #071426; opacity: 0 }
 .has-fallen { opacity: 0.88; transition: opacity 1.2s 0.3s }
 

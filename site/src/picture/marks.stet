@@ -2,6 +2,7 @@
 import ../rules/beat { Move }
 import ../rules/blame { Detour }
 import ../rules/door { Door }
+import ../rules/grid { Cell }
 import ../rules/lobby { Lobby }
 import ../rules/names
 import ../rules/scene { Scene }
@@ -15,6 +16,11 @@ pub view Blueprint(door: Door) {
     <path d={figures.wings_path(door)}/>
     <circle r="27"/>
   </g>
+}
+
+// The square on which a guest parts from the one that they follow.
+pub view PartingSquare(cell: Cell, who: Size) {
+  <rect class="parting guest-{who}" transform={move_to(center(cell))} x="-42" y="-42" width="84" height="84" rx="12"/>
 }
 
 // The lights go down once everyone is in the right room.

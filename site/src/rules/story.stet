@@ -1,7 +1,8 @@
 // A night put into words.
 import ./beat { Move, Push }
 import ./blame { Blocker, Detour }
-import ./forecast { Fate }
+import ./door { Door }
+import ./forecast { Fate, Parting }
 import ./lobby { Lobby }
 import ./names
 import ./night { Night }
@@ -47,6 +48,31 @@ pub fn destination(fate: Fate, who: Size) -> Text {
     :room(room) => "{names.guest(room)}'s room"
     :endless_loop => "Endless loop"
     :undecided => "Undecided"
+  }
+}
+
+// Says whom a guest follows, and where the two part.
+pub fn sentence(night: Night, who: Size) -> Text {
+  name = names.guest(who)
+  match forecast.course(night, who) {
+    :leads => "{name} leads the way."
+    :never_gets_in => "{name} never gets in."
+    :follows(leader, :in_room) => "{name} follows {names.guest(leader)} all the way."
+    :follows(leader, :night_ends) =>
+      "{name} is still following {names.guest(leader)} when the night ends."
+    :follows(leader, :parting(parting)) =>
+      "{name} follows {names.guest(leader)}{how_they_part(night.scenes[0].doors, who, parting)}."
+  }
+}
+
+fn how_they_part(doors: [Door], who: Size, parting: Parting) -> Text {
+  turner = names.guest(parting.turner)
+  match (parting.turner == who, parting.cause) {
+    (true, :door(door)) => " until {names.door_name(doors, door)} turns {turner} aside"
+    (true, :guest(other)) => " until {turner} bumps into {names.guest(other)}"
+    (false, :door(door)) =>
+      ", but goes on where {names.door_name(doors, door)} had turned {turner} aside"
+    (false, :guest(other)) => ", but goes on where {turner} had bumped into {names.guest(other)}"
   }
 }
 
