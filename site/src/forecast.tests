@@ -1,5 +1,5 @@
 import test_tabs { BrowserTab, css, open_tab }
-import ./helpers { dotted_line, fates, floor_with, outlook, post, skip_through_night }
+import ./helpers { dotted_line, fates, floor_with, outlook, post, skip_through_night, thin_wings }
 
 with test_tabs
 
@@ -101,4 +101,19 @@ test "a guest who never gets in has no dotted line" {
   expect dotted_line(tab) == "50,450 150,450"
   tab.press("2")
   expect dotted_line(tab) is none
+}
+
+test "each door is drawn as the guest will find it, in the color of whoever last turned it" {
+  tab = floor_with(3, [(6, 3, "elbow", "south"), (5, 6, "elbow", "north")])
+  expect thin_wings(tab) == []
+  tab.press("3")
+  expect thin_wings(tab) == ["6, 3: east south, by 0", "5, 6: north west, by 1"]
+}
+
+test "a door that has been turned and turned back has no thin wings" {
+  tab = floor_with(9, [(4, 4, "tee", "north")])
+  tab.press("3")
+  expect thin_wings(tab) == []
+  tab.press("4")
+  expect thin_wings(tab) == ["4, 4: north south west, by 2"]
 }

@@ -31,6 +31,28 @@ pub fn sentence(tab: BrowserTab) -> Text { tab.texts(css(".sentence")).join(" ")
 // The square that's marked as the one where two guests part.
 pub fn parting(tab: BrowserTab) -> (Int, Int)? { place_of(tab, ".parting") }
 
+// Each door that has thin wings, as in "5, 3: north east, by 0", in the doors' order.
+pub fn thin_wings(tab: BrowserTab) -> List<Text> {
+  var found = List<Text>()
+  for (x, y) in thin_winged_posts(tab) {
+    door = ".thin-wings[transform='translate({x}00 {y}00)']"
+    sides = [("north", 0), ("east", 90), ("south", 180), ("west", 270)]
+      .filter(((_, degrees)) => tab.count(css("{door} [transform='rotate({degrees})']")) == 1)
+      .map(((side, _)) => side)
+    for who in 0..6 {
+      if tab.count(css("{door}.guest-{who}")) == 1 { found.push("{x}, {y}: {sides.join(" ")}, by {who}") }
+    }
+  }
+
+  found
+}
+
+fn thin_winged_posts(tab: BrowserTab) -> List<(Int, Int)> {
+  List.filled_by(tab.count(css(".thin-wings")), index => {
+    place_of(tab, ".leftovers > :nth-child({index + 1})") else panic("it was counted")
+  })
+}
+
 pub fn dotted_line(tab: BrowserTab) -> Text? {
   if tab.count(css(".dotted-line")) == 0 { return none }
   tab.attribute(css(".dotted-line"), "points")

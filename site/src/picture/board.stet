@@ -42,6 +42,9 @@ pub view PlanBoard(plan: Plan, night: Night, who: Size, ghost: Door? = none, hin
     }
     if hint is some(door) { <marks.Blueprint door={door}/> }
     if ghost is some(door) { <Wings class="ghost-door" door={door}/> }
+    <g class="leftovers">
+      for left in forecast.leftovers(night, who) key (left.door.post.x, left.door.post.y) { <marks.ThinWings left={left}/> }
+    </g>
     for guest in 0..plan.lobby.rooms.size {
       <Walker who={guest} pose={motion.at_rest(plan.lobby, night.scenes[0], guest)}/>
     }

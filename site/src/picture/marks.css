@@ -2,6 +2,10 @@
 .blueprint path { stroke-dasharray: 6 14 }
 .blueprint circle { stroke-width: 5 }
 
+.thin-wings path { stroke: var(--guest); stroke-width: 6 }
+.thin-wings .edge { stroke: white; stroke-width: 10 }
+.thin-wings circle { fill: var(--guest); stroke: white; stroke-width: 2 }
+
 .parting { fill: var(--guest); fill-opacity: 0.2; stroke: var(--guest); stroke-width: 4 }
 
 .dusk { fill: #071426; opacity: 0 }

@@ -2,6 +2,7 @@
 import ../rules/beat { Move }
 import ../rules/blame { Detour }
 import ../rules/door { Door }
+import ../rules/forecast { Leftover }
 import ../rules/grid { Cell }
 import ../rules/lobby { Lobby }
 import ../rules/names
@@ -15,6 +16,23 @@ pub view Blueprint(door: Door) {
   <g class="blueprint" transform="translate({door.post.x * cell_size} {door.post.y * cell_size})">
     <path d={figures.wings_path(door)}/>
     <circle r="27"/>
+  </g>
+}
+
+// A door's wings as a guest will find them. They're solid and end in knobs, unlike a hint's, and
+// start at the edge of the hub, which may have a number on it.
+pub view ThinWings(left: Leftover) {
+  live door = left.door
+  live length = @door.shape.reach * cell_size - 12
+
+  <g class="thin-wings guest-{left.turned_by}" transform="translate({@door.post.x * cell_size} {@door.post.y * cell_size})">
+    for side in @door.wings() {
+      <g transform="rotate({90 * Int(side)})">
+        <path class="edge" d="M0 -19V{-@length}"/>
+        <circle cy={-@length} r="10"/>
+        <path d="M0 -19V{-@length}"/>
+      </g>
+    }
   </g>
 }
 

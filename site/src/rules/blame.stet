@@ -155,7 +155,7 @@ fn would_jam(lobby: Lobby, door: Door, from: Cell, heading: Heading) -> Bool {
 }
 
 // The latest move before `now` that turned the door.
-fn last_turn(moves: [List<Move>], door: Size, now: Instant) -> Instant? {
+pub fn last_turn(moves: [List<Move>], door: Size, now: Instant) -> Instant? {
   require now.beat <= moves.size
   claim is_last_turn(moves, door, now, result)
 

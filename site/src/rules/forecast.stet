@@ -1,6 +1,8 @@
 // What the player is told about a night before it's played. It's all read from the night's record,
 // which is the one that the replay shows.
 import ./beat { Move }
+import ./blame { Instant }
+import ./door { Door }
 import ./grid { Cell }
 import ./night { Night }
 
@@ -16,6 +18,31 @@ pub fn fate(night: Night, who: Size) -> Fate {
 
   if night.last_scene().guests[who] is :in_room(room) { return :room(room) }
   if night.ending is :endless(_) { :endless_loop } else { :undecided }
+}
+
+// A door that a guest finds with its wings moved, and the last guest to have turned it.
+pub data Leftover { door: Door, turned_by: Size }
+
+pub fn leftovers(night: Night, who: Size) -> List<Leftover> {
+  var found = List<Leftover>()
+  for index in 0..night.scenes[0].doors.size {
+    if leftover(night, who, index) is some(left) { found.push(left) }
+  }
+
+  found
+}
+
+// The door as it stands just before the guest's first move from inside its circle, unless that's as
+// it was installed. An earlier arrival may have turned it in that very beat.
+fn leftover(night: Night, who: Size, index: Size) -> Leftover? {
+  installed = night.scenes[0].doors[index]
+  at = try night.scenes[..night.length()].find_where(scene => {
+    scene.guests[who].cell() is some(cell) and installed.covers(cell)
+  })
+
+  turn = try blame.last_turn(night.moves, index, Instant { beat: at + 1, guest: who })
+  door = night.scenes[turn.beat].doors[index]
+  if door.wings() == installed.wings() { none } else { Leftover { door, turned_by: turn.guest } }
 }
 
 // How a guest's walk compares with those of the earlier arrivals.
