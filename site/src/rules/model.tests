@@ -5,11 +5,12 @@ import ./beat { Move }
 import ./blame { Blocker, Detour, Effect, Instant }
 import ./door { Door, Post, Shape }
 import ./floors
+import ./forecast
 import ./grid { Cell, Heading }
 import ./helpers { workshop_plan }
 import ./lobby { Lobby }
 import ./names
-import ./night { Ending }
+import ./night { Ending, Night }
 import ./plan { Plan }
 import ./scene { Guest }
 import ./story
@@ -114,10 +115,24 @@ fn Diary.add(edit self, who: Size, detour: Detour) {
   if is_by_another { @has_culprit = true }
 }
 
+// `door` and `bumped` are what a walker met in this move, if anything.
+data Stride { from: Walker, to: Walker, door: Size?, bumped: Size? }
+
+// A guest's moves so far, and each door as it was before their first move from inside its circle.
+data Trail { strides: List<Stride> = [], found: Map<Size, Turnstile> = Map() }
+
+// Whether the corner of this square that's nearest to the post is short of the wings' tips.
+fn Turnstile.encircles(self, square: Point) -> Bool {
+  radius = 1 + (@spokes.map(spoke => (spoke.0 + spoke.1).abs()).max() else panic("it has a wing"))
+  (across, down) = ((square.0 - @post.0).abs() - 1, (square.1 - @post.1).abs() - 1)
+  across * across + down * down < radius * radius
+}
+
 data Model {
   hall: Lobby,
   doors: List<Turnstile>,
   diaries: List<Diary>,
+  trails: List<Trail>,
   walkers: List<Walker> = [],
   last_arrival: Int = -9,
   first_seen: Map<Snapshot, Size> = Map(),
@@ -164,6 +179,10 @@ fn Model.move(edit self, now: Instant, edit holders: Map<Size, Size>) {
   var can_go = is_open(@hall, ahead) and not is_taken(@walkers, ahead)
   var met: Size? = none, blocker: Blocker? = none
   for index, edit door in @doors {
+    if door.encircles(walker.at) and not @trails[now.guest].found.has(index) {
+      @trails[now.guest].found[index] = door
+    }
+
     if not is_open(@hall, ahead) or not door.spokes.has(door.crossing(walker)) { continue }
     blocker = door.blocker(@hall, walker, @walkers, holders.get(index))
     can_go = not holders.has(index) and door.push(@hall, walker, @walkers)
@@ -190,6 +209,70 @@ fn Model.move(edit self, now: Instant, edit holders: Map<Size, Size>) {
     at: if can_go { ahead } else { walker.at },
     step: if can_go { walker.step } else { rotated(walker.step, 1) },
     room: @hall.rooms.find(cell_of(ahead)),
+  }
+
+  bumped = @walkers.find_where(other => other.room is none and other.at == ahead)
+  @trails[now.guest].strides.push(Stride {
+    from: walker,
+    to: @walkers[now.guest],
+    door: met,
+    bumped,
+  })
+}
+
+// The guest's sentence and the square to mark, going by where each move left each walker.
+fn Model.parting(self, doors: [Door], who: Size) -> (Text, Cell?) {
+  name = names.guest(who)
+  if who == 0 { return ("Ada leads the way.", none) }
+  if who >= @walkers.size { return ("{name} never gets in.", none) }
+
+  own = @trails[who].strides
+  matches = List.filled_by(who, earlier => {
+    var count = 0
+    while count < own.size and own[count].to == @trails[earlier].strides[count].to { count += 1 }
+    (count, earlier)
+  })
+
+  (count, earlier) = matches.max() else panic("somebody came first")
+  leader = names.guest(earlier)
+  if count == own.size {
+    if @walkers[who].room is not none { return ("{name} follows {leader} all the way.", none) }
+    return ("{name} is still following {leader} when the night ends.", none)
+  }
+
+  is_turned = own[count].to.step != own[count].from.step
+  stopped = if is_turned { own[count] } else { @trails[earlier].strides[count] }
+  rest = match (stopped.door, stopped.bumped) {
+    (some(door), _) if is_turned => " until {names.door_name(doors, door)} turns {name} aside"
+    (some(door), _) =>
+      ", but goes on where {names.door_name(doors, door)} had turned {leader} aside"
+    (none, some(other)) if is_turned => " until {name} bumps into {names.guest(other)}"
+    (none, some(other)) => ", but goes on where {leader} had bumped into {names.guest(other)}"
+    (none, none) => panic("something stopped one of them")
+  }
+
+  ("{name} follows {leader}{rest}.", cell_of(stopped.from.at))
+}
+
+fn Model.expect_forecast_agrees(self, played: Night, who: Size) {
+  doors = played.scenes[0].doors
+  expect (story.sentence(played, who), forecast.course(played, who).parting_square())
+    == @parting(doors, who)
+
+  var moved = List<(Point, List<Point>, Size?)>()
+  for index, installed in doors {
+    found = @trails[who].found.get(index) else continue
+    if found.spokes.sorted() == turnstile(installed).spokes.sorted() { continue }
+    moved.push((found.post, found.spokes.sorted(), found.last_turn?.guest))
+  }
+
+  expect moved == forecast.leftovers(played, who).map(left => {
+    (turnstile(left.door).post, turnstile(left.door).spokes.sorted(), some(left.turned_by))
+  })
+
+  expect story.destination(forecast.fate(played, who), who) == match @walkers.get(who)?.room {
+    some(room) => if room == who { "Right room" } else { "{names.guest(room)}'s room" }
+    none => if played.ending == :undecided { "Undecided" } else { "Endless loop" }
   }
 }
 
@@ -224,7 +307,8 @@ fn expect_words_agree(blamed: Str, line: Str, in_the_way: Blocker?) {
 fn expect_model_agrees(hall: Lobby, doors: [Door]) {
   played = night.run(hall, doors)
   diaries = List.filled(hall.rooms.size, Diary {})
-  var model = Model { hall, doors: doors.map(turnstile), diaries }
+  trails = List.filled(hall.rooms.size, Trail {})
+  var model = Model { hall, doors: doors.map(turnstile), diaries, trails }
   for beat in 1..=played.length() {
     expect model.ending(beat - 1) is none
     model.play(beat)
@@ -238,6 +322,7 @@ fn expect_model_agrees(hall: Lobby, doors: [Door]) {
   expect model.ending(played.length()) == some(played.ending)
   told = story.entries(hall, played)
   for who, diary in model.diaries {
+    model.expect_forecast_agrees(played, who)
     expect blame.detours(hall, played, who) == diary.detours
     expect blame.misleading(hall, played, who) == diary.blamed
     if diary.blamed is some(detour) and detour.effect == :turns_aside {
@@ -282,7 +367,8 @@ test "so do the workshop's nights" (seed: u64) {
 test "the workshop's nights reach every rule" {
   set_time_limit(120s)
   var moves = List<Move>(), endings = List<Ending>(), blamed = List<Detour>()
-  for seed in 0..200 {
+  var sentences = List<Text>()
+  for seed in 0..300 {
     plan = workshop_plan(u64(seed))
     expect_model_agrees(plan.lobby, plan.doors)
     played = night.run(plan.lobby, plan.doors)
@@ -290,6 +376,7 @@ test "the workshop's nights reach every rule" {
     endings.push(played.ending)
     for who in 0..plan.lobby.rooms.size {
       if blame.misleading(plan.lobby, played, who) is some(detour) { blamed.push(detour) }
+      sentences.push(story.sentence(played, who))
     }
   }
 
@@ -302,6 +389,12 @@ test "the workshop's nights reach every rule" {
   expect blamed.any(detour => detour.last_turn is none)
   expect blamed.any(detour => detour.blocker?.how == some(:had_hold))
   expect blamed.any(detour => detour.blocker?.how == some(:in_sweep))
+  for words in [
+    " turns ", " bumps into ", " had turned ", " had bumped into ", " all the way",
+    " still following ", " never gets in",
+  ] {
+    expect sentences.any(sentence => sentence.contains(words))
+  }
 }
 
 test "a guest who's shut in on the mat keeps the rest on the coach, which is a loop" {
