@@ -58,6 +58,14 @@ pub fn dotted_line(tab: BrowserTab) -> Text? {
   tab.attribute(css(".dotted-line"), "points")
 }
 
+// All that the forecast says and draws, apart from what a line said before a door was tried.
+pub fn whole_forecast(tab: BrowserTab) -> List<Text> {
+  [outlook(tab), sentence(tab), dotted_line(tab) else "no line"]
+    + tab.texts(css(".fate > :last-child"))
+    + thin_wings(tab)
+    + [if parting(tab) is some((x, y)) { "parts at {x}, {y}" } else { "no mark" }]
+}
+
 pub fn skip_through_night(tab: BrowserTab) {
   tab.click("Let them in")
   tab.click("Skip to the end")

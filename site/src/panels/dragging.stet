@@ -28,17 +28,11 @@ pub fn follow(event: PointerEvent) {
 
 fn whole_cells(cells: F64) -> Int { cells.floor().to_int_clamped(-100, 100) }
 
-// A door that's dropped outside the lobby goes back in the toolbox.
 pub fn drop(event: PointerEvent) {
   held = @drag else return
   if held.pointer != event.id { return }
   cancel()
-  if held.to == held.from { return }
-  if game.plan.lobby.has_post(held.to) {
-    game.move(held.from, held.to)
-  } else {
-    game.remove(held.from)
-  }
+  if held.to != held.from { game.drop(held.from, held.to) }
 }
 
 pub fn cancel() { @drag = none }

@@ -7,7 +7,7 @@ li .prospect { min-height: 0; padding-block: 0.2rem; border-radius: 0 }
 
 .fate { margin-left: auto; color: var(--wrong); white-space: nowrap }
 .right { color: var(--right) }
-.undecided { color: var(--faded) }
+.undecided, .untried { color: var(--faded) }
 
 /* There's room for the longest sentence, so that nothing below it moves. */
 .sentence { min-height: 2.7em; margin-top: 0.4rem; line-height: 1.35 }

@@ -3,24 +3,28 @@ import ../rules/forecast
 import ../rules/story
 import ../state/game
 import ./guest_line { GuestLine }
+import ./trying
 
 pub view ForecastPanel() {
   <section class="forecast">
-    <h3>{story.outlook(game.tonight)}</h3>
+    <h3>{story.outlook(trying.night)}</h3>
     <ul aria-label="Guests">
       for who in 0..game.plan.lobby.rooms.size { <Prospect who={who}/> }
     </ul>
-    <p class="sentence">{story.sentence(game.tonight, game.chosen_guest)}</p>
+    <p class="sentence">{story.sentence(trying.night, game.chosen_guest)}</p>
   </section>
 }
 
 view Prospect(who: Size) {
-  fate = forecast.fate(game.tonight, who)
+  (untried, fate) = (forecast.fate(game.tonight, who), forecast.fate(trying.night, who))
 
   <li class="guest-{who}">
     <GuestLine who={who} class="prospect" id="choose-{who}" aria-pressed={game.chosen_guest == who} on.click={game.choose_guest(who)}>
-      <span class="fate" class.right={fate == :room(who)} class.undecided={fate == :undecided}>
-        {story.destination(fate, who)}
+      <span class="fate">
+        if fate != untried { <span class="untried">"{story.destination(untried, who)} → "</span> }
+        <span class.right={fate == :room(who)} class.undecided={fate == :undecided}>
+          {story.destination(fate, who)}
+        </span>
       </span>
     </GuestLine>
   </li>

@@ -2,42 +2,34 @@
 import icons { Icon }
 import ../picture/board { PlanBoard }
 import ../picture/layout { cell_size }
-import ../rules/door { Door, Post }
+import ../rules/door { Post }
 import ../rules/names
 import ../state/game
 import ./dragging
 import ./keys
+import ./trying
 
 pub view Installer() {
-  var hovered: Post? = none
-
   // Tab stops only at this post, and the arrow keys move it.
   var cursor = Post { x: 2, y: 2 }
 
   live hint = if game.hint is some(:try_this(door)) { some(door) } else { none }
 
-  // If the posts went away in the middle of a drag, nothing heard it end.
-  task forget_old_drag { dragging.cancel() }
+  // When the posts go away, nothing hears the pointer leave or a drag end.
+  task forget_on_leaving {
+    on_exit(() => trying.stop())
+    await until false
+  }
 
-  <PlanBoard plan={game.plan} night={game.tonight} who={game.chosen_guest} ghost={ghost(@hovered)} hint={@hint}/>
-  <div role="group" aria-label="Posts" on.pointerleave={@hovered = none}>
+  <PlanBoard plan={game.plan} night={trying.night} who={game.chosen_guest} ghost={trying.door} hint={@hint}/>
+  <div role="group" aria-label="Posts">
     for post in game.plan.lobby.posts() key (post.x, post.y) {
-      <Spot
-        post={post}
-        is_current={post == @cursor}
-        on.enter={@hovered = post}
-        on.choose={@cursor = post}
-      />
+      <Spot post={post} is_current={post == @cursor} on.choose={@cursor = post}/>
     }
   </div>
 }
 
-fn ghost(hovered: Post?) -> Door? {
-  if dragging.drag is some(drag) { return game.preview_move(drag.from, drag.to) }
-  game.preview(try hovered)
-}
-
-view Spot(post: Post, is_current: Bool, on.enter, on.choose) {
+view Spot(post: Post, is_current: Bool, on.choose) {
   live lobby = game.plan.lobby
   live has_door = game.plan.door_at(post) is not none
 
@@ -57,7 +49,8 @@ view Spot(post: Post, is_current: Bool, on.enter, on.choose) {
       tabindex={if is_current { 0 } else { -1 }}
       on.focus={on.choose()}
       on.keydown={on_key(event, post)}
-      on.pointerenter={if not event.touch { on.enter() }}
+      on.pointerenter={if not event.touch { trying.point_at(post) }}
+      on.pointerleave={trying.point_at(none)}
       on.pointerdown={dragging.begin(event, post)}
       on.pointermove={dragging.follow(event)}
       on.pointerup={dragging.drop(event)}

@@ -27,8 +27,14 @@ view Frame(lobby: Lobby, is_close_up: Bool = false, children: view()) {
   </svg>
 }
 
-// The lobby before the coach unloads. `ghost` is a door that the player is thinking of.
+// The lobby before the coach unloads. `ghost` is a door that the player is thinking of, and `night`
+// is the one that's forecast, whose doors may not be the plan's.
 pub view PlanBoard(plan: Plan, night: Night, who: Size, ghost: Door? = none, hint: Door? = none) {
+  live tried = night.scenes[0].doors
+
+  // Doors have the numbers that the forecast's sentence knows them by.
+  fn number(door: Door) -> Int? { names.door_number(@tried, try @tried.find(door)) }
+
   <Frame lobby={plan.lobby}>
     <Scenery lobby={plan.lobby}>
       for index, door in plan.doors key index { <Drum door={door}/> }
@@ -38,10 +44,10 @@ pub view PlanBoard(plan: Plan, night: Night, who: Size, ghost: Door? = none, hin
     </Scenery>
     <Coach lobby={plan.lobby}/>
     for index, door in plan.doors key (index, door.facing) {
-      <Wings class="installed" door={door} number={names.door_number(plan.doors, index)}/>
+      <Wings class="installed" class.leaving={not @tried.has(door)} door={door} number={number(door)}/>
     }
     if hint is some(door) { <marks.Blueprint door={door}/> }
-    if ghost is some(door) { <Wings class="ghost-door" door={door}/> }
+    if ghost is some(door) { <Wings class="ghost-door" door={door} number={number(door)}/> }
     <g class="leftovers">
       for left in forecast.leftovers(night, who) key (left.door.post.x, left.door.post.y) { <marks.ThinWings left={left}/> }
     </g>

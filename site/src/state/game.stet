@@ -99,24 +99,33 @@ fn put_chosen_door(edit changed: Plan, post: Post) {
   }
 }
 
-// The door that a click on this empty post would put there, or none if that would be refused.
-pub fn preview(post: Post) -> Door? {
+// The plan that a click on this empty post would leave, or none if that would be refused.
+pub fn preview(post: Post) -> Plan? {
   if @plan.door_at(post) is not none { return none }
   var trial = copy @plan
   put_chosen_door(edit trial, post) catch _ { return none }
-  trial.doors[try trial.door_at(post)]
+  trial
 }
 
-pub fn move(from: Post, to: Post) {
+pub fn drop(from: Post, to: Post) {
   index = @plan.door_at(from) else return
-  change(it => it.move(index, to))
+  if not @plan.lobby.has_post(to) { @shape = @plan.doors[index].shape }
+  change(it => drop_door(edit it, index, to))
 }
 
-pub fn preview_move(from: Post, to: Post) -> Door? {
-  index = try @plan.door_at(from)
+// A drop and its preview both go through this. A door that's dropped outside the lobby goes back in the toolbox.
+fn drop_door(edit changed: Plan, index: Size, to: Post) {
+  if changed.lobby.has_post(to) {
+    changed.move(index, to)
+  } else {
+    changed.remove(changed.doors[index].post)
+  }
+}
+
+pub fn preview_drop(from: Post, to: Post) -> Plan? {
   var trial = copy @plan
-  trial.move(index, to) catch _ { return none }
-  trial.doors[index]
+  drop_door(edit trial, try @plan.door_at(from), to) catch _ { return none }
+  trial
 }
 
 pub fn remove(post: Post) {
