@@ -131,3 +131,64 @@ test "doors are numbered as they are in the night that's being tried" {
   tab.point_at(css("h2"), 5.0, 5.0)
   expect tab.texts(css(".door text")) == []
 }
+
+fn reach_post_5_3_by_keys(tab: BrowserTab) {
+  tab.focus(post(2, 2))
+  for key in ["right", "right", "right", "down"] { tab.press(key) }
+}
+
+test "the keyboard's focus on an empty post tries a door too, until it leaves the posts" {
+  tab = first_floor_with_ben_chosen()
+  reach_post_5_3_by_keys(tab)
+  expect_elbow_is_tried(tab)
+  tab.press("tab")
+  expect_nothing_is_tried(tab)
+  tab.press("shift+tab")
+  expect_elbow_is_tried(tab)
+
+  tab.press("enter")
+  expect fates(tab) == ["Right room", "Right room"] and faint_door(tab) is none
+  tab.press("delete")
+  expect_elbow_is_tried(tab)
+}
+
+test "of the pointer and the keyboard, the one that was used last counts" {
+  tab = first_floor_with_ben_chosen()
+  tab.hover(post(3, 5))
+  reach_post_5_3_by_keys(tab)
+  expect_elbow_is_tried(tab)
+
+  // The pointer moves without leaving its post.
+  tab.point_at(post(3, 5), 30.0, 30.0)
+  expect faint_door(tab) == some((3, 5))
+  tab.press("right")
+  expect faint_door(tab) == some((6, 3))
+  tab.hover(post(1, 2))
+  expect_nothing_is_tried(tab)
+  tab.press("left")
+  expect_elbow_is_tried(tab)
+  tab.hover(css("h2"))
+  expect_nothing_is_tried(tab)
+}
+
+test "choosing a guest by a key leaves the same door on trial" {
+  tab = open_tab("/?floor=1")
+  reach_post_5_3_by_keys(tab)
+  if each(true, false) {
+    tab.press("up")
+    tab.hover(post(5, 3))
+  }
+
+  tab.press("2")
+  expect_elbow_is_tried(tab)
+}
+
+test "a post that got the focus from a click or a tap isn't tried" {
+  tab = first_floor_with_ben_chosen()
+  reach_post_5_3_by_keys(tab)
+  if each(true, false) { tab.click(post(5, 3)) } else { tab.tap(post(5, 3)) }
+  tab.hover(css("h2"))
+  tab.press("ctrl+z")
+  expect tab.is_focused(post(5, 3)) and door_count(tab) == 0
+  expect faint_door(tab) is none and fates(tab) == ["Right room", "Ada's room"]
+}

@@ -5,6 +5,7 @@ import ../rules/names
 import ../state/game
 import ../state/replay
 import ./handbook
+import ./trying
 
 pub type Action = choose(Size) | start | undo | redo | hint | play_or_pause | back | forward | leave | help
 
@@ -33,6 +34,7 @@ pub live commands = if replay.film is none { while_installing + @choices } else 
 var listener = shortcuts.Listener()
 
 pub fn press(event: KeyEvent) {
+  trying.notice_key(event.key)
   chosen = @listener.press(event, @commands) else return
   match chosen {
     :choose(who) => game.choose_guest(who)

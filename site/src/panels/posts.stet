@@ -15,7 +15,7 @@ pub view Installer() {
 
   live hint = if game.hint is some(:try_this(door)) { some(door) } else { none }
 
-  // When the posts go away, nothing hears the pointer leave or a drag end.
+  // When the posts go away, nothing hears the pointer or the focus leave, or a drag end.
   task forget_on_leaving {
     on_exit(() => trying.stop())
     await until false
@@ -47,7 +47,11 @@ view Spot(post: Post, is_current: Bool, on.choose) {
       class.is-free={game.preview(post) is not none}
       aria-label={describe(post)}
       tabindex={if is_current { 0 } else { -1 }}
-      on.focus={on.choose()}
+      on.focus={
+        on.choose()
+        trying.focus_on(post)
+      }
+      on.blur={trying.focus_on(none)}
       on.keydown={on_key(event, post)}
       on.pointerenter={if not event.touch { trying.point_at(post) }}
       on.pointerleave={trying.point_at(none)}

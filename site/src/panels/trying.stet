@@ -4,13 +4,33 @@ import ../rules/door { Door, Post }
 import ../rules/plan { Plan }
 import ../state/game
 import ./dragging
+import ./keys
 
 var hovered: Post? = none
+var focused: Post? = none
+var is_keyboard_last = true
 
 pub fn point_at(post: Post?) { @hovered = post }
+pub fn focus_on(post: Post?) { @focused = post }
+
+// Only the keys that move the focus or work a post count. So the player can choose another guest
+// while still pointing at a post.
+pub fn notice_key(key: Str) {
+  if key is "Tab" | "Enter" | " " | "Delete" | "Backspace" or keys.arrow(key) is not none {
+    @is_keyboard_last = true
+  }
+}
+
+// A post that scrolls under a resting pointer is hovered, but the pointer hasn't been used.
+task notice_pointer {
+  run while @is_keyboard_last
+
+  await Window.wait_for(["pointermove", "pointerdown"])
+  @is_keyboard_last = false
+}
 
 pub fn stop() {
-  @hovered = none
+  (@hovered, @focused) = (none, none)
   dragging.cancel()
 }
 
@@ -24,7 +44,7 @@ fn find_aim() -> Aim? {
     return if drag.to == drag.from { none } else { Aim { from: drag.from, to: drag.to } }
   }
 
-  Aim { from: none, to: try @hovered }
+  Aim { from: none, to: try if @is_keyboard_last { @focused } else { @hovered } }
 }
 
 // This is none if nothing is aimed at, or the change would be refused.
