@@ -13,7 +13,7 @@ pub view Decorator() {
 
   live lobby = game.plan.lobby
 
-  <PlanBoard plan={game.plan} night={game.tonight} who={game.chosen_guest}/>
+  <PlanBoard plan={game.plan} night={game.tonight} chosen={game.forecast_guest}/>
   <div role="group" aria-label="Squares">
     for cell in @lobby.cells() if workshop.faces_floor(@lobby, cell) key (cell.x, cell.y) {
       <button

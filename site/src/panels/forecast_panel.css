@@ -1,5 +1,6 @@
 .forecast { font-size: 0.95rem }
-h3 { margin-bottom: 0.3rem; color: var(--brass); font-size: 1.15rem; font-weight: 400; line-height: 1.3 }
+label { width: fit-content }
+h3 { margin-block: 0.3rem; color: var(--brass); font-size: 1.15rem; font-weight: 400; line-height: 1.3 }
 ul { margin: 0; padding: 0; list-style: none }
 li { margin: 0; border-bottom: 1px solid var(--border) }
 li .prospect { min-height: 0; padding-block: 0.2rem; border-radius: 0 }

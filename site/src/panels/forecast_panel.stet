@@ -2,16 +2,23 @@
 import ../rules/forecast
 import ../rules/story
 import ../state/game
+import ../state/saved
 import ./guest_line { GuestLine }
 import ./trying
 
 pub view ForecastPanel() {
   <section class="forecast">
-    <h3>{story.outlook(trying.night)}</h3>
-    <ul aria-label="Guests">
-      for who in 0..game.plan.lobby.rooms.size { <Prospect who={who}/> }
-    </ul>
-    <p class="sentence">{story.sentence(trying.night, game.chosen_guest)}</p>
+    <label class="eyebrow">
+      <input type="checkbox" role="switch" checked={saved.is_forecast_on} on.change={saved.switch_forecast(checked)}/>
+      "Forecast"
+    </label>
+    if game.forecast_guest is some(chosen) {
+      <h3 aria-live="polite">{story.outlook(trying.night)}</h3>
+      <ul aria-label="Guests">
+        for who in 0..game.plan.lobby.rooms.size { <Prospect who={who}/> }
+      </ul>
+      <p class="sentence" aria-live="polite">{story.sentence(trying.night, chosen)}</p>
+    }
   </section>
 }
 

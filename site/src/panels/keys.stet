@@ -4,6 +4,7 @@ import ../rules/grid { Heading }
 import ../rules/names
 import ../state/game
 import ../state/replay
+import ../state/saved
 import ./handbook
 import ./trying
 
@@ -25,7 +26,7 @@ const while_watching: List<Command<Action>> = [
   Command { id: :help, label: "Open the handbook", keys: "?" },
 ]
 
-live choices = List.filled_by(game.plan.lobby.rooms.size, who => {
+live choices = List.filled_by(if saved.is_forecast_on { game.plan.lobby.rooms.size } else { 0 }, who => {
   Command { id: Action.choose(who), label: "Forecast {names.guest(who)}'s night", keys: "{who + 1}" }
 })
 

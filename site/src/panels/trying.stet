@@ -3,6 +3,7 @@
 import ../rules/door { Door, Post }
 import ../rules/plan { Plan }
 import ../state/game
+import ../state/saved
 import ./dragging
 import ./keys
 
@@ -63,4 +64,4 @@ fn find_door() -> Door? {
   changed.doors[try changed.door_at(try @aim?.to)]
 }
 
-pub live night = if @tried is some(changed) { changed.play() } else { game.tonight }
+pub live night = if saved.is_forecast_on and @tried is some(changed) { changed.play() } else { game.tonight }

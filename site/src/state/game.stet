@@ -42,6 +42,7 @@ pub var chosen_guest: Size = 0
 tested claim @chosen_guest < @plan.lobby.rooms.size
 
 pub live tonight = @plan.play()
+pub live forecast_guest = if saved.is_forecast_on { some(@chosen_guest) } else { none }
 pub live has_hints = not @here.solution().is_empty()
 pub live can_undo = @history.can_undo()
 pub live can_redo = @history.can_redo()

@@ -5,7 +5,7 @@ import ../rules/door { Door }
 import ../rules/night { Night }
 
 // `workshop` is the code of the lobby that the player has designed, if any.
-data Saved { doors: Map<Text, List<Door>> = Map(), solved: List<Text> = [], workshop: Text = "" }
+data Saved { doors: Map<Text, List<Door>> = Map(), solved: List<Text> = [], workshop: Text = "", is_forecast_on: Bool = true }
 Saved is Json
 
 // How many times another tab has saved something.
@@ -17,6 +17,9 @@ live store =
 pub fn doors_at(key: Str) -> List<Door> { @store.value.doors.get(key) else [] }
 pub fn is_solved(key: Str) -> Bool { @store.value.solved.has(key) }
 pub fn workshop_code() -> Text { @store.value.workshop }
+pub live is_forecast_on = @store.value.is_forecast_on
+
+pub fn switch_forecast(is_on: Bool) { @store.change(it => it.is_forecast_on = is_on) }
 
 pub fn keep_doors(key: Str, doors: List<Door>) { @store.change(it => it.doors[key] = doors) }
 
