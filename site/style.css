@@ -14,6 +14,7 @@
   --alarm: #e5402f;
   --right: #8fe0a6;
   --wrong: #ffa79b;
+  --backdrop: radial-gradient(120% 90% at 35% 30%, #12302d, var(--night)) fixed var(--night);
   --toolbox-height: 7.5rem;
   --font-size: 1rem;
   --font-heading: "Didot", "Bodoni MT", "Playfair Display", Georgia, "Liberation Serif", serif;
@@ -39,9 +40,14 @@ html.dark {
 .guest-4 { --guest: #0a8f73 }
 .guest-5 { --guest: #d43f9d }
 
+/* The list can make the page scroll, and a scroll bar that came and went would shift the lobby. */
+@media (min-width: 56rem) {
+  html { scrollbar-gutter: stable }
+}
+
 body {
   min-height: 100dvh;
-  background: radial-gradient(120% 90% at 35% 30%, #12302d, var(--night)) fixed var(--night);
+  background: var(--backdrop);
   color: var(--cream);
 }
 
@@ -127,4 +133,13 @@ h1, h2, h3 { font-family: var(--font-heading) }
   .stage { position: static; gap: 0.3rem }
   .controls { gap: 0.15rem }
   .desk { gap: 0.6rem }
+}
+
+/* On a phone that's upright, the lobby stays in view while the forecast is scrolled up to it. */
+@media (max-width: 56rem) and (max-aspect-ratio: 2 / 3) {
+  .hotel main { display: flex; flex-direction: column; align-items: stretch }
+  .stage { display: contents }
+  .picture { position: sticky; top: 0; z-index: 1 }
+  .picture::before { content: ""; position: absolute; inset: 0 -0.6rem; z-index: -1; background: var(--backdrop) }
+  :is(.controls, .desk) :is(a, button, input) { scroll-margin-top: 80vw }
 }

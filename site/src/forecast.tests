@@ -108,6 +108,9 @@ test "each door is drawn as the guest will find it, in the color of whoever last
   expect thin_wings(tab) == []
   tab.press("3")
   expect thin_wings(tab) == ["6, 3: east south, by 0", "5, 6: north west, by 1"]
+  expect tab.texts(css(".thin-wings text")) == ["A", "A", "B", "B"]
+  expect tab.attribute(css(".thin-wings .toward-south .edge"), "d") == "M0 19L0 80"
+  expect tab.attribute(css(".thin-wings .toward-west .edge"), "d") == "M-19 0L-80 0"
 }
 
 test "a door that has been turned and turned back has no thin wings" {

@@ -5,8 +5,8 @@
 .post.is-free { cursor: pointer }
 .post.has-door { cursor: grab; touch-action: none }
 
-/* A stud in the floor marks each post where the chosen door would fit. */
-.post.is-free { background: radial-gradient(circle closest-side, #b8964a 11%, transparent 14%) }
+/* A stud in the floor marks each post where the chosen door would fit. It mustn't hide a faint door's number. */
+.post.is-free:not(.is-tried) { background: radial-gradient(circle closest-side, #b8964a 11%, transparent 14%) }
 
 .remove {
   position: absolute;

@@ -45,6 +45,7 @@ view Spot(post: Post, is_current: Bool, on.choose) {
       class="plain post"
       class.has-door={@has_door}
       class.is-free={game.preview(post) is not none}
+      class.is-tried={trying.door?.post == some(post)}
       aria-label={describe(post)}
       tabindex={if is_current { 0 } else { -1 }}
       on.focus={

@@ -5,6 +5,7 @@
 .thin-wings path { stroke: var(--guest); stroke-width: 6 }
 .thin-wings .edge { stroke: white; stroke-width: 10 }
 .thin-wings circle { fill: var(--guest); stroke: white; stroke-width: 2 }
+.thin-wings text { fill: white; font-size: 17px; font-weight: 700; text-anchor: middle }
 
 .parting { fill: var(--guest); fill-opacity: 0.2; stroke: var(--guest); stroke-width: 4 }
 

@@ -19,18 +19,24 @@ pub view Blueprint(door: Door) {
   </g>
 }
 
-// A door's wings as a guest will find them. They're solid and end in knobs, unlike a hint's, and
-// start at the edge of the hub, which may have a number on it.
+// A door's wings as a guest will find them. Each is tipped with the hat of whoever left it there,
+// since Ben's are as blue as a hint. They leave the hub clear, which may have a number on it.
 pub view ThinWings(left: Leftover) {
   live door = left.door
-  live length = @door.shape.reach * cell_size - 12
+  live length = @door.shape.reach * cell_size - 20
 
-  <g class="thin-wings guest-{left.turned_by}" transform="translate({@door.post.x * cell_size} {@door.post.y * cell_size})">
+  <g
+    class="thin-wings guest-{left.turned_by}"
+    transform="translate({@door.post.x * cell_size} {@door.post.y * cell_size})"
+  >
     for side in @door.wings() {
-      <g transform="rotate({90 * Int(side)})">
-        <path class="edge" d="M0 -19V{-@length}"/>
-        <circle cy={-@length} r="10"/>
-        <path d="M0 -19V{-@length}"/>
+      (x, y) = (side.dx * @length, side.dy * @length)
+      line = "M{side.dx * 19} {side.dy * 19}L{x} {y}"
+      <g class="toward-{side.name}">
+        <path class="edge" d={line}/>
+        <circle cx={x} cy={y} r="13"/>
+        <path d={line}/>
+        <text x={x} y={y + 6}>{names.initial(left.turned_by)}</text>
       </g>
     }
   </g>

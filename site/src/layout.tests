@@ -1,0 +1,53 @@
+import test_tabs { BoundingBox, BrowserTab, css, open_blank_tab, open_tab }
+import ./helpers { fates, floor_with, post, sentence }
+
+with test_tabs
+
+// Where each match is on the page, however that's scrolled.
+fn places(tab: BrowserTab, selector: Str) -> List<BoundingBox> {
+  top = tab.bounding_box(css("h1")).y
+  tab.bounding_boxes(css(selector)).map(box => BoundingBox { ..box, y: box.y - top })
+}
+
+test "nothing moves as doors are tried and guests are chosen" {
+  set_time_limit(120s)
+  tab = floor_with(12, [(3, 4, "tee", "north"), (6, 4, "tee", "north")])
+  tab.resize(each(320, 1280), 1400)
+  fixed = ".board, .controls button, .desk button, .desk input"
+  before = places(tab, fixed)
+  var longest = 0
+  for (key, x, y) in [("1", 8, 3), ("3", 9, 4), ("6", 3, 6), ("5", 2, 2), ("4", 9, 7)] {
+    tab.press(key)
+    tab.hover(post(x, y))
+    expect places(tab, fixed) == before
+    expect not tab.overflows_horizontally(css("html, .prospect"))
+    longest = max(longest, sentence(tab).size)
+  }
+
+  expect longest > 55
+}
+
+test "the lobby and the buttons above the list stay put as it grows or is switched off" {
+  tab = open_tab("/?floor=workshop")
+  tab.resize(each(320, 1280), 1400)
+  tab.click("Palms and rooms")
+  fixed = ".board, .controls button, [role=tab], .main-button, .forecast input"
+  before = places(tab, fixed)
+  for x in 2..5 { tab.click(css("#cell-{x}-0")) }
+  expect fates(tab).size == 6 and places(tab, fixed) == before
+  tab.click("Forecast")
+  expect places(tab, fixed) == before
+}
+
+test "a phone shows the lobby and all six guests' forecast at once" {
+  tab = open_blank_tab()
+  tab.add_touch_screen()
+  tab.resize(360, 640)
+  tab.visit("/?floor=12")
+  tab.scroll_by(css("h2"), 0.0, 440.0)
+  tab.tap(css("#choose-5"))
+  (lobby, list) = (tab.bounding_box(css(".board")), tab.bounding_box(css(".forecast")))
+  expect 0.0 <= lobby.y and lobby.y + lobby.height <= list.y and list.y + list.height <= 640.0
+  expect tab.bounding_boxes(css(".prospect")).all(line => line.height >= 36.0)
+  expect tab.count(css(".dotted-line.guest-5")) == 1
+}
