@@ -192,3 +192,14 @@ test "a post that got the focus from a click or a tap isn't tried" {
   expect tab.is_focused(post(5, 3)) and door_count(tab) == 0
   expect faint_door(tab) is none and fates(tab) == ["Right room", "Ada's room"]
 }
+
+test "a door can be tried on a night of a thousand beats" {
+  tab = open_tab("/?puzzle=g0j0a1g8i0e4g3c2g1j5b1-e")
+  tab.press("5")
+  tab.hover(post(4, 7))
+  promised = whole_forecast(tab)
+  tab.click(post(4, 7))
+  expect whole_forecast(tab) == promised
+  tab.press("p")
+  expect tab.attribute("Beat", "max") == "1000"
+}

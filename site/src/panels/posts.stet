@@ -32,6 +32,7 @@ pub view Installer() {
 view Spot(post: Post, is_current: Bool, on.choose) {
   live lobby = game.plan.lobby
   live has_door = game.plan.door_at(post) is not none
+  live is_tried = trying.door?.post == some(post)
 
   <div
     class="spot"
@@ -45,7 +46,7 @@ view Spot(post: Post, is_current: Bool, on.choose) {
       class="plain post"
       class.has-door={@has_door}
       class.is-free={game.preview(post) is not none}
-      class.is-tried={trying.door?.post == some(post)}
+      class.is-tried={@is_tried}
       aria-label={describe(post)}
       tabindex={if is_current { 0 } else { -1 }}
       on.focus={

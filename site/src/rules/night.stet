@@ -64,6 +64,10 @@ pub fn run(lobby: Lobby, doors: [Door], limit: Size = max_beats) -> Night {
 
   var scenes: List<Scene> = [scene.opening(lobby.rooms.size, doors)]
   var moves = List<List<Move>>()
+
+  // The forecast plays a night for each post that's pointed at, so repeats have to be quick to
+  // find.
+  var first_seen = Map<Scene, Size>()
   loop {
     invariant scenes.size == moves.size + 1
     invariant is_in_line(scenes[moves.size], moves)
@@ -80,22 +84,23 @@ pub fn run(lobby: Lobby, doors: [Door], limit: Size = max_beats) -> Night {
     invariant every scene in scenes { are_on_same_posts(scene.doors, doors) }
     invariant every scene in scenes { bars_keep_two_facings(scene.doors, doors) }
     invariant are_all_new(scenes[..moves.size])
+    invariant every at in 0..moves.size { first_seen.has(scenes[at]) }
+    invariant every scene, at in first_seen { at < moves.size and scenes[at] == scene }
 
     now = scenes[moves.size]
 
-    // This is why `find` misses no repeat.
+    // This is why `first_seen` misses no repeat.
     prove every earlier in scenes {
       if are_alike(earlier, now) { earlier == now }
     }
 
     if now.is_settled() { return Night { scenes, moves, ending: :settled } }
-    if scenes[..moves.size].find(now) is some(from) {
-      return Night { scenes, moves, ending: :endless(from) }
-    }
+    if first_seen.get(now) is some(from) { return Night { scenes, moves, ending: :endless(from) } }
 
     if moves.size >= limit { return Night { scenes, moves, ending: :undecided } }
     next = beat.play(lobby, now)
     prove arrive_when_due(lobby, moves, now.guests, next.moves, next.after.guests)
+    first_seen[now] = moves.size
     moves.push(next.moves)
     scenes.push(next.after)
   }
