@@ -36,9 +36,13 @@ pub fn thin_wings(tab: BrowserTab) -> List<Text> {
   var found = List<Text>()
   for (x, y) in thin_winged_posts(tab) {
     door = ".thin-wings[transform='translate({x}00 {y}00)']"
-    sides = ["north", "east", "south", "west"].filter(side => tab.count(css("{door} .toward-{side}")) == 1)
+    sides = ["north", "east", "south", "west"].filter(
+      side => tab.count(css("{door} .toward-{side}")) == 1
+    )
     for who in 0..6 {
-      if tab.count(css("{door}.guest-{who}")) == 1 { found.push("{x}, {y}: {sides.join(" ")}, by {who}") }
+      if tab.count(css("{door}.guest-{who}")) == 1 {
+        found.push("{x}, {y}: {sides.join(" ")}, by {who}")
+      }
     }
   }
 

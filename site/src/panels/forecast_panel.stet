@@ -9,7 +9,12 @@ import ./trying
 pub view ForecastPanel() {
   <section class="forecast">
     <label class="eyebrow">
-      <input type="checkbox" role="switch" checked={saved.is_forecast_on} on.change={saved.switch_forecast(checked)}/>
+      <input
+        type="checkbox"
+        role="switch"
+        checked={saved.is_forecast_on}
+        on.change={saved.switch_forecast(checked)}
+      />
       "Forecast"
     </label>
     if game.forecast_guest is some(chosen) {
@@ -26,9 +31,17 @@ view Prospect(who: Size) {
   (untried, fate) = (forecast.fate(game.tonight, who), forecast.fate(trying.night, who))
 
   <li class="guest-{who}">
-    <GuestLine who={who} class="prospect" id="choose-{who}" aria-pressed={game.chosen_guest == who} on.click={game.choose_guest(who)}>
+    <GuestLine
+      who={who}
+      class="prospect"
+      id="choose-{who}"
+      aria-pressed={game.chosen_guest == who}
+      on.click={game.choose_guest(who)}
+    >
       <span class="fate">
-        if fate != untried { <span class="untried">"{story.destination(untried, who)} → "</span> }
+        if fate != untried {
+          <span class="untried">"{story.destination(untried, who)} → "</span>
+        }
         <span class.right={fate == :room(who)} class.undecided={fate == :undecided}>
           {story.destination(fate, who)}
         </span>

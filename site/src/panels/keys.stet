@@ -8,7 +8,17 @@ import ../state/saved
 import ./handbook
 import ./trying
 
-pub type Action = choose(Size) | start | undo | redo | hint | play_or_pause | back | forward | leave | help
+pub type Action =
+  | choose(Size)
+  | start
+  | undo
+  | redo
+  | hint
+  | play_or_pause
+  | back
+  | forward
+  | leave
+  | help
 
 const while_installing: List<Command<Action>> = [
   Command { id: :start, label: "Let them in", keys: "p" },
@@ -26,9 +36,16 @@ const while_watching: List<Command<Action>> = [
   Command { id: :help, label: "Open the handbook", keys: "?" },
 ]
 
-live choices = List.filled_by(if saved.is_forecast_on { game.plan.lobby.rooms.size } else { 0 }, who => {
-  Command { id: Action.choose(who), label: "Forecast {names.guest(who)}'s night", keys: "{who + 1}" }
-})
+live choices = List.filled_by(
+  if saved.is_forecast_on { game.plan.lobby.rooms.size } else { 0 },
+  who => {
+    Command {
+      id: Action.choose(who),
+      label: "Forecast {names.guest(who)}'s night",
+      keys: "{who + 1}",
+    }
+  },
+)
 
 pub live commands = if replay.film is none { while_installing + @choices } else { while_watching }
 

@@ -21,7 +21,13 @@ pub view Installer() {
     await until false
   }
 
-  <PlanBoard plan={game.plan} night={trying.night} chosen={game.forecast_guest} ghost={trying.door} hint={@hint}/>
+  <PlanBoard
+    plan={game.plan}
+    night={trying.night}
+    chosen={game.forecast_guest}
+    ghost={trying.door}
+    hint={@hint}
+  />
   <div role="group" aria-label="Posts">
     for post in game.plan.lobby.posts() key (post.x, post.y) {
       <Spot post={post} is_current={post == @cursor} on.choose={@cursor = post}/>

@@ -64,4 +64,8 @@ fn find_door() -> Door? {
   changed.doors[try changed.door_at(try @aim?.to)]
 }
 
-pub live night = if saved.is_forecast_on and @tried is some(changed) { changed.play() } else { game.tonight }
+pub live night = if saved.is_forecast_on and @tried is some(changed) {
+  changed.play()
+} else {
+  game.tonight
+}

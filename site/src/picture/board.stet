@@ -30,7 +30,13 @@ view Frame(lobby: Lobby, is_close_up: Bool = false, children: view()) {
 // The lobby before the coach unloads. `ghost` is a door that the player is thinking of, and `night`
 // is the one that's forecast, whose doors may not be the plan's. With no `chosen` guest, all that's
 // shown of it is Ada's walk.
-pub view PlanBoard(plan: Plan, night: Night, chosen: Size?, ghost: Door? = none, hint: Door? = none) {
+pub view PlanBoard(
+  plan: Plan,
+  night: Night,
+  chosen: Size?,
+  ghost: Door? = none,
+  hint: Door? = none,
+) {
   live tried = night.scenes[0].doors
 
   // Doors have the numbers that the forecast's sentence knows them by.
@@ -40,18 +46,29 @@ pub view PlanBoard(plan: Plan, night: Night, chosen: Size?, ghost: Door? = none,
     <Scenery lobby={plan.lobby}>
       for index, door in plan.doors key index { <Drum door={door}/> }
       if ghost is some(door) { <g class="ghost-door"><Drum door={door}/></g> }
-      if chosen is some(who) and forecast.course(night, who).parting_square() is some(cell) { <marks.PartingSquare cell={cell} who={who}/> }
+      if chosen is some(who) and forecast.course(night, who).parting_square() is some(cell) {
+        <marks.PartingSquare cell={cell} who={who}/>
+      }
       <threads.DottedLine lobby={plan.lobby} night={night} who={chosen else 0}/>
     </Scenery>
     <Coach lobby={plan.lobby}/>
     for index, door in plan.doors key (index, door.facing) {
-      <Wings class="installed" class.leaving={not @tried.has(door)} door={door} number={number(door)}/>
+      <Wings
+        class="installed"
+        class.leaving={not @tried.has(door)}
+        door={door}
+        number={number(door)}
+      />
     }
     if hint is some(door) { <marks.Blueprint door={door}/> }
-    if ghost is some(door) { <Wings class="ghost-door" door={door} number={number(door)}/> }
+    if ghost is some(door) {
+      <Wings class="ghost-door" door={door} number={number(door)}/>
+    }
     if chosen is some(who) {
       <g class="leftovers">
-        for left in forecast.leftovers(night, who) key (left.door.post.x, left.door.post.y) { <marks.ThinWings left={left}/> }
+        for left in forecast.leftovers(night, who) key (left.door.post.x, left.door.post.y) {
+          <marks.ThinWings left={left}/>
+        }
       </g>
     }
     for who in 0..plan.lobby.rooms.size {

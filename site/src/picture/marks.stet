@@ -44,7 +44,15 @@ pub view ThinWings(left: Leftover) {
 
 // The square on which a guest parts from the one that they follow.
 pub view PartingSquare(cell: Cell, who: Size) {
-  <rect class="parting guest-{who}" transform={move_to(center(cell))} x="-42" y="-42" width="84" height="84" rx="12"/>
+  <rect
+    class="parting guest-{who}"
+    transform={move_to(center(cell))}
+    x="-42"
+    y="-42"
+    width="84"
+    height="84"
+    rx="12"
+  />
 }
 
 // The lights go down once everyone is in the right room.

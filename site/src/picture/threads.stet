@@ -33,7 +33,9 @@ fn points(cells: [Cell]) -> Text {
 pub view DottedLine(lobby: Lobby, night: Night, who: Size) {
   cells = route(lobby, night, who, night.length())
 
-  if cells.size > 1 { <polyline class="dotted-line guest-{who}" points={points(cells)}/> }
+  if cells.size > 1 {
+    <polyline class="dotted-line guest-{who}" points={points(cells)}/>
+  }
 }
 
 // The thread that a guest has unwound so far. Each is set a little to one side, so that guests who

@@ -274,6 +274,18 @@ fn walker_after(from: Cell, heading: Heading, move: Move) -> Guest {
   }
 }
 
+// Whether these moves leave every guest and door as they are `after`.
+pub spec fn lead_to(lobby: Lobby, before: Scene, moves: [Move], after: Scene) -> Bool {
+  moves.size == before.guests.size == after.guests.size
+    and before.doors.size == after.doors.size
+    and (every who, move in moves { follows(lobby, before.guests[who], move, after.guests[who]) })
+    and every index, door in before.doors {
+      (every move in moves {
+        if move.turn_of(index) is some(spin) { after.doors[index] == door.turned(spin) }
+      }) and if every move in moves { move.turn_of(index) is none } { after.doors[index] == door }
+    }
+}
+
 spec fn follows(lobby: Lobby, before: Guest, move: Move, after: Guest) -> Bool {
   match before {
     :on_coach => if move == :come_in {

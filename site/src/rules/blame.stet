@@ -248,7 +248,7 @@ spec fn is_in_order(detours: [Detour]) -> Bool {
   }
 }
 
-spec fn is_last_turn(moves: [List<Move>], door: Size, now: Instant, named: Instant?) -> Bool {
+pub spec fn is_last_turn(moves: [List<Move>], door: Size, now: Instant, named: Instant?) -> Bool {
   // Whoever is named did turn that door, and beforehand.
   is_true = if named is some(turn) {
     1 <= turn.beat <= moves.size

@@ -4,6 +4,8 @@ import ./beat { Move }
 import ./blame { Instant }
 import ./door { Door }
 import ./grid { Cell }
+import ./laws
+import ./lobby { Lobby }
 import ./night { Night }
 
 pub type Fate = room(Size) | endless_loop | undecided
@@ -24,6 +26,11 @@ pub fn fate(night: Night, who: Size) -> Fate {
 pub data Leftover { door: Door, turned_by: Size }
 
 pub fn leftovers(night: Night, who: Size) -> List<Leftover> {
+  claim every left: Leftover {
+    result.has(left)
+      == any index in 0..night.scenes[0].doors.size { leftover(night, who, index) == some(left) }
+  }
+
   var found = List<Leftover>()
   for index in 0..night.scenes[0].doors.size {
     if leftover(night, who, index) is some(left) { found.push(left) }
@@ -35,6 +42,21 @@ pub fn leftovers(night: Night, who: Size) -> List<Leftover> {
 // The door as it stands just before the guest's first move from inside its circle, unless that's as
 // it was installed. An earlier arrival may have turned it in that very beat.
 fn leftover(night: Night, who: Size, index: Size) -> Leftover? {
+  // Nothing is shown without a first move, and whoever is named was the last to turn it before
+  // that.
+  claim if result is some(left) {
+    any at in 0..night.moves.size {
+      first_moves_in_circle(night, who, index, at) and any beat in 1..=at + 1 {
+        blame.is_last_turn(
+          night.moves,
+          index,
+          Instant { beat: at + 1, guest: who },
+          Instant { beat, guest: left.turned_by },
+        )
+      }
+    }
+  }
+
   installed = night.scenes[0].doors[index]
   at = try night.scenes[..night.length()].find_where(scene => {
     scene.guests[who].cell() is some(cell) and installed.covers(cell)
@@ -54,11 +76,40 @@ pub data Parting { cell: Cell, turner: Size, cause: Cause }
 pub type Cause = door(Size) | guest(Size)
 
 pub fn course(night: Night, who: Size) -> Course {
+  claim (result == :leads) == (who == 0)
+  claim (result == :never_gets_in)
+    == (who > 0 and every scene in night.scenes { scene.guests.get(who) == some(:on_coach) })
+
+  // No earlier arrival matches for longer than the leader, and no nearer one for as long.
+  claim if result is :follows(leader, until) {
+    matched = moves_in_common(night, who, leader)
+    leader < who and until == until_after(night, who, leader, matched) and every other in 0..who {
+      moves_in_common(night, who, other) < matched
+        or (moves_in_common(night, who, other) == matched and other <= leader)
+    }
+  }
+
+  claim if result is :follows(leader, _) {
+    moves_in_common(night, who, leader) returns _
+      and until_after(night, who, leader, moves_in_common(night, who, leader)) returns _
+  }
+
   if who == 0 { return :leads }
   if arrival(night, who) is none { return :never_gets_in }
 
   var leader: Size = 0, longest: Size = 0
   for earlier in 0..who {
+    invariant if earlier == 0 {
+      longest == 0
+    } else {
+      leader < earlier and longest == moves_in_common(night, who, leader)
+    }
+
+    invariant every other in 0..earlier {
+      moves_in_common(night, who, other) < longest
+        or (moves_in_common(night, who, other) == longest and other <= leader)
+    }
+
     matched = moves_in_common(night, who, earlier)
     if matched >= longest { (leader, longest) = (earlier, matched) }
   }
@@ -89,6 +140,9 @@ fn until_after(night: Night, who: Size, leader: Size, matched: Size) -> Until {
 // Everybody starts on the mat facing east, so two guests keep to the same squares for as long as
 // they go on and turn right alike.
 fn moves_in_common(night: Night, who: Size, other: Size) -> Size {
+  claim every count in 0..result { move_alike(night, who, other, count) }
+  claim not move_alike(night, who, other, result)
+
   var count: Size = 0
   while step(night, who, count) is some(own)
       and step(night, other, count) is some(theirs)
@@ -111,4 +165,174 @@ fn step(night: Night, who: Size, count: Size) -> Step? {
 // The beat in which a guest comes onto the mat.
 fn arrival(night: Night, who: Size) -> Size? {
   night.scenes.find_where(scene => scene.guests[who] != :on_coach)
+}
+
+spec fn move_alike(night: Night, who: Size, other: Size, count: Size) -> Bool {
+  step(night, who, count) is some(own)
+    and step(night, other, count) is some(theirs)
+    and own.move.is_blocked() == theirs.move.is_blocked()
+}
+
+// This goes by the night's record alone, and not by how the moves were counted.
+spec fn comes_true(lobby: Lobby, night: Night, who: Size, leader: Size, until: Until) -> Bool {
+  require night.is_played_in(lobby) and leader < who < lobby.rooms.size
+
+  last = night.scenes[night.moves.size].guests
+  match until {
+    :in_room => last[who] is :in_room(_) and last[who] == last[leader]
+    :night_ends => last[who] is :walking(_, _)
+    :parting(parting) => (parting.turner == who or parting.turner == leader)
+      and is_stopped(night, parting)
+      and goes_on(night, if parting.turner == who { leader } else { who }, parting.cell)
+  }
+}
+
+spec fn is_stopped(night: Night, parting: Parting) -> Bool {
+  any at in 0..night.moves.size {
+    move_from(night, parting.turner, at, parting.cell) is some(move) and match parting.cause {
+      :door(door) => move.pushes(door) and move.turn_of(door) is none
+      :guest(other) => move == :bump(:guest(other))
+    }
+  }
+}
+
+spec fn goes_on(night: Night, who: Size, cell: Cell) -> Bool {
+  any at in 0..night.moves.size {
+    move_from(night, who, at, cell) is some(move) and not move.is_blocked()
+  }
+}
+
+// The move that a guest makes from this scene, if they're on this square in it.
+spec fn move_from(night: Night, who: Size, at: Size, cell: Cell) -> Move? {
+  guest = try night.scenes.get(at)?.guests.get(who)
+  if guest.cell() == some(cell) { night.moves.get(at)?.get(who) } else { none }
+}
+
+spec fn first_moves_in_circle(night: Night, who: Size, index: Size, at: Size) -> Bool {
+  is_in_circle(night, who, index, at)
+    and every earlier in 0..at { not is_in_circle(night, who, index, earlier) }
+}
+
+spec fn is_in_circle(night: Night, who: Size, index: Size, at: Size) -> Bool {
+  installed = night.scenes.first()?.doors.get(index) else return false
+  guest = night.scenes.get(at)?.guests.get(who) else return false
+  guest.cell() is some(cell) and installed.touches(cell)
+}
+
+// The harm would be to show a door that the guest doesn't meet, or to hide one that they do.
+pub proof fn door_is_met(lobby: Lobby, night: Night, who: Size, index: Size, at: Size) {
+  require night.is_played_in(lobby) and at < night.moves.size
+  require first_moves_in_circle(night, who, index, at) and leftover(night, who, index) returns _
+
+  spec installed = night.scenes[0].doors[index]
+  spec met = laws.situation(
+    lobby,
+    night.scenes[at],
+    night.moves[at],
+    night.scenes[at + 1].guests,
+    who,
+  ).door(index)
+  claim match leftover(night, who, index) {
+    none => met.wings() == installed.wings()
+    some(left) => left.door == met and met.wings() != installed.wings()
+  }
+
+  since = blame.last_turn(night.moves, index, Instant { beat: at + 1, guest: who })?.beat else 0
+  if since <= at { door_stays(lobby, night, index, since, at) }
+}
+
+proof fn door_stays(lobby: Lobby, night: Night, index: Size, from: Size, to: Size) {
+  require night.is_played_in(lobby)
+    and from <= to <= night.moves.size
+    and index < night.scenes[0].doors.size
+  require every at in from..to {
+    every move in night.moves[at] { move.turn_of(index) is none }
+  }
+
+  claim night.scenes[to].doors[index] == night.scenes[from].doors[index]
+
+  if from < to { door_stays(lobby, night, index, from, to - 1) }
+}
+
+// The harm would be to tell of something that doesn't happen.
+pub proof fn course_comes_true(lobby: Lobby, night: Night, who: Size, leader: Size, until: Until) {
+  require night.is_played_in(lobby) and who < lobby.rooms.size
+  require course(night, who) returns _ and course(night, who) == :follows(leader, until)
+  claim comes_true(lobby, night, who, leader, until)
+
+  matched = moves_in_common(night, who, leader)
+  if arrival(night, who) is some(own) and arrival(night, leader) is some(theirs) {
+    walk_together(lobby, night, who, leader, own, theirs, matched)
+    stays_in_room(lobby, night, who, own + matched, night.moves.size)
+    stays_in_room(lobby, night, leader, theirs + matched, night.moves.size)
+    prove until == until_after(night, who, leader, matched)
+    if until is :parting(parting) {
+      (other, turned, went) = if parting.turner == who {
+        (leader, own, theirs)
+      } else {
+        (who, theirs, own)
+      }
+
+      prove move_from(night, parting.turner, turned + matched, parting.cell) is some(move)
+        and move.is_blocked()
+      prove move_from(night, other, went + matched, parting.cell) is some(move)
+        and not move.is_blocked()
+      prove is_stopped(night, parting)
+      prove goes_on(night, other, parting.cell)
+    } else {
+      prove step(night, who, matched) is none
+      prove own + matched == night.moves.size
+        or night.scenes[own + matched].guests[who] is :in_room(_)
+    }
+  } else {
+    is_in_line(lobby, night, who, leader, arrival(night, who) else 0)
+  }
+}
+
+// Two guests who have moved alike are on the same square and facing the same way, or in one room.
+proof fn walk_together(
+  lobby: Lobby,
+  night: Night,
+  who: Size,
+  other: Size,
+  own: Size,
+  theirs: Size,
+  moves: Size,
+) {
+  require night.is_played_in(lobby) and other < who < lobby.rooms.size
+  require arrival(night, who) == some(own) and arrival(night, other) == some(theirs)
+  require every count in 0..moves { move_alike(night, who, other, count) }
+  claim own + moves <= night.moves.size and theirs + moves <= night.moves.size
+  claim night.scenes[own + moves].guests[who] == night.scenes[theirs + moves].guests[other]
+  claim night.scenes[own + moves].guests[who] != :on_coach
+
+  if moves > 0 {
+    walk_together(lobby, night, who, other, own, theirs, moves - 1)
+    prove move_alike(night, who, other, moves - 1)
+  } else {
+    prove own > 0 and night.scenes[own - 1].guests[who] == :on_coach
+    prove theirs > 0 and night.scenes[theirs - 1].guests[other] == :on_coach
+  }
+}
+
+proof fn stays_in_room(lobby: Lobby, night: Night, who: Size, from: Size, to: Size) {
+  require night.is_played_in(lobby) and who < lobby.rooms.size and from <= to <= night.moves.size
+  claim if night.scenes[from].guests[who] is :in_room(_) {
+    night.scenes[to].guests[who] == night.scenes[from].guests[who]
+  }
+
+  if from < to { stays_in_room(lobby, night, who, from, to - 1) }
+}
+
+// Once a guest is off the coach, so is everybody ahead of them.
+proof fn is_in_line(lobby: Lobby, night: Night, who: Size, ahead: Size, at: Size) {
+  require night.is_played_in(lobby) and ahead < who < lobby.rooms.size and at <= night.moves.size
+  require night.scenes[at].guests[who] != :on_coach
+  claim night.scenes[at].guests[ahead] != :on_coach
+
+  if night.scenes[at - 1].guests[who] != :on_coach {
+    is_in_line(lobby, night, who, ahead, at - 1)
+  } else if ahead < who - 1 {
+    is_in_line(lobby, night, who - 1, ahead, at - 1)
+  }
 }

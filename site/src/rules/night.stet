@@ -33,6 +33,7 @@ pub fn run(lobby: Lobby, doors: [Door], limit: Size = max_beats) -> Night {
   claim every guest in seen[0].guests { guest == :on_coach }
   claim is_played_out(lobby, seen, result.moves)
   claim result.is_lawful(lobby)
+  claim result.is_played_in(lobby)
   claim is_single_file(lobby, seen, result.moves)
   claim every scene in seen { are_on_same_posts(scene.doors, doors) }
 
@@ -139,6 +140,17 @@ pub fn Night.is_astray(self, who: Size) -> Bool {
     :in_room(room) => room != who
     else => @ending is :endless(_)
   }
+}
+
+// Everybody starts on the coach, every move is lawful, and each scene is where the moves before it
+// have left the guests and the doors.
+pub spec fn Night.is_played_in(self, lobby: Lobby) -> Bool {
+  @is_lawful(lobby)
+    and (every guest in @scenes[0].guests { guest == :on_coach })
+    and (every scene in @scenes {
+      scene.guests.size == lobby.rooms.size and scene.doors.size == @scenes[0].doors.size
+    })
+    and every at, row in @moves { beat.lead_to(lobby, @scenes[at], row, @scenes[at + 1]) }
 }
 
 spec fn is_played_out(lobby: Lobby, scenes: [Scene], moves: [List<Move>]) -> Bool {

@@ -78,6 +78,9 @@ pub fn Plan.play(self) -> Night {
   // The claims about blame rely on these.
   claim result.has_doors_apart() and result.is_lawful(@lobby)
 
+  // Those about the forecast rely on this.
+  claim result.is_played_in(@lobby)
+
   night.run(@lobby, @doors)
 }
 

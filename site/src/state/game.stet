@@ -114,7 +114,8 @@ pub fn drop(from: Post, to: Post) {
   change(it => drop_door(edit it, index, to))
 }
 
-// A drop and its preview both go through this. A door that's dropped outside the lobby goes back in the toolbox.
+// A drop and its preview both go through this. A door that's dropped outside the lobby goes back in
+// the toolbox.
 fn drop_door(edit changed: Plan, index: Size, to: Post) {
   if changed.lobby.has_post(to) {
     changed.move(index, to)

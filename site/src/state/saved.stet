@@ -5,7 +5,13 @@ import ../rules/door { Door }
 import ../rules/night { Night }
 
 // `workshop` is the code of the lobby that the player has designed, if any.
-data Saved { doors: Map<Text, List<Door>> = Map(), solved: List<Text> = [], workshop: Text = "", is_forecast_on: Bool = true }
+data Saved {
+  doors: Map<Text, List<Door>> = Map(),
+  solved: List<Text> = [],
+  workshop: Text = "",
+  is_forecast_on: Bool = true,
+}
+
 Saved is Json
 
 // How many times another tab has saved something.
