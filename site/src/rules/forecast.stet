@@ -42,8 +42,7 @@ pub fn leftovers(night: Night, who: Size) -> List<Leftover> {
 // The door as it stands just before the guest's first move from inside its circle, unless that's as
 // it was installed. An earlier arrival may have turned it in that very beat.
 fn leftover(night: Night, who: Size, index: Size) -> Leftover? {
-  // Nothing is shown without a first move, and whoever is named was the last to turn it before
-  // that.
+  // There was such a move, and whoever is named was the last to turn the door before it.
   claim if result is some(left) {
     any at in 0..night.moves.size {
       first_moves_in_circle(night, who, index, at) and any beat in 1..=at + 1 {
@@ -89,6 +88,7 @@ pub fn course(night: Night, who: Size) -> Course {
     }
   }
 
+  // `course_comes_true` relies on this.
   claim if result is :follows(leader, _) {
     moves_in_common(night, who, leader) returns _
       and until_after(night, who, leader, moves_in_common(night, who, leader)) returns _
@@ -277,12 +277,6 @@ pub proof fn course_comes_true(lobby: Lobby, night: Night, who: Size, leader: Si
         and move.is_blocked()
       prove move_from(night, other, went + matched, parting.cell) is some(move)
         and not move.is_blocked()
-      prove is_stopped(night, parting)
-      prove goes_on(night, other, parting.cell)
-    } else {
-      prove step(night, who, matched) is none
-      prove own + matched == night.moves.size
-        or night.scenes[own + matched].guests[who] is :in_room(_)
     }
   } else {
     is_in_line(lobby, night, who, leader, arrival(night, who) else 0)

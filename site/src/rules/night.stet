@@ -73,6 +73,7 @@ pub fn run(lobby: Lobby, doors: [Door], limit: Size = max_beats) -> Night {
     invariant scenes.size == moves.size + 1
     invariant is_in_line(scenes[moves.size], moves)
     invariant is_single_file(lobby, scenes, moves)
+    invariant every at, row in moves { beat.lead_to(lobby, scenes[at], row, scenes[at + 1]) }
 
     invariant if lobby.is_floor(lobby.mat()) {
       every scene in scenes { beat.is_orderly(lobby, scene) }
@@ -101,6 +102,7 @@ pub fn run(lobby: Lobby, doors: [Door], limit: Size = max_beats) -> Night {
     if moves.size >= limit { return Night { scenes, moves, ending: :undecided } }
     next = beat.play(lobby, now)
     prove arrive_when_due(lobby, moves, now.guests, next.moves, next.after.guests)
+    prove beat.lead_to(lobby, now, next.moves, next.after)
     first_seen[now] = moves.size
     moves.push(next.moves)
     scenes.push(next.after)
