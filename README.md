@@ -20,7 +20,8 @@ It's written in Stet, whose pages are experimental. It has been tried only in Ch
 - The **forecast** lists where each guest would end up. Click a guest's line, or press 1 to 6, to
   see their walk as the dotted line, the doors as they'd find them, and where they part from the
   guest they follow. Point at an empty post, reach it by the keyboard or drag a door, and the
-  forecast is for that change. Switch it off, and only Ada's walk shows.
+  forecast is for that change. Switch it off, and only Ada's walk shows. On an upright phone, the
+  lobby stays in view as you scroll down to the list.
 - **Let them in** plays the night, which you can pause, step and wind back. Each guest leaves a
   colored thread, and a door's hub takes the color of the last guest to turn it.
 - If somebody goes astray, the end rings the door that misled them, and names who had turned it and
@@ -28,8 +29,9 @@ It's written in Stet, whose pages are experimental. It has been tried only in Ch
   and the threads of all who are named stay bright. **Show me** replays it. Beneath any blame but
   Ada's is that guest's sentence from the forecast, even if that's off. Click any guest in the list
   for their story.
-- The handbook shows each kind of door at work, and lists the keys. One Escape closes it, and leaves
-  any replay as it was. Doors, solved floors and the forecast's switch are kept in the browser.
+- The handbook shows each kind of door at work, explains the forecast and lists the keys. One Escape
+  closes it, and leaves any replay as it was. Doors, solved floors and the forecast's switch are kept
+  in the browser.
 - An address that names no place, such as the bare one or a damaged link, opens the first unsolved
   floor. The address then changes to name that floor, so Back, Forward and Reload keep to it.
 
@@ -73,7 +75,8 @@ The first four are the brief's. The details, and the rest, were decided here.
     the reason. The square where the two first differ is marked.
 12. A guest **finds** each door as it stands just before their first move from a square that its
     circle reaches into, which is after the earlier arrivals' moves in that beat. If its wings then
-    differ from those installed, they're drawn thinly, in the color of whoever last turned it.
+    differ from those installed, they're drawn thinly, with the color and the hat of whoever last
+    turned it.
 13. While a door is being **tried,** the forecast is the one that the click or drop would give. So
     the doors are numbered as they would be then, and one that would leave its post is dimmed. A
     standing door, or a change that would be refused, tries nothing.
@@ -111,6 +114,12 @@ proved for every lobby, and for any doors that a plan allows:
   none is given, nobody had turned it. A guest is named as being in the way only if they were, by
   rule 8, and somebody is named whenever anybody was. That the story names the same guest is only
   tested.
+- **The forecast.** A guest is forecast the room that they're in when the night ends, or else a loop
+  only if the night is one. The guest they follow is the one that rule 11 names. If they follow all
+  the way, the two end in the same room, and if they're still following, they're still walking. If
+  the two part, one really is stopped on that square by that door or that guest, and the other goes
+  on from it. A door is given thin wings exactly when rule 12 says, and they're the wings that the
+  guest meets, with the last guest to have turned it.
 - **Plans.** A list of doors is accepted exactly when its posts are in the lobby, it keeps to rule 6
   and it's within the stock. No plan holds any other list, and the reason that's picked for refusing
   one is true of it.
@@ -127,17 +136,20 @@ The proofs stop here:
 - They take as given a wing's length, where the entrance and the posts are, and the limit of 1,000
   beats.
 - They end at the rules' answers. That the page asks about the right plan and guest is only tested,
-  and so is all that it says, draws and saves, including the words and the ring that show the blame.
+  and so is all that it says, draws and saves, including the words and the ring that show the blame,
+  and the forecast's words, dotted line and marks. That looking changes nothing is only tested too.
 
 It's also only tested that each floor has a clear mat and can be solved, that a click or a drag
 proposes the right doors, and that links read back. A second model of the rules plays generated
 nights, in the twelve floors' lobbies and in the workshop's. It has to agree on every guest and door
-in every beat, on how the night ends, on every detour and on the blame. The blame's words and the
-story both have to name the guest whom the model finds in the way. Page tests play every floor by
-its hints, and hints also have to win from generated starts, once any door in their way is removed.
-Random clicks have to do what their previews showed, and after every event in a page test, any hint
-that's showing has to be true. In generated sessions, Back, Forward and Reload have to bring the
-floor that was showing there.
+in every beat, on how the night ends, on every detour, on the blame, and on each guest's line,
+sentence, square and thin wings in the forecast. The blame's words and the story both have to name
+the guest whom the model finds in the way. Page tests play every floor by its hints, and hints also
+have to win from generated starts, once any door in their way is removed. Random clicks have to do
+what their previews showed, and random clicks and drops have to leave the forecast that was tried.
+After every event in a page test, any hint that's showing has to be true, and the chosen guest has
+to be on the list. In generated sessions, Back, Forward and Reload have to bring the floor that was
+showing there.
 
 ## The code
 
@@ -147,7 +159,8 @@ picture/ draws the lobby in SVG, and panels/ has the controls. app.stet puts the
 The page uses Stet's look, icons, dialog, tabs, toasts, tooltips, shortcuts and undo. It leaves out
 these parts:
 
-- extra/data_table, since the guests are a short list whose rows open, in an order that matters.
+- extra/data_table, since the guests are a short list whose rows are buttons, in an order that
+  matters.
 - extra/sortable, since doors are dragged to places on a grid, and not into an order.
 - extra/zoomable, since the whole lobby fits a phone, and a drag there has to move a door.
 - widgets/list_keys, since the posts are a grid and not a list.

@@ -17,6 +17,17 @@ test "the handbook plays each kind of door, over and over" {
   expect tab.count(css("figure")) == 0
 }
 
+test "the handbook explains the forecast, and has a key for each guest while that's on" {
+  tab = open_tab("/?floor=3")
+  tab.press("?")
+  expect tab.has_text(css("dialog"), "Thin wings show a door as that guest will first find it")
+  expect tab.is_visible("Forecast Cleo's night") and not tab.is_visible("Forecast Dev's night")
+  tab.press("escape")
+  tab.click("Forecast")
+  tab.press("?")
+  expect tab.is_visible("Open the handbook") and not tab.is_visible("Forecast Cleo's night")
+}
+
 test "keys start, step and leave a replay, and can't change the doors during one" {
   tab = open_tab("/")
   tab.click(post(5, 3))

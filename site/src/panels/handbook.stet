@@ -59,6 +59,24 @@ pub view Handbook() {
           </li>
         </ul>
       </section>
+      <section>
+        <h3 class="eyebrow">"The forecast"</h3>
+        <ul>
+          <li>
+            "The list says where each guest would end up. Click a guest's line, or press 1 to 6, and the dotted line is their walk."
+          </li>
+          <li>
+            "Thin wings show a door as that guest will first find it, with the color and the hat of whoever last turned it."
+          </li>
+          <li>
+            "A guest follows the earlier arrival whose moves match theirs for longest. The marked square is where the two part."
+          </li>
+          <li>
+            "Point at an empty post, reach it by the keys or drag a door, and the forecast is for that change. Nothing moves until you click or let go."
+          </li>
+          <li>"To work it out alone, switch the forecast off. Then only Ada's walk shows."</li>
+        </ul>
+      </section>
       <section class="wide-only">
         <h3 class="eyebrow">"Keys"</h3>
         <p class="post-keys">

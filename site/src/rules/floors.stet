@@ -88,7 +88,7 @@ pub const all: List<Floor> = [
   ),
   floor(
     "The Palm Court",
-    "The dotted line is Ada's walk. Get her home first, and then ask what she's left for the others.",
+    "Get Ada home first. Then choose Ben or Cleo in the forecast, and see what she's left for them.",
     """
       ########1##
       #.........2
