@@ -30,8 +30,8 @@ It's written in Stet, whose pages are experimental. It has been tried only in Ch
   Ada's is that guest's sentence from the forecast, even if that's off. Click any guest in the list
   for their story.
 - The handbook shows each kind of door at work, explains the forecast and lists the keys. One Escape
-  closes it, and leaves any replay as it was. Doors, solved floors and the forecast's switch are kept
-  in the browser.
+  closes it, and leaves any replay as it was. Doors, solved floors and the forecast's switch are
+  kept in the browser.
 - An address that names no place, such as the bare one or a damaged link, opens the first unsolved
   floor. The address then changes to name that floor, so Back, Forward and Reload keep to it.
 

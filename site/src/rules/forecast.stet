@@ -157,6 +157,15 @@ data Step { cell: Cell, move: Move }
 
 // The move that a guest makes after this many others, counting from the mat.
 fn step(night: Night, who: Size, count: Size) -> Step? {
+  claim every start in 0..night.scenes.size {
+    if comes_in_at(night, who, start) {
+      match result {
+        some(made) => move_from(night, who, start + count, made.cell) == some(made.move)
+        none => every cell: Cell { move_from(night, who, start + count, cell) is none }
+      }
+    }
+  }
+
   at = (try arrival(night, who)) + count
   if at >= night.length() { return none }
   Step { cell: try night.scenes[at].guests[who].cell(), move: night.moves[at][who] }
@@ -165,6 +174,11 @@ fn step(night: Night, who: Size, count: Size) -> Step? {
 // The beat in which a guest comes onto the mat.
 fn arrival(night: Night, who: Size) -> Size? {
   night.scenes.find_where(scene => scene.guests[who] != :on_coach)
+}
+
+spec fn comes_in_at(night: Night, who: Size, beat: Size) -> Bool {
+  night.scenes.get(beat)?.guests.get(who) is some(:walking(_, _))
+    and every earlier in 0..beat { night.scenes[earlier].guests.get(who) == some(:on_coach) }
 }
 
 spec fn move_alike(night: Night, who: Size, other: Size, count: Size) -> Bool {
@@ -203,7 +217,7 @@ spec fn goes_on(night: Night, who: Size, cell: Cell) -> Bool {
 }
 
 // The move that a guest makes from this scene, if they're on this square in it.
-spec fn move_from(night: Night, who: Size, at: Size, cell: Cell) -> Move? {
+spec fn move_from(night: Night, who: Size, at: Int, cell: Cell) -> Move? {
   guest = try night.scenes.get(at)?.guests.get(who)
   if guest.cell() == some(cell) { night.moves.get(at)?.get(who) } else { none }
 }
