@@ -276,6 +276,7 @@ fn walker_after(from: Cell, heading: Heading, move: Move) -> Guest {
 
 // Whether these moves leave every guest and door as they are `after`.
 pub spec fn lead_to(lobby: Lobby, before: Scene, moves: [Move], after: Scene) -> Bool {
+  opaque
   moves.size == before.guests.size == after.guests.size
     and before.doors.size == after.doors.size
     and (every who, move in moves { follows(lobby, before.guests[who], move, after.guests[who]) })

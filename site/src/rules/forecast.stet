@@ -317,9 +317,44 @@ proof fn walk_together(
   if moves > 0 {
     walk_together(lobby, night, who, other, own, theirs, moves - 1)
     prove move_alike(night, who, other, moves - 1)
+    step_together(lobby, night, who, other, own + moves - 1, theirs + moves - 1)
   } else {
     prove own > 0 and night.scenes[own - 1].guests[who] == :on_coach
     prove theirs > 0 and night.scenes[theirs - 1].guests[other] == :on_coach
+  }
+}
+
+proof fn step_together(
+  lobby: Lobby,
+  night: Night,
+  who: Size,
+  other: Size,
+  own: Size,
+  theirs: Size,
+) {
+  require night.is_played_in(lobby) and other < who < lobby.rooms.size
+  require own < night.moves.size and theirs < night.moves.size
+  require night.scenes[own].guests[who] is :walking(_, _)
+  require night.scenes[own].guests[who] == night.scenes[theirs].guests[other]
+  require night.moves[own][who].is_blocked() == night.moves[theirs][other].is_blocked()
+  claim night.scenes[own + 1].guests[who] == night.scenes[theirs + 1].guests[other]
+
+  steps_or_turns(lobby, night, who, own)
+  steps_or_turns(lobby, night, other, theirs)
+}
+
+// Where a walker ends up depends only on what's ahead, and on whether they're blocked.
+proof fn steps_or_turns(lobby: Lobby, night: Night, who: Size, at: Size) {
+  require night.is_played_in(lobby) and who < lobby.rooms.size and at < night.moves.size
+  claim if night.scenes[at].guests[who] is :walking(cell, heading) {
+    night.scenes[at + 1].guests[who]
+      == if night.moves[at][who].is_blocked() {
+        :walking(cell, heading.right())
+      } else if lobby.tile(cell.next(heading)) is :room(room) {
+        :in_room(room)
+      } else {
+        :walking(cell.next(heading), heading)
+      }
   }
 }
 

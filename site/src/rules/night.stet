@@ -94,6 +94,8 @@ pub fn run(lobby: Lobby, doors: [Door], limit: Size = max_beats) -> Night {
     // This is why `first_seen` misses no repeat.
     prove every earlier in scenes {
       if are_alike(earlier, now) { earlier == now }
+    } by {
+      alike_is_equal(earlier, now, doors)
     }
 
     if now.is_settled() { return Night { scenes, moves, ending: :settled } }
@@ -263,4 +265,27 @@ spec fn are_alike(a: Scene, b: Scene) -> Bool {
     and every index, door in a.doors {
       every side: Heading { door.has_wing(side) == b.doors[index].has_wing(side) }
     }
+}
+
+proof fn alike_is_equal(a: Scene, b: Scene, installed: [Door]) {
+  require are_on_same_posts(a.doors, installed) and are_on_same_posts(b.doors, installed)
+  require bars_keep_two_facings(a.doors, installed) and bars_keep_two_facings(b.doors, installed)
+  claim if are_alike(a, b) { a == b }
+
+  // The same wings mean the same facing, since a bar keeps to two of its four.
+  if are_alike(a, b) {
+    prove every index, door in a.doors { door == b.doors[index] } by {
+      same_wings_same_facing(door, b.doors[index], installed[index].facing)
+    }
+  }
+}
+
+proof fn same_wings_same_facing(a: Door, b: Door, first: Heading) {
+  require a.shape == b.shape and every side: Heading { a.has_wing(side) == b.has_wing(side) }
+  require if a.shape == :bar {
+    (a.facing == first or a.facing == crosswise(first))
+      and (b.facing == first or b.facing == crosswise(first))
+  }
+
+  claim a.facing == b.facing
 }
