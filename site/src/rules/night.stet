@@ -86,6 +86,7 @@ pub fn run(lobby: Lobby, doors: [Door], limit: Size = max_beats) -> Night {
     invariant every scene in scenes { are_on_same_posts(scene.doors, doors) }
     invariant every scene in scenes { bars_keep_two_facings(scene.doors, doors) }
     invariant are_all_new(scenes[..moves.size])
+    invariant every at in 0..moves.size { not scenes[at].is_settled() }
     invariant every at in 0..moves.size { first_seen.has(scenes[at]) }
     invariant every scene, at in first_seen { at < moves.size and scenes[at] == scene }
 
@@ -103,7 +104,7 @@ pub fn run(lobby: Lobby, doors: [Door], limit: Size = max_beats) -> Night {
 
     if moves.size >= limit { return Night { scenes, moves, ending: :undecided } }
     next = beat.play(lobby, now)
-    prove arrive_when_due(lobby, moves, now.guests, next.moves, next.after.guests)
+    proof arrivals_are_due(lobby, moves, now, next)
     prove beat.lead_to(lobby, now, next.moves, next.after)
     first_seen[now] = moves.size
     moves.push(next.moves)
@@ -288,4 +289,10 @@ proof fn same_wings_same_facing(a: Door, b: Door, first: Heading) {
   }
 
   claim a.facing == b.facing
+}
+
+proof fn arrivals_are_due(lobby: Lobby, history: [List<Move>], now: Scene, next: Beat) {
+  require is_in_line(now, history)
+  require beat.play(lobby, now) returns _ and beat.play(lobby, now) == next
+  claim arrive_when_due(lobby, history, now.guests, next.moves, next.after.guests)
 }
