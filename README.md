@@ -87,6 +87,21 @@ The first four are the brief's. The details, and the rest, were decided here.
 15. The chosen guest goes back to Ada on arriving at a place, or when that name leaves the list, and
     at no other time. With the forecast off, the keys 1 to 6 do nothing.
 
+## Going in circles
+
+16. A guest who's still walking when a loop is declared is **stuck**. Their **lap** is the shortest
+    walk that they repeat for ever, square for square and facing the same ways, with a beat for each
+    step or right turn. It may be shorter than the whole lobby's loop. Coming back to a spot isn't
+    enough, if they then go on another way. Their first lap begins as early as it can, even on the
+    mat.
+17. Once the beat that ends their first lap has been played, their line in the replay says "Going in
+    circles". That beat has one entry in their story and in the news, after any other of theirs, and
+    clicking it in the story plays the lap. As with any news, the verdict takes its place once the
+    night's last beat has been played.
+18. Rule 4 comes first, so **in an undecided night nobody is said to be going in circles,** however
+    often they've come round. Only a repeat of the complete state shows that it's for ever. The
+    replay knows how the night ends, so it can tell of a guest's lap before that repeat is shown.
+
 ## What's proved, and what's only tested
 
 The claims are in site/src/rules, where laws.stet spells out what each move has to be. These are
