@@ -8,6 +8,7 @@ import ./floors
 import ./forecast
 import ./grid { Cell, Heading }
 import ./helpers { workshop_plan }
+import ./lap { Lap }
 import ./lobby { Lobby }
 import ./names
 import ./night { Ending, Night }
@@ -286,6 +287,22 @@ fn Model.guests(self) -> List<Guest> {
   })
 }
 
+// The shortest lap that the guest keeps to for the rest of their trail, from as early as they do.
+// The trail runs up to `now`, and has to take in two of the lobby's loops.
+fn Model.first_lap(self, who: Size, now: Size, loop_length: Size) -> Lap? {
+  if (try @walkers.get(who)).room is not none { return none }
+
+  strides = @trails[who].strides
+  for length in 1..=loop_length {
+    var first = strides.size - length
+    while first > 0 and strides[first - 1].from == strides[first - 1 + length].from { first -= 1 }
+    start = now - strides.size + first
+    if start <= now - 2 * loop_length { return Lap { start, end: start + length } }
+  }
+
+  panic("a guest who's out in a loop repeats with it")
+}
+
 // The blame and the story both name whoever was in the way, and otherwise neither names anybody.
 fn expect_words_agree(blamed: Str, line: Str, in_the_way: Blocker?) {
   blocker = in_the_way else {
@@ -338,6 +355,13 @@ fn expect_model_agrees(hall: Lobby, doors: [Door]) {
       expect model.guests() == played.scenes[beat].guests
     }
   }
+
+  for who in 0..hall.rooms.size {
+    expect lap.first_lap(played, who) == match played.ending {
+      :endless(from) => model.first_lap(who, 2 * played.length() - from, played.length() - from)
+      else => none
+    }
+  }
 }
 
 // The generated doors go in beside some of the solution's, which makes sure that guests meet doors.
@@ -368,6 +392,7 @@ test "the workshop's nights reach every rule" {
   set_time_limit(120s)
   var moves = List<Move>(), endings = List<Ending>(), blamed = List<Detour>()
   var sentences = List<Text>()
+  var has_short_lap = false, has_early_lap = false
   for seed in 0..300 {
     plan = workshop_plan(u64(seed))
     expect_model_agrees(plan.lobby, plan.doors)
@@ -377,6 +402,10 @@ test "the workshop's nights reach every rule" {
     for who in 0..plan.lobby.rooms.size {
       if blame.misleading(plan.lobby, played, who) is some(detour) { blamed.push(detour) }
       sentences.push(story.sentence(played, who))
+      if played.ending is :endless(from) and lap.first_lap(played, who) is some(first) {
+        if first.length() < played.length() - from { has_short_lap = true }
+        if first.start < from { has_early_lap = true }
+      }
     }
   }
 
@@ -385,6 +414,7 @@ test "the workshop's nights reach every rule" {
   expect moves.any(move => move is :push(push) and push.outcome is :lost_to(_))
   expect endings.has(:settled) and endings.has(:undecided)
   expect endings.any(ending => ending is :endless(_))
+  expect has_short_lap and has_early_lap
   expect blamed.any(detour => detour.effect == :lets_by)
   expect blamed.any(detour => detour.last_turn is none)
   expect blamed.any(detour => detour.blocker?.how == some(:had_hold))
