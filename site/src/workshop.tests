@@ -97,7 +97,7 @@ test "a guest who's shut in on the mat makes a loop, with the rest still waiting
   furnish(tab, [(1, 3), (2, 4), (1, 5)])
   skip_through_night(tab)
   expect tab.texts(css(".verdict h3")) == ["An endless loop"] and tab.value("Beat") == "8"
-  expect tab.texts(css(".whereabouts")) == ["Walking north", "Waiting", "Waiting"]
+  expect tab.texts(css(".whereabouts")) == ["Going in circles", "Waiting", "Waiting"]
   expect tab.texts(css(".blame span")) == ["No door changed Ada's way."]
 
   tab.click(css("#follow-2"))

@@ -19,7 +19,7 @@ pub view Register(film: Film) {
             class.right={guest == :in_room(who)}
             class.wrong={guest is :in_room(room) and room != who}
           >
-            {story.whereabouts(guest, who)}
+            {story.whereabouts(film.night, who, film.laps[who], replay.beats_done)}
           </span>
         </GuestLine>
         if is_followed {

@@ -3,10 +3,10 @@ import ./beat { Move, Push }
 import ./blame { Blocker, Detour }
 import ./door { Door }
 import ./forecast { Fate, Parting }
+import ./lap { Lap }
 import ./lobby { Lobby }
 import ./names
 import ./night { Night }
-import ./scene { Guest }
 
 pub data Verdict { headline: Text, detail: Text }
 
@@ -29,9 +29,11 @@ pub fn verdict(night: Night) -> Verdict {
   Verdict { headline, detail }
 }
 
-pub fn whereabouts(guest: Guest, who: Size) -> Text {
-  match guest {
+// What a guest's line says once this many beats have been played.
+pub fn whereabouts(night: Night, who: Size, first_lap: Lap?, beats_done: Size) -> Text {
+  match night.scenes[beats_done].guests[who] {
     :on_coach => "Waiting"
+    :walking(_, _) if first_lap is some(first) and first.end <= beats_done => "Going in circles"
     :walking(_, heading) => "Walking {heading.name}"
     :in_room(room) if room == who => "In the right room"
     :in_room(room) => "In {names.guest(room)}'s room"

@@ -1,6 +1,7 @@
 // Watching a night play out.
 import ../picture/motion { Playhead }
 import ../rules/blame { Detour }
+import ../rules/lap { Lap }
 import ../rules/lobby { Lobby }
 import ../rules/night { Night }
 import ../rules/story { Entry }
@@ -15,7 +16,8 @@ pub table Speed | label: Str | factor: F64 {
   dash          | "5×"       | 5.0
 }
 
-pub data Film { lobby: Lobby, night: Night, entries: List<Entry> }
+// `laps` has each guest's first lap, if they get stuck.
+pub data Film { lobby: Lobby, night: Night, laps: List<Lap?>, entries: List<Entry> }
 
 // This is none while the player is installing doors.
 pub var film: Film? = none
@@ -53,7 +55,8 @@ fn find_misleading() -> Detour? {
 pub fn start() {
   close()
   (lobby, night) = (game.plan.lobby, game.tonight)
-  @film = Film { lobby, night, entries: story.entries(lobby, night) }
+  laps = List.filled_by(lobby.rooms.size, who => lap.first_lap(night, who))
+  @film = Film { lobby, night, laps, entries: story.entries(lobby, night) }
   play()
 }
 

@@ -1,0 +1,120 @@
+import test_tabs { BrowserTab, css, open_tab, wait }
+import ./helpers { floor_with, post, skip_through_night, win_by_hints }
+
+with test_tabs
+
+const circling = "Going in circles"
+
+fn lines(tab: BrowserTab) -> List<Text> { tab.texts(css(".whereabouts")) }
+
+fn lines_at(tab: BrowserTab, beat: Int) -> List<Text> {
+  tab.type("Beat", "{beat}")
+  lines(tab)
+}
+
+fn beat_shown(tab: BrowserTab) -> Int { tab.value("Beat").to_int() else panic("it's a slider") }
+
+// Winds back from the end, and gives the first beat at which each line says "Going in circles". It
+// has to say so at every beat after that.
+fn circling_from(tab: BrowserTab) -> List<Int?> {
+  length = beat_shown(tab)
+  var since = lines(tab).map(line => if line == circling { some(length) } else { none })
+  for beat in reverse 0..length {
+    for who, line in lines_at(tab, beat) {
+      if line != circling { continue }
+      expect since[who] == some(beat + 1)
+      since[who] = beat
+    }
+  }
+
+  since
+}
+
+// Ada's first lap is from beat 5 to beat 17, and Ben's is from beat 8 to the end, at beat 20.
+fn second_floor() -> BrowserTab { floor_with(2, [(5, 6, "elbow", "west")]) }
+
+test "a line says that its guest is going in circles once their own first lap has ended" {
+  tab = second_floor()
+  tab.click("Let them in")
+  expect lines_at(tab, 16)[0] == "Walking north"
+  expect lines_at(tab, 17) == [circling, "Walking north"]
+  expect lines_at(tab, 19) == [circling, "Walking north"]
+  expect lines_at(tab, 20) == [circling, circling]
+  expect tab.texts(css(".verdict p")) == [
+    "At beat 20, every guest and door is exactly as at beat 8, so those 12 beats will repeat for ever.",
+  ]
+}
+
+test "the lines are the same whether a beat is played, stepped, skipped or wound back to" {
+  tab = second_floor()
+  tab.set_frame_rate(10)
+  tab.click("Let them in")
+  var played: List<List<Text>> = [lines_at(tab, 0)]
+  for beat in 1..=20 {
+    tab.click("Play")
+    wait(200ms)
+    expect lines(tab) == played[beat - 1]
+    tab.click("Pause")
+    wait(1s)
+    expect beat_shown(tab) == beat
+    played.push(lines(tab))
+  }
+
+  for beat in reverse 0..20 {
+    tab.click("Back a beat")
+    expect lines(tab) == played[beat]
+  }
+
+  for beat in 1..=20 {
+    tab.click("Forward a beat")
+    wait(1s)
+    expect lines(tab) == played[beat]
+  }
+
+  for beat in [3, 17, 16, 20, 19] { expect lines_at(tab, beat) == played[beat] }
+  expect played.map(row => row.count(line => line == circling))[16..] == [0, 1, 1, 1, 2]
+}
+
+test "one guest goes in circles to the end, while the rest find rooms" {
+  tab = floor_with(9, [(7, 4, "tee", "north")])
+  skip_through_night(tab)
+  expect beat_shown(tab) == 64 and lines(tab).count(line => line.starts_with("In ")) == 3
+  expect circling_from(tab) == [none, some(34), none, none]
+  expect lines_at(tab, 33)[1] == "Walking north"
+}
+
+test "it's the same with the forecast on or off" {
+  tab = floor_with(4, [(3, 3, "tee", "west")])
+  if each(true, false) { tab.click("Forecast") }
+  skip_through_night(tab)
+  expect lines(tab)[1] == "In the right room"
+  expect circling_from(tab) == [some(22), none, some(30)]
+}
+
+test "a guest who turns on the mat is going in circles, and one behind her is still waiting" {
+  tab = open_tab("/?puzzle=k4d8b3c4b5-e")
+  skip_through_night(tab)
+  expect beat_shown(tab) == 8 and lines(tab) == [circling, "Waiting"]
+  expect circling_from(tab) == [some(5), none]
+  expect lines_at(tab, 4) == ["Walking north", "Waiting"]
+}
+
+test "guests on one circuit come full circle one after another" {
+  tab = open_tab("/?puzzle=f0g0h0-e")
+  skip_through_night(tab)
+  expect circling_from(tab) == [some(42), some(45), some(48)]
+}
+
+test "nobody goes in circles on the first floor, with no doors or when it's won" {
+  tab = open_tab("/?floor=1")
+  if each(true, false) { win_by_hints(tab) } else { skip_through_night(tab) }
+  expect circling_from(tab) == [none, none]
+}
+
+test "nobody is said to be going in circles in an undecided night" {
+  tab = open_tab("/?puzzle=c0d0e0f0g0h0d5j1g6h6h4e2-ttttt")
+  for (x, y) in [(2, 2), (5, 5), (4, 2), (9, 6), (3, 6)] { tab.click(post(x, y)) }
+  skip_through_night(tab)
+  expect beat_shown(tab) == 1000 and lines(tab)[1].starts_with("Walking ")
+  expect not lines(tab).has(circling)
+}
