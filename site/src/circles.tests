@@ -30,6 +30,25 @@ fn circling_from(tab: BrowserTab) -> List<Int?> {
   since
 }
 
+fn news(tab: BrowserTab) -> List<Text> { tab.texts(css(".news")) }
+
+// Picks out this guest, unless the end already has, and reads their story.
+fn story_of(tab: BrowserTab, who: Int) -> List<Text> {
+  if tab.count(css(".followed.guest-{who}")) == 0 { tab.click(css("#follow-{who}")) }
+  tab.texts(css(".entry"))
+}
+
+// The entries in all the guests' stories that tell of a lap.
+fn laps_told(tab: BrowserTab) -> List<Text> {
+  List
+    .filled_by(lines(tab).size, who => story_of(tab, who))
+    .flat_map(story => story.filter(entry => entry.contains("circle")))
+}
+
+fn full_circle(name: Str, beats: Int) -> Text {
+  "{name} has come full circle, and will go round every {beats} beats for ever."
+}
+
 // Ada's first lap is from beat 5 to beat 17, and Ben's is from beat 8 to the end, at beat 20.
 fn second_floor() -> BrowserTab { floor_with(2, [(5, 6, "elbow", "west")]) }
 
@@ -75,10 +94,56 @@ test "the lines are the same whether a beat is played, stepped, skipped or wound
   expect played.map(row => row.count(line => line == circling))[16..] == [0, 1, 1, 1, 2]
 }
 
+test "the story and the news tell of a lap at the beat that ends it" {
+  tab = second_floor()
+  tab.click("Let them in")
+  tab.type("Beat", "16")
+  expect laps_told(tab) == [] and not news(tab).has(full_circle("Ada", 12))
+  tab.type("Beat", "17")
+  expect laps_told(tab) == ["17 {full_circle("Ada", 12)}"]
+  expect news(tab).has(full_circle("Ada", 12))
+
+  // Ben's lap ends with the night, so his news shows until the verdict takes its place.
+  tab.type("Beat", "19")
+  tab.click("Forward a beat")
+  wait(200ms)
+  expect news(tab).has(full_circle("Ben", 12))
+  wait(1s)
+  expect news(tab) == []
+  expect laps_told(tab) == ["17 {full_circle("Ada", 12)}", "20 {full_circle("Ben", 12)}"]
+}
+
+test "clicking the entry plays that first lap, and stops at its end" {
+  tab = second_floor()
+  skip_through_night(tab)
+  tab.click("17 {full_circle("Ada", 12)}")
+  expect beat_shown(tab) == 5 and not lines(tab).has(circling)
+  wait(10s)
+  expect beat_shown(tab) == 17 and lines(tab) == [circling, "Walking north"]
+  tab.click("Back a beat")
+  expect lines(tab)[0] == "Walking north"
+}
+
+test "the lap comes after a guest's other entry in that beat, and each plays its own part" {
+  tab = floor_with(2, [(4, 6, "elbow", "north"), (6, 3, "gate", "west")])
+  (jam, lap) = ("A palm jams the gate, so Ben turns right.", full_circle("Ben", 14))
+  tab.click("Let them in")
+  tab.type("Beat", "21")
+  expect news(tab).filter(line => line.contains("Ben")) == [jam, lap]
+  expect story_of(tab, 1).filter(entry => entry.starts_with("21 ")) == ["21 {jam}", "21 {lap}"]
+  for (entry, start) in [(jam, 20), (lap, 7)] {
+    tab.click("21 {entry}")
+    expect beat_shown(tab) == start
+    wait(10s)
+    expect beat_shown(tab) == 21
+  }
+}
+
 test "one guest goes in circles to the end, while the rest find rooms" {
   tab = floor_with(9, [(7, 4, "tee", "north")])
   skip_through_night(tab)
   expect beat_shown(tab) == 64 and lines(tab).count(line => line.starts_with("In ")) == 3
+  expect laps_told(tab) == ["34 {full_circle("Ben", 16)}"]
   expect circling_from(tab) == [none, some(34), none, none]
   expect lines_at(tab, 33)[1] == "Walking north"
 }
@@ -88,6 +153,7 @@ test "it's the same with the forecast on or off" {
   if each(true, false) { tab.click("Forecast") }
   skip_through_night(tab)
   expect lines(tab)[1] == "In the right room"
+  expect laps_told(tab) == ["22 {full_circle("Ada", 14)}", "30 {full_circle("Cleo", 14)}"]
   expect circling_from(tab) == [some(22), none, some(30)]
 }
 
@@ -95,6 +161,8 @@ test "a guest who turns on the mat is going in circles, and one behind her is st
   tab = open_tab("/?puzzle=k4d8b3c4b5-e")
   skip_through_night(tab)
   expect beat_shown(tab) == 8 and lines(tab) == [circling, "Waiting"]
+  expect story_of(tab, 0) == ["1 Ada comes in.", "5 {full_circle("Ada", 4)}"]
+  expect story_of(tab, 1) == []
   expect circling_from(tab) == [some(5), none]
   expect lines_at(tab, 4) == ["Walking north", "Waiting"]
 }
@@ -102,13 +170,18 @@ test "a guest who turns on the mat is going in circles, and one behind her is st
 test "guests on one circuit come full circle one after another" {
   tab = open_tab("/?puzzle=f0g0h0-e")
   skip_through_night(tab)
+  expect laps_told(tab) == [
+    "42 {full_circle("Ada", 32)}",
+    "45 {full_circle("Ben", 32)}",
+    "48 {full_circle("Cleo", 32)}",
+  ]
   expect circling_from(tab) == [some(42), some(45), some(48)]
 }
 
 test "nobody goes in circles on the first floor, with no doors or when it's won" {
   tab = open_tab("/?floor=1")
   if each(true, false) { win_by_hints(tab) } else { skip_through_night(tab) }
-  expect circling_from(tab) == [none, none]
+  expect laps_told(tab) == [] and circling_from(tab) == [none, none]
 }
 
 test "nobody is said to be going in circles in an undecided night" {
@@ -116,5 +189,5 @@ test "nobody is said to be going in circles in an undecided night" {
   for (x, y) in [(2, 2), (5, 5), (4, 2), (9, 6), (3, 6)] { tab.click(post(x, y)) }
   skip_through_night(tab)
   expect beat_shown(tab) == 1000 and lines(tab)[1].starts_with("Walking ")
-  expect not lines(tab).has(circling)
+  expect not lines(tab).has(circling) and laps_told(tab) == []
 }

@@ -49,7 +49,7 @@ view Latest(entries: List<Entry>) {
 
   if @beat is some(latest) {
     <p class="eyebrow">"Beat {latest}"</p>
-    for entry in entries if entry.beat == latest key entry.guest {
+    for index, entry in entries if entry.beat == latest key index {
       <p class="news">{entry.text}</p>
     }
   } else {

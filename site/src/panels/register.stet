@@ -46,12 +46,12 @@ view Diary(film: Film, who: Size) {
   live last_beat = if replay.has_seen_end { replay.length } else { replay.beats_done }
 
   <ol class="diary">
-    for entry in film.entries if entry.guest == who and entry.beat <= @last_beat key entry.beat {
+    for index, entry in film.entries if entry.guest == who and entry.beat <= @last_beat key index {
       <li>
         <button
           class="plain entry"
           aria-current={if entry.beat == replay.beat { "step" }}
-          on.click={replay.play_between(entry.beat - 1, entry.beat)}
+          on.click={replay.play_between(entry.start, entry.beat)}
         >
           <span class="number">"{entry.beat} "</span>
           <span>{entry.text}</span>

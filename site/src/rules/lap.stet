@@ -8,6 +8,10 @@ pub data Lap { start: Size, end: Size } where start < end
 
 pub fn Lap.length(self) -> Size { @end - @start }
 
+pub fn first_laps(night: Night) -> List<Lap?> {
+  List.filled_by(night.last_scene().guests.size, who => first_lap(night, who))
+}
+
 // This is none for a guest who isn't stuck.
 pub fn first_lap(night: Night, who: Size) -> Lap? {
   :endless(from) = night.ending else return none

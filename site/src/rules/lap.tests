@@ -4,9 +4,7 @@ import ./night
 import ./workshop
 
 fn laps(played: Night) -> List<(Size, Size)?> {
-  List.filled_by(played.last_scene().guests.size, who => {
-    first_lap(played, who).map(lap => (lap.start, lap.end))
-  })
+  first_laps(played).map(first => first.map(lap => (lap.start, lap.end)))
 }
 
 test "each guest's first lap begins when they join the circuit" {

@@ -14,7 +14,7 @@ import ./names
 import ./night { Ending, Night }
 import ./plan { Plan }
 import ./scene { Guest }
-import ./story
+import ./story { Entry }
 import ./workshop
 
 type FloorIndex = Int where 0 <= it < 12
@@ -321,6 +321,16 @@ fn expect_words_agree(blamed: Str, line: Str, in_the_way: Blocker?) {
   expect line.starts_with("{name} {opening}")
 }
 
+// A guest's story tells of their first lap just once, as the last thing in the beat that ends it.
+fn expect_lap_is_told(own: [Entry], first_lap: Lap?) {
+  circles = own.filter(entry => entry.text.contains("full circle"))
+  expect circles.size == if first_lap is none { 0 } else { 1 }
+  first = first_lap else return
+  expect (circles[0].start, circles[0].beat) == (first.start, first.end)
+  expect circles[0].text.contains(" every {first.end - first.start} beats ")
+  expect own.last_where(entry => entry.beat == first.end) == some(circles[0])
+}
+
 fn expect_model_agrees(hall: Lobby, doors: [Door]) {
   played = night.run(hall, doors)
   diaries = List.filled(hall.rooms.size, Diary {})
@@ -357,10 +367,13 @@ fn expect_model_agrees(hall: Lobby, doors: [Door]) {
   }
 
   for who in 0..hall.rooms.size {
-    expect lap.first_lap(played, who) == match played.ending {
+    first = match played.ending {
       :endless(from) => model.first_lap(who, 2 * played.length() - from, played.length() - from)
       else => none
     }
+
+    expect lap.first_lap(played, who) == first
+    expect_lap_is_told(told.filter(entry => entry.guest == who), first)
   }
 }
 

@@ -105,19 +105,35 @@ pub fn in_the_way(blocker: Blocker) -> Text {
   }
 }
 
-// Something that happened to a guest, other than walking on or meeting a wall.
-pub data Entry { beat: Size, guest: Size, text: Text }
+// Something that happened to a guest, other than walking on or meeting a wall. It plays out between
+// `start` and `beat`.
+pub data Entry { start: Size, beat: Size, guest: Size, text: Text }
 
 pub fn entries(lobby: Lobby, night: Night) -> List<Entry> {
+  laps = lap.first_laps(night)
   var found = List<Entry>()
   for at, moves in night.moves {
     for guest, move in moves {
-      text = describe(lobby, night, guest, move) else continue
-      found.push(Entry { beat: at + 1, guest, text })
+      if describe(lobby, night, guest, move) is some(text) {
+        found.push(Entry { start: at, beat: at + 1, guest, text })
+      }
+
+      if laps[guest] is some(first) and first.end == at + 1 {
+        found.push(full_circle(guest, first))
+      }
     }
   }
 
   found
+}
+
+fn full_circle(who: Size, first: Lap) -> Entry {
+  Entry {
+    start: first.start,
+    beat: first.end,
+    guest: who,
+    text: "{names.guest(who)} has come full circle, and will go round every {first.length()} beats for ever.",
+  }
 }
 
 fn describe(lobby: Lobby, night: Night, who: Size, move: Move) -> Text? {

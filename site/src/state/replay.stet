@@ -55,8 +55,7 @@ fn find_misleading() -> Detour? {
 pub fn start() {
   close()
   (lobby, night) = (game.plan.lobby, game.tonight)
-  laps = List.filled_by(lobby.rooms.size, who => lap.first_lap(night, who))
-  @film = Film { lobby, night, laps, entries: story.entries(lobby, night) }
+  @film = Film { lobby, night, laps: lap.first_laps(night), entries: story.entries(lobby, night) }
   play()
 }
 
