@@ -29,6 +29,9 @@ It's written in Stet, whose pages are experimental. It has been tried only in Ch
   and the threads of all who are named stay bright. **Show me** replays it. Beneath any blame but
   Ada's is that guest's sentence from the forecast, even if that's off. Click any guest in the list
   for their story.
+- A guest who's stuck is **Going in circles** from the end of their first lap, with the forecast on
+  or off. Their story and the news say how long the lap is, and a click on that entry in the story
+  plays it.
 - The handbook shows each kind of door at work, explains the forecast and lists the keys. One Escape
   closes it, and leaves any replay as it was. Doors, solved floors and the forecast's switch are
   kept in the browser.

@@ -28,6 +28,12 @@ test "the handbook explains the forecast, and has a key for each guest while tha
   expect tab.is_visible("Open the handbook") and not tab.is_visible("Forecast Cleo's night")
 }
 
+test "the handbook explains going in circles" {
+  tab = open_tab("/")
+  tab.press("?")
+  expect tab.has_text(css("dialog"), "is “Going in circles” from the end of their first lap")
+}
+
 test "keys start, step and leave a replay, and can't change the doors during one" {
   tab = open_tab("/")
   tab.click(post(5, 3))

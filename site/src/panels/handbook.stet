@@ -57,6 +57,9 @@ pub view Handbook() {
           <li>
             "A loop is declared only when every guest and door repeats an earlier state. After {night.max_beats.with_commas()} beats without one, the night is left undecided."
           </li>
+          <li>
+            "If a night ends in a loop, a stuck guest is “Going in circles” from the end of their first lap. Click that entry in their story to watch the lap."
+          </li>
         </ul>
       </section>
       <section>
