@@ -127,6 +127,7 @@ spec fn is_played_on(lobby: Lobby, scenes: [Scene]) -> Bool {
   every at in 1..scenes.size { beat.play(lobby, scenes[at - 1]).after == scenes[at] }
 }
 
+// Playing on by the rules gives the night's loop, over and over.
 proof fn loop_is_played(lobby: Lobby, night: Night, from: Size, played_on: [Scene], at: Int) {
   require has_closed(night, from) and is_played_on(lobby, night.scenes)
   require 0 <= at < played_on.size
@@ -139,7 +140,6 @@ proof fn loop_is_played(lobby: Lobby, night: Night, from: Size, played_on: [Scen
     earlier = at - (night.moves.size - from)
     loop_is_played(lobby, night, from, played_on, earlier)
     loop_is_played(lobby, night, from, played_on, earlier - 1)
-    loop_repeats(night, from, earlier - 1)
   }
 }
 
@@ -151,7 +151,6 @@ proof fn keeps_walking(lobby: Lobby, night: Night, who: Size, from: Size, lap: L
   claim ever(night, who, at) is some(:walking(_, _))
 
   if at < from {
-    lap_repeats(night, who, from, lap, at)
     keeps_walking(lobby, night, who, from, lap, at + (lap.end - lap.start))
   } else if at > night.moves.size {
     keeps_walking(lobby, night, who, from, lap, at - (night.moves.size - from))
@@ -175,8 +174,8 @@ proof fn goes_one_way(lobby: Lobby, night: Night, who: Size, from: Int, to: Int)
   if from < to { goes_one_way(lobby, night, who, from, to - 1) }
 }
 
-// No walk that the guest repeats for ever is shorter than their lap, or begins before it. That's so
-// of any that they repeat for as long as the night lasts.
+// No walk that the guest repeats for ever is shorter than their lap, or begins before it. It's
+// enough that they keep repeating it for as many beats as the night has.
 pub proof fn lap_is_first(night: Night, who: Size, from: Size, lap: Lap, start: Int, length: Int) {
   require has_closed(night, from)
   require first_lap(night, who) returns _ and first_lap(night, who) == some(lap)
@@ -189,13 +188,11 @@ pub proof fn lap_is_first(night: Night, who: Size, from: Size, lap: Lap, start: 
     repeats_earlier(night, who, from, start, length, at)
   }
 
-  if start < lap.start {
-    lap_repeats(night, who, from, lap, lap.start - 1 + length)
-    prove ever(night, who, lap.start - 1) == ever(night, who, lap.start - 1 + length)
-    prove ever(night, who, lap.end - 1) == ever(night, who, lap.end - 1 + length)
-  }
+  // A walk that began earlier would carry the lap back by a beat, where it doesn't fit.
+  if start < lap.start { lap_repeats(night, who, from, lap, lap.start - 1 + length) }
 }
 
+// What repeats in a later round of the lobby's loop did so in the first.
 proof fn repeats_earlier(night: Night, who: Size, from: Size, start: Int, length: Int, at: Int) {
   require has_closed(night, from) and from <= at < start + night.moves.size
   require length > 0 and repeats(night, who, start, start + night.moves.size, length)
@@ -204,14 +201,7 @@ proof fn repeats_earlier(night: Night, who: Size, from: Size, start: Int, length
 
   if at < start {
     repeats_earlier(night, who, from, start, length, at + (night.moves.size - from))
-    loop_repeats(night, from, at)
-    loop_repeats(night, from, at + length)
   }
-}
-
-proof fn loop_repeats(night: Night, from: Size, at: Int) {
-  require has_closed(night, from) and at >= from
-  claim scene_at(night, at + (night.moves.size - from)) == scene_at(night, at)
 }
 
 proof fn lap_repeats(night: Night, who: Size, from: Size, lap: Lap, at: Int) {
@@ -220,9 +210,6 @@ proof fn lap_repeats(night: Night, who: Size, from: Size, lap: Lap, at: Int) {
   claim ever(night, who, at) == ever(night, who, at + (lap.end - lap.start))
 
   if at >= night.moves.size {
-    earlier = at - (night.moves.size - from)
-    lap_repeats(night, who, from, lap, earlier)
-    loop_repeats(night, from, earlier)
-    loop_repeats(night, from, earlier + (lap.end - lap.start))
+    lap_repeats(night, who, from, lap, at - (night.moves.size - from))
   }
 }
