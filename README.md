@@ -138,6 +138,11 @@ proved for every lobby, and for any doors that a plan allows:
   the two part, one really is stopped on that square by that door or that guest, and the other goes
   on from it. A door is given thin wings exactly when rule 12 says, and they're the wings that the
   guest meets, with the last guest to have turned it.
+- **Laps.** A guest is given a lap exactly when the night is a loop and they're still walking at its
+  end. Their first lap ends within the night. From its start, however long the rules play on, they
+  keep walking, and are on the same square and facing the same way one lap later. No walk that they
+  repeat for ever is shorter, or begins earlier. What their line, their story and the news say of
+  it, and at which beat, is only tested.
 - **Plans.** A list of doors is accepted exactly when its posts are in the lobby, it keeps to rule 6
   and it's within the stock. No plan holds any other list, and the reason that's picked for refusing
   one is true of it.
@@ -160,14 +165,14 @@ The proofs stop here:
 It's also only tested that each floor has a clear mat and can be solved, that a click or a drag
 proposes the right doors, and that links read back. A second model of the rules plays generated
 nights, in the twelve floors' lobbies and in the workshop's. It has to agree on every guest and door
-in every beat, on how the night ends, on every detour, on the blame, and on each guest's line,
-sentence, square and thin wings in the forecast. The blame's words and the story both have to name
-the guest whom the model finds in the way. Page tests play every floor by its hints, and hints also
-have to win from generated starts, once any door in their way is removed. Random clicks have to do
-what their previews showed, and random clicks and drops have to leave the forecast that was tried.
-After every event in a page test, any hint that's showing has to be true, and the chosen guest has
-to be on the list. In generated sessions, Back, Forward and Reload have to bring the floor that was
-showing there.
+in every beat, on how the night ends, on every detour, on the blame, on each guest's first lap and
+its entry in their story, and on each guest's line, sentence, square and thin wings in the forecast.
+The blame's words and the story both have to name the guest whom the model finds in the way. Page
+tests play every floor by its hints, and hints also have to win from generated starts, once any door
+in their way is removed. Random clicks have to do what their previews showed, and random clicks and
+drops have to leave the forecast that was tried. After every event in a page test, any hint that's
+showing has to be true, and the chosen guest has to be on the list. In generated sessions, Back,
+Forward and Reload have to bring the floor that was showing there.
 
 ## The code
 
