@@ -122,57 +122,66 @@ proved for every lobby, and for any doors that a plan allows:
   three beats after the last, or as soon after that as the mat is free.
 - **No harm.** Nobody gets past a wing without turning its door, even on the way in or into a room.
   If the mat is clear floor, nobody is ever in a wall or a palm, or on another guest.
-- **The end.** A night is called a loop only if its last state equals an earlier one, and then each
-  state in between leads to the next with somebody still out. It ends the first time that every
-  guest, every wing and the countdown are back as they were, and is called undecided only at the
-  limit, with no such repeat. It's won exactly when everyone is in their own room, and a guest is
-  astray exactly when they're in somebody else's, or still out in a loop.
+- **The end.** A night is called a loop the first time that every guest, every wing and the
+  countdown are back as they were, and only then. From there it would repeat for ever, with somebody
+  still out. It's called undecided only at the limit, with no such repeat. It's won exactly when
+  everyone is in their own room. A guest is astray exactly when they're in somebody else's, or still
+  out in a loop.
 - **Blame.** The door that's blamed is the one that rule 7 names, and there's none only if no door
   changed that guest's way. The turn that's given with it is its last before that moment, and if
   none is given, nobody had turned it. A guest is named as being in the way only if they were, by
   rule 8, and somebody is named whenever anybody was. That the story names the same guest is only
   tested.
-- **The forecast.** A guest is forecast the room that they're in when the night ends, or else a loop
-  only if the night is one. The guest they follow is the one that rule 11 names. If they follow all
-  the way, the two end in the same room, and if they're still following, they're still walking. If
-  the two part, one really is stopped on that square by that door or that guest, and the other goes
-  on from it. A door is given thin wings exactly when rule 12 says, and they're the wings that the
-  guest meets, with the last guest to have turned it.
+- **The forecast.** A guest who ends the night in a room is forecast that room. Anybody else is
+  forecast a loop only if the night is one. A door is given thin wings exactly when rule 12 says.
+  They're the wings that the guest meets, and the guest who's named was the last to turn it.
+- **Following.** The guest whom another follows is the one that rule 11 names. If they're said to
+  follow all the way, the two end in the same room. If they're said to be still following, they're
+  still walking. If they're said to part, one really is stopped on that square, by that door or that
+  guest, and the other goes on from it. It's only tested that a parting is never missed, and that
+  the square is the first where the two differ.
 - **Laps.** A guest is given a lap exactly when the night is a loop and they're still walking at its
-  end. Their first lap ends within the night. From its start, however long the rules play on, they
-  keep walking, and are on the same square and facing the same way one lap later. No walk that they
-  repeat for ever is shorter, or begins earlier. What their line, their story and the news say of
-  it, and at which beat, is only tested.
+  end, so nobody has one in an undecided night. Their first lap ends within the night. They'd keep
+  walking it for ever, square for square and facing the same ways. No walk that they repeat for ever
+  is shorter, or begins earlier. What their line, their story and the news say of it, and at which
+  beat, is only tested.
 - **Plans.** A list of doors is accepted exactly when its posts are in the lobby, it keeps to rule 6
   and it's within the stock. No plan holds any other list, and the reason that's picked for refusing
   one is true of it.
-- **Edits.** Installing, turning, moving or removing a door leaves the others as they were. Changing
-  a square adds or removes no palm or room elsewhere. Bringing a door to a hint never disturbs one
-  that's on a post where the solution has its kind.
+- **Edits.** Installing, turning, moving or removing a door leaves the others as they were. Which of
+  those a click or a drag does, and to which door, is only tested. Changing a square adds or removes
+  no palm or room elsewhere. Bringing the hinted kind of door to a hint never disturbs one that's on
+  a post where the solution has its kind. With another kind chosen, a click there can.
 - **Links.** A lobby that's read from a link or from storage has one to six rooms, and a clear mat.
-  No text makes those readers panic.
+  Reading one never panics, whatever the text. Nothing checks that a link is whole, or that its
+  puzzle can be solved.
 
 The proofs stop here:
 
 - They're about calls that return. That nothing else panics isn't proved: indexes and sums are
   checked as the page runs.
 - They take as given a wing's length, where the entrance and the posts are, and the limit of 1,000
-  beats.
+  beats. The proof about thin wings also trusts the code that lists a door's wings for drawing.
 - They end at the rules' answers. That the page asks about the right plan and guest is only tested,
   and so is all that it says, draws and saves, including the words and the ring that show the blame,
   and the forecast's words, dotted line and marks. That looking changes nothing is only tested too.
 
-It's also only tested that each floor has a clear mat and can be solved, that a click or a drag
-proposes the right doors, and that links read back. A second model of the rules plays generated
-nights, in the twelve floors' lobbies and in the workshop's. It has to agree on every guest and door
-in every beat, on how the night ends, on every detour, on the blame, on each guest's first lap and
-its entry in their story, and on each guest's line, sentence, square and thin wings in the forecast.
-The blame's words and the story both have to name the guest whom the model finds in the way. Page
-tests play every floor by its hints, and hints also have to win from generated starts, once any door
-in their way is removed. Random clicks have to do what their previews showed, and random clicks and
-drops have to leave the forecast that was tried. After every event in a page test, any hint that's
-showing has to be true, and the chosen guest has to be on the list. In generated sessions, Back,
-Forward and Reload have to bring the floor that was showing there.
+It's also only tested that each floor has a clear mat and can be solved, and that links read back.
+The main tests are these:
+
+- **A second model** of the rules plays generated nights, in the twelve floors' lobbies and in the
+  workshop's. It has to agree on every guest and door in every beat, on how the night ends, on every
+  detour, on the blame, on each guest's first lap and its entry in their story, and on each guest's
+  line, sentence, square and thin wings in the forecast. The blame's words and the story both have
+  to name the guest whom the model finds in the way.
+- **Hints** have to win every floor on the page. They also have to win from generated starts, once
+  any door in their way is removed.
+- **Random clicks** have to do what their previews showed, and random clicks and drops have to leave
+  the forecast that was tried.
+- **After every event** in a page test, any hint that's showing has to be true, and the chosen guest
+  has to be on the list.
+- **Back, Forward and Reload** have to bring the floor that was showing there, in generated
+  sessions.
 
 ## The code
 
