@@ -46,3 +46,67 @@ These were all seen, and each could fairly be what's wanted.
 6. **On a phone, a door's × covers the post above and to the right of it.** On floor 1, 390 pixels
    wide, tap post 4, 4 and then Hint. A tap on the hinted post, 5, 3, removes the elbow and doesn't
    bring it over.
+
+## 2027-01-09, at 35135fc (issue 23)
+
+**Three bugs were found,** all in the controls or the layout. None loses work or gives a wrong
+verdict.
+
+### Bugs, worst first
+
+1. **With a mouse, the middle and the lower right quarter of a door's × don't remove the door.**
+   - Input: on floor 1, in a window of 1280 by 800, click post 5, 3. Then click the exact middle of
+     its ×, or 3 pixels below and to the right of that.
+   - Right answer: the elbow is removed. README.md says to "press its × to remove it".
+   - What it did: nothing, and it said nothing. Three pixels up and to the left, the click works.
+     About 28% of the × missed, in all five cases that were measured, from 500 to 1,920 pixels wide.
+     If the door wasn't the last one clicked, its × vanishes as the pointer reaches the middle.
+   - In a small window, the click can move the door. On floor 6, at 500 by 800, click posts 5, 4 and
+     8, 2, and then the tee's ×, 7 pixels below and to the right of its middle. The tee goes to 9, 2.
+2. **After a click in the lobby, Alt+Left no longer goes Back.**
+   - Input: open floor 3, click 4 in the lift, click post 4, 4, and press Alt+Left.
+   - Right answer: floor 3, as when no post was clicked. It's the browser's key for Back, and the
+     handbook gives it no other job.
+   - What it did: it stayed on floor 4, and moved the focus to post 3, 4. Six presses didn't go Back,
+     and one did after Tab had left the posts. The workshop's squares swallow it too.
+3. **On a short upright phone, the lobby scrolls out of view.**
+   - Input: open floor 12 by touch in a window of 375 by 553, or 360 by 512, and scroll down until the
+     whole forecast list shows. These were emulated, as small phones with the browser's bars showing.
+   - Right answer: README.md says "On an upright phone, the lobby stays in view as you scroll down to
+     the list."
+   - What it did: none of the lobby was in view, so choosing a guest changes a picture that can't be
+     seen. At 375 by 563, it stays.
+
+### What was tried
+
+All of it was in Chromium, on the site from `stet build` or `stet release`. Nothing else was wrong.
+
+- The replay's picture, at about 9,000 beats of 680 generated nights, against a new model: the guests,
+  wings, hubs, threads, jam marks, rooms' badges, and the blame's ring, label and bright threads.
+- About 9,000 random clicks, drags, hints and changes to the workshop, with Undo, Redo and Reload
+  checked against a list of the earlier plans. That's what found bug 1.
+- 25 generated puzzles, sent from the workshop and then solved by clicks in the annex.
+- Whether each control can be hit, at 14 sizes of window. Forced colors, storage that's forbidden,
+  the handbook's lessons, and a night of 1,000 beats played right through, which kept its pace.
+- The gaps that rules 4 and 7 name. A search found a night that settles at beat 1,272 and is called
+  undecided, but no win after beat 1,000.
+
+### For the owner to decide
+
+These were all seen, and each could fairly be what's wanted.
+
+1. **The blame can say that no door changed a guest's way, just above a sentence that says one did**
+   (rule 7). On floor 6, stand the tee on 9, 6, pointing north, east and west, and skip to the end.
+   Nothing is ringed, and Ben has "No door changed Ben's way." and then "Ben follows Ada, but goes on
+   where the tee had turned Ada aside." It came up in about 1 in 1,300 generated nights on the floors.
+2. **A door that has been turned twice can escape the blame** (rule 7 looks no further than the last
+   turn). At `?puzzle=e8e0e6b6e4g2g3-g`, stand the gate on 5, 6, pointing south. Ada turns it at beat
+   20 and Ben at beat 42. At beat 64 Ben walks on, in his endless lap, where the gate as installed
+   would have turned him aside. The end says "No door changed Ben's way."
+3. **Asking for a hint can get a click on the hinted post refused.** On floor 3, click posts 2, 2 and
+   5, 2. A click on 6, 3 now brings the second elbow over. If you press Hint first, it points at 6, 3,
+   and that click gets "That's too close to another door."
+4. **A door that fits only one way ignores a click, and doesn't say why.** On floor 9, click post 5, 1
+   twice. The tee stays as it is, above the words "Click a door's post to turn it".
+5. **With forced colors, as in a high contrast theme, the brass studs don't show.** Every post gets a
+   ring, whether or not a door would fit there.
