@@ -1,0 +1,63 @@
+// A door's ×, and the posts round it. These tests aim at places in the picture, so a click or a tap
+// goes to whatever is on top there.
+import test_tabs { BrowserTab, css, open_tab }
+import ./helpers { door_count, label_at, post }
+
+with test_tabs
+
+// In pixels, from the picture's top left corner.
+data Point { x: F64, y: F64 }
+
+fn Point.plus(self, x: F64, y: F64) -> Point { Point { x: @x + x, y: @y + y } }
+
+fn cross(x: Int, y: Int) -> Text { css("#post-{x}-{y} + .remove") }
+
+fn middle(tab: BrowserTab, target: Str) -> Point {
+  (picture, box) = (tab.bounding_box(css(".picture")), tab.bounding_box(target))
+  Point { x: box.x + box.width / 2.0 - picture.x, y: box.y + box.height / 2.0 - picture.y }
+}
+
+fn move_to(tab: BrowserTab, point: Point) { tab.point_at(css(".picture"), point.x, point.y) }
+
+fn click_at(tab: BrowserTab, point: Point) {
+  move_to(tab, point)
+  tab.pointer_down()
+  tab.pointer_up()
+}
+
+test "a click in the middle of a ×, or to either side of that, removes its door" {
+  tab = open_tab("/?floor=1")
+  tab.click(post(5, 3))
+  offset = each(0.0, 3.0, -3.0)
+  click_at(tab, middle(tab, cross(5, 3)).plus(offset, offset))
+  expect door_count(tab) == 0
+  tab.click("Undo")
+  expect label_at(tab, 5, 3) == "Post 5, 3: the elbow, pointing north and west"
+}
+
+test "in a small window, the lower right of a × doesn't move its door to the next post" {
+  tab = open_tab("/?floor=6")
+  tab.resize(500, 800)
+  tab.click(post(5, 4))
+  tab.click(post(8, 2))
+  click_at(tab, middle(tab, cross(8, 2)).plus(7.0, 7.0))
+  expect door_count(tab) == 1 and label_at(tab, 9, 2) == "Post 9, 2"
+  expect label_at(tab, 5, 4) == "Post 5, 4: the gate, pointing west"
+}
+
+test "an earlier door's × shows all the way from its post, and removes that door alone" {
+  tab = open_tab("/?floor=3")
+  tab.click(post(2, 2))
+  tab.click(post(5, 2))
+  tab.hover(post(2, 2))
+  (from, to) = (middle(tab, post(2, 2)), middle(tab, cross(2, 2)))
+  for step in 0..=20 {
+    part = F64(step) / 20.0
+    move_to(tab, from.plus((to.x - from.x) * part, (to.y - from.y) * part))
+    expect tab.is_visible(cross(2, 2))
+  }
+
+  click_at(tab, to)
+  expect door_count(tab) == 1
+  expect label_at(tab, 5, 2) == "Post 5, 2: the elbow, pointing north and west"
+}
