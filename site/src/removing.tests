@@ -1,7 +1,11 @@
 // A door's ×, and the posts round it. These tests aim at places in the picture, so a click or a tap
 // goes to whatever is on top there.
+import random
 import test_tabs { BrowserTab, css, open_tab }
 import ./helpers { door_count, label_at, post }
+import ./rules/door { Post }
+import ./rules/floors
+import ./rules/workshop
 
 with test_tabs
 
@@ -60,4 +64,56 @@ test "an earlier door's × shows all the way from its post, and removes that doo
   click_at(tab, to)
   expect door_count(tab) == 1
   expect label_at(tab, 5, 2) == "Post 5, 2: the elbow, pointing north and west"
+}
+
+// Opens a place, stands doors on it at random, and returns their posts. It goes by the keyboard, so
+// that nothing can be in the way.
+fn scatter_doors(tab: BrowserTab, place: Str, seed: Int) -> List<Post> {
+  tab.visit("/?floor={place}")
+  lobby = if place.to_int() is some(floor) {
+    floors.all[floor - 1].lobby
+  } else {
+    workshop.first_lobby
+  }
+
+  var rng = random.new(u64(seed))
+  var posts = lobby.posts()
+  rng.shuffle(edit posts)
+  if place == "workshop" { tab.click(css("#pick-elbow")) }
+  for spot in posts[..16] { tab.press_in(post(spot.x, spot.y), "enter") }
+  posts[..16].filter(spot => has_door(tab, spot))
+}
+
+fn has_door(tab: BrowserTab, spot: Post) -> Bool {
+  label_at(tab, spot.x, spot.y) != "Post {spot.x}, {spot.y}"
+}
+
+// The middle of a round button, and eight points just inside its edge.
+fn all_over(tab: BrowserTab, target: Str) -> List<Point> {
+  (center, radius) = (middle(tab, target), tab.bounding_box(target).width / 2.0 - 1.5)
+  [center] + List.filled_by(8, eighth => {
+    angle = (45.0 * F64(eighth)).to_radians()
+    center.plus(radius * angle.cos(), radius * angle.sin())
+  })
+}
+
+test "in any window, all of any door's × stays under the pointer, and removes just that door" {
+  set_time_limit(120s)
+  (width, place) = each((240, "12"), (500, "workshop"), (900, "10"), (1920, "3"))
+  tab = open_tab("/")
+  tab.resize(width, 1000)
+  doors = scatter_doors(tab, place, width)
+  expect doors.size >= 2
+  for index, door in doors[..min(doors.size, 3)] {
+    tab.hover(post(door.x, door.y))
+    points = all_over(tab, cross(door.x, door.y))
+    for point in points {
+      move_to(tab, point)
+      expect tab.count(css("#post-{door.x}-{door.y} + .remove:hover")) == 1
+    }
+
+    click_at(tab, points[1 + 3 * index])
+    expect doors.filter(other => has_door(tab, other)) == doors[index + 1..]
+    expect door_count(tab) == doors.size - index - 1
+  }
 }
