@@ -17,6 +17,8 @@ It's written in Stet, whose pages are experimental. It has been tried only in Ch
 - Click a brass stud to stand a door on it. Click the door's post to turn it, drag it to move it,
   and drag it off the floor or press its × to remove it. With no spare of the chosen kind, a click
   brings one over.
+- A door's **×** shows while you point at the door, or if its post is the last that you chose. All
+  of it removes the door, and it stays while the pointer is on it.
 - The **forecast** lists where each guest would end up. Click a guest's line, or press 1 to 6, to
   see their walk as the dotted line, the doors as they'd find them, and where they part from the
   guest they follow. Point at an empty post, reach it by the keyboard or drag a door, and the

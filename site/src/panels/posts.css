@@ -1,4 +1,5 @@
-.spot { position: absolute; aspect-ratio: 1; translate: -50% -50% }
+/* A transform or a z-index here would shut the × in, beneath the posts that come after it. */
+.spot { position: absolute; aspect-ratio: 1 }
 
 .post { position: absolute; inset: 0; min-height: 0; padding: 0; border-radius: 50%; background: none; cursor: default }
 .post:focus-visible { outline: 3px solid #1f6fd6; outline-offset: -22% }
