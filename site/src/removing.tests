@@ -1,7 +1,7 @@
 // A door's ×, and the posts round it. These tests aim at places in the picture, so a click or a tap
 // goes to whatever is on top there.
 import random
-import test_tabs { BrowserTab, css, open_tab }
+import test_tabs { BrowserTab, css, open_blank_tab, open_tab }
 import ./helpers { door_count, label_at, post }
 import ./rules/door { Post }
 import ./rules/floors
@@ -116,4 +116,30 @@ test "in any window, all of any door's × stays under the pointer, and removes j
     expect doors.filter(other => has_door(tab, other)) == doors[index + 1..]
     expect door_count(tab) == doors.size - index - 1
   }
+}
+
+fn phone(width: Int, height: Int) -> BrowserTab {
+  tab = open_blank_tab()
+  tab.add_touch_screen()
+  tab.resize(width, height)
+  tab
+}
+
+fn tap_at(tab: BrowserTab, point: Point) {
+  tab.finger_down(css(".picture"), point.x, point.y)
+  tab.finger_up()
+}
+
+test "on a phone, a tap on the post that's up and to the right of a door brings the door over" {
+  (width, height) = each((390, 800), (360, 512))
+  tab = phone(width, height)
+  tab.visit("/?floor=1")
+  tab.tap(post(4, 4))
+  tab.tap("Hint")
+  tap_at(tab, middle(tab, post(5, 3)))
+  expect label_at(tab, 5, 3) == "Post 5, 3: the elbow, pointing north and west"
+  tap_at(tab, middle(tab, post(5, 3)))
+  expect label_at(tab, 5, 3) == "Post 5, 3: the elbow, pointing north and east"
+  tap_at(tab, middle(tab, cross(5, 3)))
+  expect door_count(tab) == 0
 }
