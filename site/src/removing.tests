@@ -1,7 +1,7 @@
 // A door's ×, and the posts round it. These tests aim at places in the picture, so a click or a tap
 // goes to whatever is on top there.
 import random
-import test_tabs { BrowserTab, css, open_blank_tab, open_tab }
+import test_tabs { BoundingBox, BrowserTab, css, open_blank_tab, open_tab }
 import ./helpers { door_count, label_at, post }
 import ./rules/door { Post }
 import ./rules/floors
@@ -66,8 +66,8 @@ test "an earlier door's × shows all the way from its post, and removes that doo
   expect label_at(tab, 5, 2) == "Post 5, 2: the elbow, pointing north and west"
 }
 
-// Opens a place, stands doors on it at random, and returns their posts. It goes by the keyboard, so
-// that nothing can be in the way.
+// Opens a place, stands doors on it at random, and returns their posts. In the workshop, three are
+// in the lobby's corners. It goes by the keyboard, so that nothing can be in the way.
 fn scatter_doors(tab: BrowserTab, place: Str, seed: Int) -> List<Post> {
   tab.visit("/?floor={place}")
   lobby = if place.to_int() is some(floor) {
@@ -79,9 +79,17 @@ fn scatter_doors(tab: BrowserTab, place: Str, seed: Int) -> List<Post> {
   var rng = random.new(u64(seed))
   var posts = lobby.posts()
   rng.shuffle(edit posts)
-  if place == "workshop" { tab.click(css("#pick-elbow")) }
-  for spot in posts[..16] { tab.press_in(post(spot.x, spot.y), "enter") }
-  posts[..16].filter(spot => has_door(tab, spot))
+  posts.truncate(16)
+  if place == "workshop" {
+    corners = [Post { x: 10, y: 1 }, Post { x: 1, y: 1 }, Post { x: 10, y: 8 }]
+    posts = posts.filter(spot => not corners.has(spot)) + corners
+    tab.click(css("#pick-elbow"))
+    for spot in corners { tab.press_in(post(spot.x, spot.y), "enter") }
+    tab.click(css("#pick-tee"))
+  }
+
+  for spot in posts { tab.press_in(post(spot.x, spot.y), "enter") }
+  posts.filter(spot => has_door(tab, spot))
 }
 
 fn has_door(tab: BrowserTab, spot: Post) -> Bool {
@@ -142,4 +150,48 @@ test "on a phone, a tap on the post that's up and to the right of a door brings 
   expect label_at(tab, 5, 3) == "Post 5, 3: the elbow, pointing north and east"
   tap_at(tab, middle(tab, cross(5, 3)))
   expect door_count(tab) == 0
+}
+
+// How far it is from the middle of one round button to the edge of another.
+fn clearance(from: BoundingBox, to: BoundingBox) -> F64 {
+  across = from.x + from.width / 2.0 - to.x - to.width / 2.0
+  down = from.y + from.height / 2.0 - to.y - to.height / 2.0
+  across.hypot(down) - to.width / 2.0
+}
+
+// A door's hub has a radius of 0.17 squares, and a stud's is less.
+fn expect_clear_of_every_post(tab: BrowserTab, button: BoundingBox) {
+  expect tab.bounding_boxes(css(".post")).all(box => clearance(box, button) >= 0.2 * box.width)
+}
+
+test "in any window, a × is clear of the middle of every post" {
+  set_time_limit(120s)
+  (width, place) = each((240, "12"), (360, "workshop"), (1280, "3"))
+  tab = open_tab("/")
+  tab.resize(width, 1000)
+  for door in scatter_doors(tab, place, width) {
+    tab.hover(post(door.x, door.y))
+    expect_clear_of_every_post(tab, tab.bounding_box(cross(door.x, door.y)))
+  }
+}
+
+test "on any phone, a × is easy to tap, and out of the way of a finger that's meant for a post" {
+  set_time_limit(120s)
+  (width, height, place) = each((320, 568, "workshop"), (360, 512, "12"), (844, 390, "workshop"))
+  tab = phone(width, height)
+  doors = scatter_doors(tab, place, width)
+  expect doors.size >= 4
+  for door in doors {
+    tab.tap(post(door.x, door.y))
+    (button, picture) = (tab.bounding_box(cross(door.x, door.y)), tab.bounding_box(css(".board")))
+    expect_clear_of_every_post(tab, button)
+    expect not tab.bounding_boxes(css(".has-door")).any(box => box.overlaps(button))
+    expect button.width >= 24.0 and button.height >= 24.0
+    expect picture.x <= button.x and button.x + button.width <= picture.x + picture.width
+    expect picture.y <= button.y and button.y + button.height <= picture.y + picture.height
+
+    tab.tap(cross(door.x, door.y))
+    expect not has_door(tab, door) and door_count(tab) == doors.size - 1
+    tab.press("ctrl+z")
+  }
 }
