@@ -17,8 +17,10 @@ It's written in Stet, whose pages are experimental. It has been tried only in Ch
 - Click a brass stud to stand a door on it. Click the door's post to turn it, drag it to move it,
   and drag it off the floor or press its × to remove it. With no spare of the chosen kind, a click
   brings one over.
-- A door's **×** shows while you point at the door, or if its post is the last that you chose. All
-  of it removes the door, and it stays while the pointer is on it.
+- A door's **×** shows if its post is the last that you chose, or while you point at it. All of the
+  × removes the door, and it stays while the pointer is on it. It never covers the middle of a post.
+  On a touch screen, only the last door that you chose has one, joined to it by a thin line. It's in
+  the nearest square with no door on a corner, so a finger that's turning a door can't land on it.
 - The **forecast** lists where each guest would end up. Click a guest's line, or press 1 to 6, to
   see their walk as the dotted line, the doors as they'd find them, and where they part from the
   guest they follow. Point at an empty post, reach it by the keyboard or drag a door, and the

@@ -72,17 +72,25 @@ view Spot(post: Post, is_current: Bool, on.choose) {
         if not dragging.is_end_of_drag(event) { game.press(post) }
       }
     ></button>
-    if @has_door {
-      <button
-        class="plain remove"
-        tabindex="-1"
-        aria-label="Remove the door at {post.x}, {post.y}"
-        on.click={game.remove(post)}
-      >
-        <Icon name={icons.x}/>
-      </button>
-    }
+    if @has_door { <RemoveButton post={post}/> }
   </div>
+}
+
+// On a touch screen, the × stands off from its door, and a line shows whose it is.
+view RemoveButton(post: Post) {
+  (across, down) = layout.clear_of_doors(game.plan, post)
+
+  <button
+    class="plain remove"
+    tabindex="-1"
+    aria-label="Remove the door at {post.x}, {post.y}"
+    style.--across={across}
+    style.--down={down}
+    on.click={game.remove(post)}
+  >
+    <Icon name={icons.x}/>
+  </button>
+  <svg class="tether" viewBox="-0.5 -0.5 1 1" aria-hidden="true"><line x2={across} y2={down}/></svg>
 }
 
 fn on_key(event: KeyEvent, post: Post) {

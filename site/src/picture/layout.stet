@@ -1,6 +1,8 @@
 // Where things go in the drawing, whose units are hundredths of a cell.
+import ../rules/door { Post }
 import ../rules/grid { Cell }
 import ../rules/lobby { Lobby }
+import ../rules/plan { Plan }
 
 pub const cell_size = 100
 
@@ -31,6 +33,20 @@ pub fn percent_across(lobby: Lobby, x: Int) -> F64 {
 pub fn percent_down(lobby: Lobby, y: Int) -> F64 { 100.0 * F64(y) / F64(height(lobby)) }
 
 pub fn percent_of_cell(lobby: Lobby) -> F64 { 100.0 * F64(cell_size) / F64(width(lobby)) }
+
+// How many cells across and down it is from a post to the middle of the nearest cell that has no
+// door on any of its corners. In a tie, that's the highest, and then the farthest right.
+pub fn clear_of_doors(plan: Plan, post: Post) -> (F64, F64) {
+  plan.lobby.cells()
+      .filter(cell => not plan.doors.any(door => is_corner(door.post, cell)))
+      .map(cell => (F64(cell.x - post.x) + 0.5, F64(cell.y - post.y) + 0.5))
+      .min_by(((across, down)) => (across * across + down * down, down, -across))
+    else panic("no door stands at the entrance")
+}
+
+fn is_corner(post: Post, cell: Cell) -> Bool {
+  0 <= post.x - cell.x <= 1 and 0 <= post.y - cell.y <= 1
+}
 
 // The coach has its door at the entrance, and stretches toward the longer side of the street. This
 // is 1 if that's south, and -1 if it's north.
