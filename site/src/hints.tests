@@ -1,5 +1,5 @@
-import test_tabs { css, open_tab }
-import ./helpers { label_at, post, win_by_hints }
+import test_tabs { BrowserTab, css, open_tab }
+import ./helpers { door_count, hinted_post, label_at, place_of, post, whole_forecast, win_by_hints }
 
 with test_tabs
 
@@ -75,4 +75,47 @@ test "a hint and a refusal both go once another tab has copied the hint" {
   expect first.count(css(".blueprint")) == 1 and first.count(css(".complaint")) == 1
   second.click(post(5, 3))
   expect first.count(css(".blueprint")) == 0 and first.count(css(".complaint")) == 0
+}
+
+fn hint_after(floor: Int, posts: [(Int, Int)]) -> BrowserTab {
+  tab = open_tab("/?floor={floor}")
+  for (x, y) in posts { tab.click(post(x, y)) }
+  tab.click("Hint")
+  tab
+}
+
+fn have_doors(tab: BrowserTab, posts: [(Int, Int)]) -> Bool {
+  door_count(tab) == posts.size and posts.all(((x, y)) => label_at(tab, x, y) != "Post {x}, {y}")
+}
+
+test "a click on the hinted post brings over the stray door that's too close to it" {
+  tab = hint_after(3, [(2, 2), (5, 2)])
+  expect hinted_post(tab) == some((6, 3)) and tab.count(css("#post-6-3.is-free")) == 1
+  tab.hover(post(6, 3))
+  expect place_of(tab, ".leaving") == some((5, 2))
+  foretold = whole_forecast(tab)
+  tab.click(post(6, 3))
+  expect have_doors(tab, [(2, 2), (6, 3)]) and whole_forecast(tab) == foretold
+}
+
+test "the stray door that comes to a hint may be neither the oldest nor the newest" {
+  tab = hint_after(9, [(8, 2), (5, 3), (3, 7)])
+  expect hinted_post(tab) == some((4, 4))
+  tab.click(post(4, 4))
+  expect have_doors(tab, [(8, 2), (4, 4), (3, 7)])
+}
+
+test "if either stray door could come to a hint, the older one does" {
+  tab = hint_after(3, [(2, 2), (3, 5)])
+  tab.click(post(6, 3))
+  expect have_doors(tab, [(6, 3), (3, 5)])
+}
+
+test "if neither stray door could come to a hint, the click is refused" {
+  tab = hint_after(3, [(5, 2), (7, 4)])
+  expect tab.count(css("#post-6-3.is-free")) == 0
+  tab.click(post(6, 3))
+  expect tab.texts(css(".advice"))
+    == ["That's too close to another door. Their circles can't share a square."]
+  expect have_doors(tab, [(5, 2), (7, 4)])
 }
