@@ -15,6 +15,17 @@ pub fn follow(edit plan: Plan, wanted: Door, solution: [Door]) {
     }
   }
 
+  claim if succeeds {
+    any door in plan.doors { door.post == wanted.post and door.shape == wanted.shape }
+  }
+
+  // With none to spare, it's refused only if no stray could be dragged there.
+  claim if (old plan).spare(wanted.shape) == 0 and fails {
+    every index in 0..(old plan).doors.size {
+      not could_come_over(old plan, index, wanted, solution)
+    }
+  }
+
   stray = plan.doors.find_where(door => {
     door.shape == wanted.shape
       and not solution.any(right => right.post == door.post and right.shape == door.shape)
@@ -25,4 +36,16 @@ pub fn follow(edit plan: Plan, wanted: Door, solution: [Door]) {
   } else {
     plan.install(wanted.post, wanted.shape)
   }
+}
+
+spec fn could_come_over(plan: Plan, index: Size, wanted: Door, solution: [Door]) -> Bool {
+  door = plan.doors[index]
+  if door.shape != wanted.shape { return false }
+  if any right in solution { right.post == door.post and right.shape == door.shape } {
+    return false
+  }
+
+  var trial = plan
+  trial.move(index, wanted.post) catch _ { return false }
+  true
 }
