@@ -21,6 +21,9 @@ It's written in Stet, whose pages are experimental. It has been tried only in Ch
   × removes the door, and it stays while the pointer is on it. It never covers the middle of a post.
   On a touch screen, only the last door that you chose has one, joined to it by a thin line. It's in
   the nearest square with no door on a corner, so a finger that's turning a door can't land on it.
+- A **hint** shows one door of the floor's solution, and chooses its kind. With none of those to
+  spare, a click on the hinted post brings over the oldest stray whose move is allowed, and is
+  refused if there's none. A stray is a door on a post where the solution doesn't have its kind.
 - The **forecast** lists where each guest would end up. Click a guest's line, or press 1 to 6, to
   see their walk as the dotted line, the doors as they'd find them, and where they part from the
   guest they follow. Point at an empty post, reach it by the keyboard or drag a door, and the
@@ -156,6 +159,9 @@ proved for every lobby, and for any doors that a plan allows:
   those a click or a drag does, and to which door, is only tested. Changing a square adds or removes
   no palm or room elsewhere. Bringing the hinted kind of door to a hint never disturbs one that's on
   a post where the solution has its kind. With another kind chosen, a click there can.
+- **Hints.** Unless it's refused, bringing the hinted kind of door to a hint stands one on that
+  post. With none to spare, it's refused only if no stray of that kind could be dragged there. That
+  the oldest of those comes is only tested.
 - **Links.** A lobby that's read from a link or from storage has one to six rooms, and a clear mat.
   Reading one never panics, whatever the text. Nothing checks that a link is whole, or that its
   puzzle can be solved.
@@ -179,7 +185,8 @@ The main tests are these:
   line, sentence, square and thin wings in the forecast. The blame's words and the story both have
   to name the guest whom the model finds in the way.
 - **Hints** have to win every floor on the page. They also have to win from generated starts, once
-  any door in their way is removed.
+  any door in their way is removed. With every door installed at random, the stray that comes to a
+  hint has to be the one that's worked out from the doors' circles.
 - **Random clicks** have to do what their previews showed, and random clicks and drops have to leave
   the forecast that was tried.
 - **After every event** in a page test, any hint that's showing has to be true, and the chosen guest

@@ -6,7 +6,8 @@ pub fn next(plan: Plan, solution: [Door]) -> Door? {
   solution.first_where(door => not plan.has(door))
 }
 
-// Stands a door of the wanted shape on the wanted post. With none to spare, it brings over a stray.
+// Stands a door of the wanted shape on the wanted post. With none to spare, it brings over the
+// oldest stray whose move is allowed.
 pub fn follow(edit plan: Plan, wanted: Door, solution: [Door]) {
   // Following a hint never costs the player a door that's on its proper post.
   claim every door in (old plan).doors {
@@ -26,16 +27,20 @@ pub fn follow(edit plan: Plan, wanted: Door, solution: [Door]) {
     }
   }
 
-  stray = plan.doors.find_where(door => {
-    door.shape == wanted.shape
-      and not solution.any(right => right.post == door.post and right.shape == door.shape)
-  })
+  if plan.spare(wanted.shape) == 0 {
+    for index, door in copy plan.doors {
+      invariant identical(plan, old plan)
+      invariant every earlier in 0..index { not could_come_over(plan, earlier, wanted, solution) }
 
-  if plan.spare(wanted.shape) == 0 and stray is some(index) {
-    plan.move(index, wanted.post)
-  } else {
-    plan.install(wanted.post, wanted.shape)
+      is_stray = not solution.any(right => right.post == door.post and right.shape == door.shape)
+      if door.shape == wanted.shape and is_stray {
+        plan.move(index, wanted.post) catch _ { continue }
+        return
+      }
+    }
   }
+
+  plan.install(wanted.post, wanted.shape)
 }
 
 spec fn could_come_over(plan: Plan, index: Size, wanted: Door, solution: [Door]) -> Bool {
