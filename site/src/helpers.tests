@@ -1,4 +1,4 @@
-import test_tabs { BrowserTab, css, open_tab }
+import test_tabs { BrowserTab, css, open_blank_tab, open_tab }
 
 pub fn post(x: Int, y: Int) -> Text { css("#post-{x}-{y}") }
 
@@ -8,6 +8,14 @@ pub fn label_at(tab: BrowserTab, x: Int, y: Int) -> Text {
 }
 
 pub fn door_count(tab: BrowserTab) -> Int { tab.count(css(".board .installed")) }
+
+// A tab with a touch screen, and no page yet.
+pub fn phone(width: Int, height: Int) -> BrowserTab {
+  tab = open_blank_tab()
+  tab.add_touch_screen()
+  tab.resize(width, height)
+  tab
+}
 
 // A floor with just these doors, each given by its post, its shape and its facing.
 pub fn floor_with(floor: Int, doors: [(Int, Int, Str, Str)]) -> BrowserTab {

@@ -1,5 +1,5 @@
 import test_tabs { BoundingBox, BrowserTab, css, open_blank_tab, open_tab }
-import ./helpers { fates, floor_with, post, sentence }
+import ./helpers { fates, floor_with, phone, post, sentence }
 
 with test_tabs
 
@@ -50,4 +50,28 @@ test "a phone shows the lobby and all six guests' forecast at once" {
   expect 0.0 <= lobby.y and lobby.y + lobby.height <= list.y and list.y + list.height <= 640.0
   expect tab.bounding_boxes(css(".prospect")).all(line => line.height >= 36.0)
   expect tab.count(css(".dotted-line.guest-5")) == 1
+}
+
+// Floor 12, scrolled until Finn's line is at the bottom of the window.
+fn scrolled_to_finn(width: Int, height: Int) -> BrowserTab {
+  tab = phone(width, height)
+  tab.visit("/?floor=12")
+  finn = tab.bounding_box(css("#choose-5"))
+  tab.scroll_by(css("h2"), 0.0, (finn.y + finn.height - F64(height)).ceil())
+  tab
+}
+
+fn expect_lobby_above_six_lines(tab: BrowserTab, height: Int) {
+  (lobby, lines) = (tab.bounding_box(css(".board")), tab.bounding_boxes(css(".prospect")))
+  expect 0.0 <= lobby.y and lobby.y + lobby.height <= lines[0].y
+  expect lines.size == 6 and lines[5].y + lines[5].height <= F64(height)
+}
+
+test "a short upright phone keeps the lobby in view above the six lines" {
+  (width, height) = each((375, 553), (360, 512))
+  tab = scrolled_to_finn(width, height)
+  expect_lobby_above_six_lines(tab, height)
+  tab.tap(css("#choose-5"))
+  expect tab.count(css(".dotted-line.guest-5")) == 1
+  expect_lobby_above_six_lines(tab, height)
 }

@@ -1,8 +1,8 @@
 // A door's ×, and the posts round it. These tests aim at places in the picture, so a click or a tap
 // goes to whatever is on top there.
 import random
-import test_tabs { BoundingBox, BrowserTab, css, open_blank_tab, open_tab }
-import ./helpers { door_count, label_at, post }
+import test_tabs { BoundingBox, BrowserTab, css, open_tab }
+import ./helpers { door_count, label_at, phone, post }
 import ./rules/door { Post }
 import ./rules/floors
 import ./rules/workshop
@@ -124,13 +124,6 @@ test "in any window, all of any door's × stays under the pointer, and removes j
     expect doors.filter(other => has_door(tab, other)) == doors[index + 1..]
     expect door_count(tab) == doors.size - index - 1
   }
-}
-
-fn phone(width: Int, height: Int) -> BrowserTab {
-  tab = open_blank_tab()
-  tab.add_touch_screen()
-  tab.resize(width, height)
-  tab
 }
 
 fn tap_at(tab: BrowserTab, point: Point) {
