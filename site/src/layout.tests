@@ -75,3 +75,19 @@ test "a short upright phone keeps the lobby in view above the six lines" {
   expect tab.count(css(".dotted-line.guest-5")) == 1
   expect_lobby_above_six_lines(tab, height)
 }
+
+test "every upright phone, however wide or short, has room for the lobby and the six lines" {
+  set_time_limit(120s)
+  width = each(360, 393, 430, 480, 540)
+  height = max(each(512, 580, 660, 900), width + 1)
+  tab = scrolled_to_finn(width, height)
+  expect_lobby_above_six_lines(tab, height)
+  expect tab.bounding_box(css(".board")).width >= 340.0
+  expect not tab.overflows_horizontally(css("html"))
+}
+
+test "on a phone that's on its side, the lobby scrolls away to leave room for the list" {
+  (width, height) = each((512, 360), (553, 375), (844, 390))
+  lobby = scrolled_to_finn(width, height).bounding_box(css(".board"))
+  expect lobby.y + lobby.height < 0.0 and lobby.width == 480.0
+}
