@@ -27,8 +27,9 @@ It's written in Stet, whose pages are experimental. It has been tried only in Ch
 - The **forecast** lists where each guest would end up. Click a guest's line, or press 1 to 6, to
   see their walk as the dotted line, the doors as they'd find them, and where they part from the
   guest they follow. Point at an empty post, reach it by the keyboard or drag a door, and the
-  forecast is for that change. Switch it off, and only Ada's walk shows. On an upright phone, the
-  lobby stays in view as you scroll down to the list.
+  forecast is for that change. Switch it off, and only Ada's walk shows. On an upright phone, down
+  to 360 by 512, the lobby stays in view as you scroll down to the list, and shrinks if it has to,
+  so that six lines fit beneath it.
 - **Let them in** plays the night, which you can pause, step and wind back. Each guest leaves a
   colored thread, and a door's hub takes the color of the last guest to turn it.
 - If somebody goes astray, the end rings the door that misled them, and names who had turned it and

@@ -136,10 +136,19 @@ h1, h2, h3 { font-family: var(--font-heading) }
 }
 
 /* On a phone that's upright, the lobby stays in view while the forecast is scrolled up to it. */
-@media (max-width: 56rem) and (max-aspect-ratio: 2 / 3) {
-  .hotel main { display: flex; flex-direction: column; align-items: stretch }
+@media (max-width: 56rem) and (max-aspect-ratio: 2 / 3), (max-width: 37rem) and (orientation: portrait) {
+  .hotel main { display: flex; flex-direction: column; align-items: stretch; container-type: inline-size }
   .stage { display: contents }
-  .picture { position: sticky; top: 0; z-index: 1 }
-  .picture::before { content: ""; position: absolute; inset: 0 -0.6rem; z-index: -1; background: var(--backdrop) }
+
+  /* It leaves 15rem beneath it for six lines, if that doesn't make the posts too small to tap. */
+  .picture {
+    position: sticky;
+    top: 0;
+    z-index: 1;
+    align-self: center;
+    width: min(100%, max(17rem, 100svh - 15rem) * var(--aspect));
+  }
+
+  .picture::before { content: ""; position: absolute; inset: 0 calc(50% - 50cqw - 0.6rem); z-index: -1; background: var(--backdrop) }
   :is(.controls, .desk) :is(a, button, input) { scroll-margin-top: 80vw }
 }
