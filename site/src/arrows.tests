@@ -1,5 +1,5 @@
-import test_tabs { css, open_tab }
-import ./helpers { post }
+import test_tabs { becomes_true, css, open_tab, wait }
+import ./helpers { place_of, post }
 
 with test_tabs
 
@@ -23,4 +23,50 @@ test "on a square in the workshop, Left moves the focus, but not with Alt" {
   expect tab.is_focused(css("#cell-8-3"))
   tab.press("left")
   expect tab.is_focused(css("#cell-7-3"))
+}
+
+fn browsers_arrows() -> List<Text> {
+  ["alt", "ctrl", "meta", "alt+shift", "ctrl+alt"].flat_map(
+    held => ["up", "right", "down", "left"].map(arrow => "{held}+{arrow}")
+  )
+}
+
+test "no arrow with Alt, Ctrl or Cmd moves the focus, or changes anything that the page says" {
+  tab = open_tab("/?floor=workshop")
+  (job, target) = each(("Doors", post(5, 4)), ("Palms and rooms", css("#cell-5-4")))
+  tab.click(job)
+  tab.focus(target)
+  before = tab.screen()
+  for key in browsers_arrows() {
+    tab.press(key)
+    expect tab.is_focused(target) and tab.screen() == before
+  }
+}
+
+test "no arrow with Alt, Ctrl or Cmd takes the faint door away from the pointer" {
+  tab = open_tab("/?floor=1")
+  tab.focus(post(3, 3))
+  tab.hover(post(5, 3))
+  for key in browsers_arrows() {
+    tab.press(key)
+    expect place_of(tab, ".door.ghost-door") == some((5, 3))
+  }
+
+  tab.press("shift+left")
+  expect place_of(tab, ".door.ghost-door") == some((2, 3))
+}
+
+// A test's browser doesn't go Back for Alt+Left, but it does scroll for Alt+Down.
+test "the browser acts on an arrow with Alt, and not on one that the lobby takes" {
+  tab = open_tab("/?floor=workshop")
+  tab.resize(1280, 400)
+  (job, target) = each(("Doors", post(5, 1)), ("Palms and rooms", css("#cell-5-1")))
+  tab.click(job)
+  tab.focus(target)
+  top = tab.bounding_box(css("h1")).y
+  tab.press("down")
+  wait(1s)
+  expect tab.bounding_box(css("h1")).y == top
+  tab.press("alt+down")
+  expect becomes_true(2s, () => tab.bounding_box(css("h1")).y < top - 100.0)
 }
