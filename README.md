@@ -43,6 +43,8 @@ It's written in Stet, whose pages are experimental. It has been tried only in Ch
 - The handbook shows each kind of door at work, explains the forecast and lists the keys. One Escape
   closes it, and leaves any replay as it was. Doors, solved floors and the forecast's switch are
   kept in the browser.
+- The arrow keys move between the posts, or the workshop's squares. An arrow that's pressed with
+  Alt, Ctrl or Cmd is left to the browser, and moves nothing in the lobby.
 - An address that names no place, such as the bare one or a damaged link, opens the first unsolved
   floor. The address then changes to name that floor, so Back, Forward and Reload keep to it.
 
@@ -190,6 +192,9 @@ The main tests are these:
   hint has to be the one that's worked out from the doors' circles.
 - **Random clicks** have to do what their previews showed, and random clicks and drops have to leave
   the forecast that was tried.
+- **Each ×** of doors that are stood at random has to be clear of every post's middle and to remove
+  its own door, in Chromium, with a mouse and by touch. The lobby and the list are measured on
+  twenty sizes of upright phone.
 - **After every event** in a page test, any hint that's showing has to be true, and the chosen guest
   has to be on the list.
 - **Back, Forward and Reload** have to bring the floor that was showing there, in generated

@@ -33,7 +33,7 @@ pub view Decorator() {
 }
 
 fn on_key(event: KeyEvent, cell: Cell) {
-  next = cell.next(keys.arrow(event.key) else return)
+  next = cell.next(keys.arrow(event) else return)
   event.prevent_default()
   if workshop.faces_floor(game.plan.lobby, next) { Window.focus("cell-{next.x}-{next.y}") }
 }

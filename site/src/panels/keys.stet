@@ -52,7 +52,7 @@ pub live commands = if replay.film is none { while_installing + @choices } else 
 var listener = shortcuts.Listener()
 
 pub fn press(event: KeyEvent) {
-  trying.notice_key(event.key)
+  trying.notice_key(event)
   chosen = @listener.press(event, @commands) else return
   match chosen {
     :choose(who) => game.choose_guest(who)
@@ -69,7 +69,12 @@ pub fn press(event: KeyEvent) {
   }
 }
 
-pub table arrow(key: Str) -> Heading? {
+// An arrow that's pressed with Alt, Ctrl or Cmd is the browser's, as Alt+Left is for Back.
+pub fn arrow(event: KeyEvent) -> Heading? {
+  if event.alt or event.ctrl or event.meta { none } else { heading_of(event.key) }
+}
+
+table heading_of(key: Str) -> Heading? {
   "ArrowUp"    => :north
   "ArrowRight" => :east
   "ArrowDown"  => :south

@@ -97,7 +97,7 @@ fn on_key(event: KeyEvent, post: Post) {
   if event.key is "Delete" | "Backspace" { game.remove(post) }
   if event.key == "Escape" { dragging.cancel() }
 
-  heading = keys.arrow(event.key) else return
+  heading = keys.arrow(event) else return
   event.prevent_default()
   next = Post { x: post.x + heading.dx, y: post.y + heading.dy }
   if game.plan.lobby.has_post(next) { Window.focus("post-{next.x}-{next.y}") }

@@ -16,8 +16,8 @@ pub fn focus_on(post: Post?) { @focused = post }
 
 // Only the keys that move the focus or work a post count. So the player can choose another guest
 // while still pointing at a post.
-pub fn notice_key(key: Str) {
-  if key is "Tab" | "Enter" | " " | "Delete" | "Backspace" or keys.arrow(key) is not none {
+pub fn notice_key(event: KeyEvent) {
+  if event.key is "Tab" | "Enter" | " " | "Delete" | "Backspace" or keys.arrow(event) is not none {
     @is_keyboard_last = true
   }
 }

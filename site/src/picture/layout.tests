@@ -1,8 +1,6 @@
 import ../rules/helpers { workshop_plan }
 
-test "however crowded the lobby, a × has a square well away from every door" (
-  seed: u64,
-) {
+test "however crowded the lobby, a × has a square well away from every door" (seed: u64) {
   crowded = workshop_plan(seed)
   for door in crowded.doors {
     (across, down) = clear_of_doors(crowded, door.post)
