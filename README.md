@@ -17,9 +17,9 @@ It's written in Stet, whose pages are experimental. It has been tried only in Ch
 - Click a brass stud to stand a door on it. Click the door's post to turn it, drag it to move it,
   and drag it off the floor or press its × to remove it. With no spare of the chosen kind, a click
   brings one over.
-- A door's **×** shows if its post is the last that you chose, or while you point at it. All of the
-  × removes the door, and it stays while the pointer is on it. It never covers the middle of a post.
-  On a touch screen, only the last door that you chose has one, joined to it by a thin line. It's in
+- A door has a **×** while you point at its post, or if that's the last post that you chose. All of
+  the × removes the door, it stays while the pointer is on it, and it never covers the middle of a
+  post. On a touch screen, only the chosen post's shows, joined to its door by a thin line. It's in
   the nearest square with no door on a corner, so a finger that's turning a door can't land on it.
 - A **hint** shows one door of the floor's solution, and chooses its kind. With none of those to
   spare, a click on the hinted post brings over the oldest stray whose move is allowed, and is
