@@ -24,6 +24,8 @@ It's written in Stet, whose pages are experimental. It has been tried only in Ch
 - A **hint** shows one door of the floor's solution, and chooses its kind. With none of those to
   spare, a click on the hinted post brings over the oldest stray whose move is allowed, and is
   refused if there's none. A stray is a door on a post where the solution doesn't have its kind.
+  While there's a spare, no stray is brought over, so a click that's too close to one is refused, as
+  it is without a hint.
 - The **forecast** lists where each guest would end up. Click a guest's line, or press 1 to 6, to
   see their walk as the dotted line, the doors as they'd find them, and where they part from the
   guest they follow. Point at an empty post, reach it by the keyboard or drag a door, and the
@@ -114,6 +116,16 @@ The first four are the brief's. The details, and the rest, were decided here.
 18. Rule 4 comes first, so **in an undecided night nobody is said to be going in circles,** however
     often they've come round. Only a repeat of the complete state shows that it's for ever. The
     replay knows how the night ends, so it can tell of a guest's lap before that repeat is shown.
+
+## Known limits
+
+These have all been seen, and are meant to stay as they are.
+
+- A click that's refused can still change the chosen kind of door, if that kind has run out.
+- A door that fits only one way ignores a click, and doesn't say why.
+- A link that's cut short can open a puzzle with no answer, and gives no warning.
+- Forced colors, as in a high contrast theme, hide the brass studs.
+- A gate on the west wall draws its circle into the street.
 
 ## What's proved, and what's only tested
 
