@@ -1,5 +1,5 @@
 import test_tabs { BrowserTab, css, open_tab }
-import ./helpers { door_count, post, skip_through_night }
+import ./helpers { door_count, label_at, post, skip_through_night }
 
 with test_tabs
 
@@ -32,6 +32,26 @@ test "a damaged link gets its warning, and then stays on the floor that it opene
   win_first_floor(tab)
   tab.reload()
   expect floor_shown(tab) == ["Floor 1 of 12"]
+}
+
+test "a damaged link that also names a floor opens that floor, with the warning" {
+  tab = open_tab("/?puzzle=junk&floor=3")
+  expect tab.texts(css("h2")) == ["Three's a Crowd"] and tab.is_visible(warning)
+}
+
+test "a sound link outranks a floor, and opens the annex, which keeps its doors and lights no floor" {
+  tab = open_tab("/?puzzle=k4d8e5i5e2i2-e&floor=3")
+  expect floor_shown(tab) == ["The annex"] and not tab.is_visible(warning)
+  expect tab.title() == "A Private Function · The Revolving Door Hotel"
+  tab.click(post(4, 5))
+  tab.reload()
+  expect label_at(tab, 4, 5) == "Post 4, 5: the elbow, pointing north and west"
+
+  skip_through_night(tab)
+  expect tab.texts(css(".verdict p")) == ["Everyone is in the right room, after 11 beats."]
+  expect tab.count(css("nav .solved")) == 0
+  tab.click("Make one to send back")
+  expect tab.texts(css("h2")) == ["The Workshop"] and door_count(tab) == 0
 }
 
 table Nameless  | address: Str {

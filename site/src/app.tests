@@ -1,5 +1,5 @@
 import test_tabs { css, open_tab }
-import ./helpers { door_count, label_at, post, skip_through_night }
+import ./helpers { door_count, hinted_post, label_at, post, skip_through_night }
 
 with test_tabs
 
@@ -40,6 +40,30 @@ test "with no spare left, a click brings the door over" {
   expect label_at(tab, 3, 2) == "Post 3, 2: the elbow, pointing north and west"
 }
 
+test "with no spare left and no hint, it's the newest door of that kind that comes over" {
+  tab = open_tab("/?floor=3")
+  for (x, y) in [(2, 2), (5, 2), (3, 5)] { tab.click(post(x, y)) }
+  expect door_count(tab) == 2
+  expect label_at(tab, 2, 2) == "Post 2, 2: elbow 1, pointing north and west"
+  expect label_at(tab, 3, 5) == "Post 3, 5: elbow 2, pointing north and west"
+}
+
+test "a door that's taken away becomes the chosen kind, and Undo leaves that choice alone" {
+  tab = open_tab("/?floor=2")
+  chosen = css(".shape[aria-pressed=true] b")
+  tab.click(post(7, 2))
+  tab.click(post(3, 4))
+  expect tab.texts(chosen) == ["Elbow"]
+  tab.hover(post(7, 2))
+  tab.click("Remove the door at 7, 2")
+  expect tab.texts(chosen) == ["Gate"]
+  tab.drag(post(3, 4), css("h2"))
+  expect door_count(tab) == 0 and tab.texts(chosen) == ["Elbow"]
+  tab.click("Undo")
+  tab.click("Undo")
+  expect door_count(tab) == 2 and tab.texts(chosen) == ["Elbow"]
+}
+
 test "a refused door says why, and leaves nothing to undo" {
   tab = open_tab("/")
   tab.click(post(1, 2))
@@ -69,6 +93,26 @@ test "the keyboard can do it all, and stops at the walls" {
   for key in ["up", "up", "right", "down", "enter"] { tab.press(key) }
   expect label_at(tab, 3, 2) == "Post 3, 2: the elbow, pointing north and west"
   tab.press("delete")
+  expect door_count(tab) == 0
+}
+
+test "H, Space, Backspace and the keys for Undo and Redo all work from a post" {
+  tab = open_tab("/?floor=1")
+  tab.focus(post(2, 2))
+  tab.press("h")
+  expect hinted_post(tab) == some((5, 3))
+  for key in ["right", "right", "right", "down", "space"] { tab.press(key) }
+  expect label_at(tab, 5, 3) == "Post 5, 3: the elbow, pointing north and west"
+  expect hinted_post(tab) is none
+
+  turned = "Post 5, 3: the elbow, pointing north and east"
+  tab.press("space")
+  expect label_at(tab, 5, 3) == turned
+  tab.press("backspace")
+  expect door_count(tab) == 0
+  tab.press("ctrl+z")
+  expect label_at(tab, 5, 3) == turned
+  tab.press("ctrl+shift+z")
   expect door_count(tab) == 0
 }
 

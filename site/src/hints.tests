@@ -119,3 +119,18 @@ test "if neither stray door could come to a hint, the click is refused" {
     == ["That's too close to another door. Their circles can't share a square."]
   expect have_doors(tab, [(5, 2), (7, 4)])
 }
+
+test "with a door to spare, a hinted click that's too close to a stray is refused" {
+  tab = hint_after(3, [(5, 2)])
+  expect hinted_post(tab) == some((6, 3)) and tab.count(css("#post-6-3.is-free")) == 0
+  tab.click(post(6, 3))
+  expect tab.texts(css(".advice"))
+    == ["That's too close to another door. Their circles can't share a square."]
+  expect have_doors(tab, [(5, 2)]) and tab.texts(css(".shape small")) == ["1 left"]
+
+  tab.drag(post(5, 2), post(6, 3))
+  expect have_doors(tab, [(6, 3)])
+  expect label_at(tab, 6, 3) == "Post 6, 3: the elbow, pointing north and west"
+  expect tab.texts(css(".advice"))
+    == ["Try the elbow where the blue lines are, pointing south and west."]
+}

@@ -71,6 +71,21 @@ test "Play starts again from the end, at the chosen speed" {
   expect beat_shown(tab) == "Beat 7"
 }
 
+test "the speed goes round 1×, 2× and 5×, and is kept on another floor but not after a reload" {
+  tab = start_solved_night()
+  for speed in ["2×", "5×", "1×", "2×"] {
+    tab.click(css(".speed"))
+    expect tab.texts(css(".speed")) == [speed]
+  }
+
+  tab.click("Floor 2")
+  tab.click("Let them in")
+  expect tab.texts(css(".speed")) == ["2×"]
+  tab.reload()
+  tab.click("Let them in")
+  expect tab.texts(css(".speed")) == ["1×"]
+}
+
 test "going back in the middle of a night finds the doors as they were installed" {
   tab = start_solved_night()
   wait(2s)

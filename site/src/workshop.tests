@@ -25,6 +25,27 @@ test "palms and rooms can be added and taken away, and outlast a reload" {
   expect tab.attribute(css(".room.guest-2"), "transform") == "translate(250 50)"
 }
 
+test "the keys open rooms along the wall, up to six, and the way in stays clear" {
+  tab = open_tab("/?floor=workshop")
+  furnish(tab, [(1, 4)])
+  expect tab.texts(css(".advice")) == ["The way in has to stay clear."]
+  tab.click(css("#cell-1-0"))
+  expect tab.attribute(css("#cell-1-0"), "aria-label") == "Square 1, 0: Dev's room"
+  for key in ["left", "up"] {
+    tab.press(key)
+    expect tab.is_focused(css("#cell-1-0"))
+  }
+
+  for _ in 0..3 {
+    tab.press("right")
+    tab.press("enter")
+  }
+
+  expect tab.attribute(css("#cell-3-0"), "aria-label") == "Square 3, 0: Finn's room"
+  expect tab.attribute(css("#cell-4-0"), "aria-label") == "Square 4, 0: wall"
+  expect tab.texts(css(".advice")) == ["The coach holds only six guests, so six rooms is the most."]
+}
+
 test "a room can't be opened behind a door" {
   tab = open_tab("/?floor=workshop")
   install_elbow(tab, 6, 1)
