@@ -1,5 +1,5 @@
 import test_tabs { becomes_true, css, open_tab, wait }
-import ./helpers { place_of, post }
+import ./helpers { faint_door, post }
 
 with test_tabs
 
@@ -49,11 +49,11 @@ test "no arrow with Alt, Ctrl or Cmd takes the faint door away from the pointer"
   tab.hover(post(5, 3))
   for key in browsers_arrows() {
     tab.press(key)
-    expect place_of(tab, ".door.ghost-door") == some((5, 3))
+    expect faint_door(tab) == some((5, 3))
   }
 
   tab.press("shift+left")
-  expect place_of(tab, ".door.ghost-door") == some((2, 3))
+  expect faint_door(tab) == some((2, 3))
 }
 
 // A test's browser doesn't go Back for Alt+Left, but it does scroll for Alt+Down.

@@ -1,5 +1,5 @@
 import test_tabs { BrowserTab, css, open_tab, wait }
-import ./helpers { floor_with, post, skip_through_night }
+import ./helpers { beat_shown, floor_with, news, pick_out, post, skip_through_night, whereabouts }
 
 with test_tabs
 
@@ -16,11 +16,6 @@ fn night_with(floor: Int, doors: [(Int, Int, Str, Str)]) -> BrowserTab {
   tab
 }
 
-// Picks out this guest, unless the end already has.
-fn follow(tab: BrowserTab, who: Int) {
-  if tab.count(css(".followed.guest-{who}")) == 0 { tab.click(css("#follow-{who}")) }
-}
-
 // The fourth floor with only its tee. Ada turns it at beat 2, and it turns Ben aside at beat 5. He
 // swings it back at beat 6 on his way to his own room, so at beat 8 it lets Cleo follow Ada.
 fn night_with_only_the_tee() -> BrowserTab {
@@ -33,8 +28,7 @@ fn night_with_only_the_tee() -> BrowserTab {
 
 test "the end picks out the lost guest, the door that misled her and who turned it" {
   tab = night_with_only_the_tee()
-  expect tab.texts(css(".whereabouts"))
-    == ["In the right room", "In the right room", "In Ada's room"]
+  expect whereabouts(tab) == ["In the right room", "In the right room", "In Ada's room"]
   expect blame_shown(tab) == ["At beat 8, the tee let Cleo by. Ben had turned it at beat 6."]
   expect tab.texts(css(".accusation.guest-1")) == ["Ben turned it at beat 6"]
   expect (tab.attribute(css(".halo"), "cx"), tab.attribute(css(".halo"), "cy"))
@@ -51,7 +45,7 @@ test "a click on the guest who's picked out picks out nobody, even at the end ag
   tab.click(css("#follow-2"))
   expect tab.count(signs_of_picking_out) == 0
   tab.type("Beat", "0")
-  expect tab.texts(css(".news")) == ["The coach has arrived."]
+  expect news(tab) == ["The coach has arrived."]
   tab.click("Skip to the end")
   expect tab.count(signs_of_picking_out) == 0
 }
@@ -59,9 +53,9 @@ test "a click on the guest who's picked out picks out nobody, even at the end ag
 test "Show me replays the turn, and stops when it has done its harm" {
   tab = night_with_only_the_tee()
   tab.click("Show me")
-  expect tab.value("Beat") == "4" and label_shown(tab) == []
+  expect beat_shown(tab) == 4 and label_shown(tab) == []
   wait(10s)
-  expect tab.value("Beat") == "8" and label_shown(tab) == ["Ben turned it at beat 6"]
+  expect beat_shown(tab) == 8 and label_shown(tab) == ["Ben turned it at beat 6"]
 }
 
 test "a door's hub has the color of the last guest to turn it" {
@@ -76,7 +70,7 @@ test "a door's hub has the color of the last guest to turn it" {
 
 test "a guest's diary goes to each beat, and the palm that jams is ringed" {
   tab = night_with_only_the_tee()
-  tab.click(css("#follow-1"))
+  pick_out(tab, 1)
   expect blame_shown(tab) == [] and label_shown(tab) == []
   expect tab.texts(css(".entry")) == [
     "4 Ben comes in.",
@@ -120,7 +114,7 @@ test "guests are drawn in the rooms that they found, and a lone stranger gets no
   tab.click(post(7, 3))
   tab.click("Let them in")
   tab.type("Beat", "14")
-  expect tab.texts(css(".whereabouts")) == ["In the right room", "In Cleo's room", "Walking south"]
+  expect whereabouts(tab) == ["In the right room", "In Cleo's room", "Walking south"]
   expect tab.attribute(css(".walker.guest-1"), "transform") == "translate(650 674) scale(0.80)"
   expect tab.texts(css(".room-badge")) == ["✓", "?"]
 }
@@ -129,7 +123,7 @@ test "of several detours, the last that somebody else caused is the one that's s
   // The tee lets Cleo by at beat 9, thanks to Ben, and the gate at beat 19, thanks to Ada. The tee
   // lets her by again at beat 24, which is her own doing.
   tab = night_with(6, [(8, 7, "gate", "north"), (3, 6, "tee", "west")])
-  follow(tab, 2)
+  pick_out(tab, 2)
   expect blame_shown(tab) == ["At beat 19, the gate let Cleo by. Ada had turned it at beat 8."]
   expect tab.texts(css(".accusation.guest-0")) == ["Ada turned it at beat 8"]
   expect (tab.attribute(css(".halo"), "cx"), tab.attribute(css(".halo"), "cy"))
@@ -152,7 +146,7 @@ test "a door that the guest had turned herself is somebody else's doing if they'
 test "a guest in the sweep isn't named if a palm is in it too" {
   // Dev is in the sweep of Eva's push.
   tab = night_with(12, [(6, 4, "tee", "east"), (4, 8, "elbow", "west")])
-  follow(tab, 4)
+  pick_out(tab, 4)
   expect blame_shown(tab)
     == ["At beat 18, the tee turned Eva aside. It was just as you had installed it."]
   expect label_shown(tab) == ["As you installed it"]
@@ -164,7 +158,7 @@ test "a guest in the sweep isn't named if a palm is in it too" {
 test "nor is a guest who has hold of the door, if a palm would have jammed it anyway" {
   // Ada has hold of elbow 1 when Dev pushes it.
   tab = night_with(12, [(3, 4, "elbow", "west"), (7, 4, "elbow", "north")])
-  follow(tab, 3)
+  pick_out(tab, 3)
   expect blame_shown(tab) == ["At beat 12, elbow 1 turned Dev aside. Ada had turned it at beat 3."]
   expect tab.texts(css(".accusation.guest-0")) == ["Ada turned it at beat 3"]
   expect line_for_beat(tab, 12) == ["12 A palm jams elbow 1, so Dev turns right."]
@@ -179,14 +173,14 @@ test "nor is a guest who has hold of the door, if a palm would have jammed it an
 test "a wall that stops two guests in one beat is marked once" {
   tab = night_with(6, [(1, 2, "gate", "east"), (4, 6, "tee", "east")])
   tab.type("Beat", "17")
-  expect tab.texts(css(".news")).count(line => line.starts_with("The wall jams the gate")) == 2
+  expect news(tab).count(line => line.starts_with("The wall jams the gate")) == 2
   expect tab.count(css(".jam")) == 1
   expect tab.attribute(css(".jam"), "transform") == "translate(150 50)"
 }
 
 test "a guest who had hold of the door is blamed" {
   tab = night_with(6, [(9, 6, "tee", "north")])
-  follow(tab, 2)
+  pick_out(tab, 2)
   expect blame_shown(tab) == [
     "At beat 17, the tee turned Cleo aside, because Ada had hold of it. Cleo had turned it at beat 15.",
   ]
@@ -199,7 +193,7 @@ test "a guest who had hold of the door is blamed" {
 
 test "so is a guest who was in its sweep" {
   tab = night_with(3, [(6, 4, "elbow", "south"), (8, 5, "elbow", "south")])
-  follow(tab, 0)
+  pick_out(tab, 0)
   expect blame_shown(tab) == [
     "At beat 12, elbow 1 turned Ada aside, because Cleo was in its sweep. It was just as you had installed it.",
   ]
@@ -214,7 +208,7 @@ test "so is a guest who was in its sweep" {
 test "a guest in the way outranks an earlier door that somebody else had turned" {
   // The tee lets Ben by at beat 10, thanks to Ada.
   tab = night_with(6, [(7, 6, "tee", "north"), (7, 3, "gate", "east")])
-  follow(tab, 1)
+  pick_out(tab, 1)
   expect blame_shown(tab) == [
     "At beat 23, the gate turned Ben aside, because Ada was in its sweep. It was just as you had installed it.",
   ]

@@ -1,26 +1,24 @@
 import test_tabs { BrowserTab, css, open_tab, wait }
-import ./helpers { floor_with, post, skip_through_night, win_by_hints }
+import ./helpers {
+  beat_shown, floor_with, news, pick_out, post, skip_through_night, whereabouts, win_by_hints,
+}
 
 with test_tabs
 
 const circling = "Going in circles"
 
-fn lines(tab: BrowserTab) -> List<Text> { tab.texts(css(".whereabouts")) }
-
-fn lines_at(tab: BrowserTab, beat: Int) -> List<Text> {
+fn whereabouts_at(tab: BrowserTab, beat: Int) -> List<Text> {
   tab.type("Beat", "{beat}")
-  lines(tab)
+  whereabouts(tab)
 }
-
-fn beat_shown(tab: BrowserTab) -> Int { tab.value("Beat").to_int() else panic("it's a slider") }
 
 // Winds back from the end, and gives the first beat at which each line says "Going in circles". It
 // has to say so at every beat after that.
 fn circling_from(tab: BrowserTab) -> List<Int?> {
   length = beat_shown(tab)
-  var since = lines(tab).map(line => if line == circling { some(length) } else { none })
+  var since = whereabouts(tab).map(line => if line == circling { some(length) } else { none })
   for beat in reverse 0..length {
-    for who, line in lines_at(tab, beat) {
+    for who, line in whereabouts_at(tab, beat) {
       if line != circling { continue }
       expect since[who] == some(beat + 1)
       since[who] = beat
@@ -30,18 +28,15 @@ fn circling_from(tab: BrowserTab) -> List<Int?> {
   since
 }
 
-fn news(tab: BrowserTab) -> List<Text> { tab.texts(css(".news")) }
-
-// Picks out this guest, unless the end already has, and reads their story.
 fn story_of(tab: BrowserTab, who: Int) -> List<Text> {
-  if tab.count(css(".followed.guest-{who}")) == 0 { tab.click(css("#follow-{who}")) }
+  pick_out(tab, who)
   tab.texts(css(".entry"))
 }
 
 // The entries in all the guests' stories that tell of a lap.
 fn laps_told(tab: BrowserTab) -> List<Text> {
   List
-    .filled_by(lines(tab).size, who => story_of(tab, who))
+    .filled_by(whereabouts(tab).size, who => story_of(tab, who))
     .flat_map(story => story.filter(entry => entry.contains("circle")))
 }
 
@@ -55,10 +50,10 @@ fn second_floor() -> BrowserTab { floor_with(2, [(5, 6, "elbow", "west")]) }
 test "a line says that its guest is going in circles once their own first lap has ended" {
   tab = second_floor()
   tab.click("Let them in")
-  expect lines_at(tab, 16)[0] == "Walking north"
-  expect lines_at(tab, 17) == [circling, "Walking north"]
-  expect lines_at(tab, 19) == [circling, "Walking north"]
-  expect lines_at(tab, 20) == [circling, circling]
+  expect whereabouts_at(tab, 16)[0] == "Walking north"
+  expect whereabouts_at(tab, 17) == [circling, "Walking north"]
+  expect whereabouts_at(tab, 19) == [circling, "Walking north"]
+  expect whereabouts_at(tab, 20) == [circling, circling]
   expect tab.texts(css(".verdict p")) == [
     "At beat 20, every guest and door is exactly as at beat 8, so those 12 beats will repeat for ever.",
   ]
@@ -68,29 +63,29 @@ test "the lines are the same whether a beat is played, stepped, skipped or wound
   tab = second_floor()
   tab.set_frame_rate(10)
   tab.click("Let them in")
-  var played: List<List<Text>> = [lines_at(tab, 0)]
+  var played: List<List<Text>> = [whereabouts_at(tab, 0)]
   for beat in 1..=20 {
     tab.click("Play")
     wait(200ms)
-    expect lines(tab) == played[beat - 1]
+    expect whereabouts(tab) == played[beat - 1]
     tab.click("Pause")
     wait(1s)
     expect beat_shown(tab) == beat
-    played.push(lines(tab))
+    played.push(whereabouts(tab))
   }
 
   for beat in reverse 0..20 {
     tab.click("Back a beat")
-    expect lines(tab) == played[beat]
+    expect whereabouts(tab) == played[beat]
   }
 
   for beat in 1..=20 {
     tab.click("Forward a beat")
     wait(1s)
-    expect lines(tab) == played[beat]
+    expect whereabouts(tab) == played[beat]
   }
 
-  for beat in [3, 17, 16, 20, 19] { expect lines_at(tab, beat) == played[beat] }
+  for beat in [3, 17, 16, 20, 19] { expect whereabouts_at(tab, beat) == played[beat] }
   expect played.map(row => row.count(line => line == circling))[16..] == [0, 1, 1, 1, 2]
 }
 
@@ -117,11 +112,11 @@ test "clicking the entry plays that first lap, and stops at its end" {
   tab = second_floor()
   skip_through_night(tab)
   tab.click("17 {full_circle("Ada", 12)}")
-  expect beat_shown(tab) == 5 and not lines(tab).has(circling)
+  expect beat_shown(tab) == 5 and not whereabouts(tab).has(circling)
   wait(10s)
-  expect beat_shown(tab) == 17 and lines(tab) == [circling, "Walking north"]
+  expect beat_shown(tab) == 17 and whereabouts(tab) == [circling, "Walking north"]
   tab.click("Back a beat")
-  expect lines(tab)[0] == "Walking north"
+  expect whereabouts(tab)[0] == "Walking north"
 }
 
 test "the lap comes after a guest's other entry in that beat, and each plays its own part" {
@@ -142,17 +137,17 @@ test "the lap comes after a guest's other entry in that beat, and each plays its
 test "one guest goes in circles to the end, while the rest find rooms" {
   tab = floor_with(9, [(7, 4, "tee", "north")])
   skip_through_night(tab)
-  expect beat_shown(tab) == 64 and lines(tab).count(line => line.starts_with("In ")) == 3
+  expect beat_shown(tab) == 64 and whereabouts(tab).count(line => line.starts_with("In ")) == 3
   expect laps_told(tab) == ["34 {full_circle("Ben", 16)}"]
   expect circling_from(tab) == [none, some(34), none, none]
-  expect lines_at(tab, 33)[1] == "Walking north"
+  expect whereabouts_at(tab, 33)[1] == "Walking north"
 }
 
 test "it's the same with the forecast on or off" {
   tab = floor_with(4, [(3, 3, "tee", "west")])
   if each(true, false) { tab.click("Forecast") }
   skip_through_night(tab)
-  expect lines(tab)[1] == "In the right room"
+  expect whereabouts(tab)[1] == "In the right room"
   expect laps_told(tab) == ["22 {full_circle("Ada", 14)}", "30 {full_circle("Cleo", 14)}"]
   expect circling_from(tab) == [some(22), none, some(30)]
 }
@@ -160,11 +155,11 @@ test "it's the same with the forecast on or off" {
 test "a guest who turns on the mat is going in circles, and one behind her is still waiting" {
   tab = open_tab("/?puzzle=k4d8b3c4b5-e")
   skip_through_night(tab)
-  expect beat_shown(tab) == 8 and lines(tab) == [circling, "Waiting"]
+  expect beat_shown(tab) == 8 and whereabouts(tab) == [circling, "Waiting"]
   expect story_of(tab, 0) == ["1 Ada comes in.", "5 {full_circle("Ada", 4)}"]
   expect story_of(tab, 1) == []
   expect circling_from(tab) == [some(5), none]
-  expect lines_at(tab, 4) == ["Walking north", "Waiting"]
+  expect whereabouts_at(tab, 4) == ["Walking north", "Waiting"]
 }
 
 test "guests on one circuit come full circle one after another" {
@@ -188,6 +183,6 @@ test "nobody is said to be going in circles in an undecided night" {
   tab = open_tab("/?puzzle=c0d0e0f0g0h0d5j1g6h6h4e2-ttttt")
   for (x, y) in [(2, 2), (5, 5), (4, 2), (9, 6), (3, 6)] { tab.click(post(x, y)) }
   skip_through_night(tab)
-  expect beat_shown(tab) == 1000 and lines(tab)[1].starts_with("Walking ")
-  expect not lines(tab).has(circling) and laps_told(tab) == []
+  expect beat_shown(tab) == 1000 and whereabouts(tab)[1].starts_with("Walking ")
+  expect not whereabouts(tab).has(circling) and laps_told(tab) == []
 }

@@ -1,5 +1,5 @@
 import test_tabs { BrowserTab, css, open_tab, wait }
-import ./helpers { door_count, post }
+import ./helpers { beat_shown, door_count, post }
 
 with test_tabs
 
@@ -44,7 +44,7 @@ test "keys start, step and leave a replay, and can't change the doors during one
     wait(1s)
   }
 
-  expect tab.value("Beat") == "3"
+  expect beat_shown(tab) == 3
   tab.press("escape")
   expect door_count(tab) == 1
   tab.press("ctrl+z")
@@ -67,7 +67,7 @@ fn paused_replay() -> BrowserTab {
   wait(600ms)
   tab.click("Pause")
   wait(1s)
-  expect tab.value("Beat") == "2"
+  expect beat_shown(tab) == 2
   tab
 }
 
@@ -78,7 +78,7 @@ fn expect_one_escape_closes_handbook(tab: BrowserTab) {
   tab.press("escape")
   expect tab.count(css("figure")) == 0
   wait(1s)
-  expect tab.value("Beat") == "2" and tab.is_visible("Play")
+  expect beat_shown(tab) == 2 and tab.is_visible("Play")
 }
 
 test "one Escape closes a handbook that was opened from the keyboard" {

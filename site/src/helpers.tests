@@ -7,6 +7,7 @@ pub fn label_at(tab: BrowserTab, x: Int, y: Int) -> Text {
   tab.attribute(post(x, y), "aria-label") else panic("every post has a label")
 }
 
+pub fn has_door(tab: BrowserTab, x: Int, y: Int) -> Bool { label_at(tab, x, y) != "Post {x}, {y}" }
 pub fn door_count(tab: BrowserTab) -> Int { tab.count(css(".board .installed")) }
 
 // A tab with a touch screen, and no page yet.
@@ -81,6 +82,23 @@ pub fn skip_through_night(tab: BrowserTab) {
   tab.click("Skip to the end")
 }
 
+// The beat that the replay is at, on which its slider and its label have to agree.
+pub fn beat_shown(tab: BrowserTab) -> Int {
+  beat = tab.value("Beat").to_int() else panic("it's a slider")
+  expect tab.texts(css(".beat")) == ["Beat {beat}"]
+  beat
+}
+
+// What each guest's line in the replay says.
+pub fn whereabouts(tab: BrowserTab) -> List<Text> { tab.texts(css(".whereabouts")) }
+
+pub fn news(tab: BrowserTab) -> List<Text> { tab.texts(css(".news")) }
+
+// Picks out this guest in the replay, unless the end already has.
+pub fn pick_out(tab: BrowserTab, who: Int) {
+  if tab.count(css(".followed.guest-{who}")) == 0 { tab.click(css("#follow-{who}")) }
+}
+
 pub fn win_by_hints(tab: BrowserTab) {
   for _ in 0..5 {
     tab.click("Hint")
@@ -98,6 +116,7 @@ fn follow_hint(tab: BrowserTab) {
 }
 
 pub fn hinted_post(tab: BrowserTab) -> (Int, Int)? { place_of(tab, ".blueprint") }
+pub fn faint_door(tab: BrowserTab) -> (Int, Int)? { place_of(tab, ".door.ghost-door") }
 
 // The post or the square that something is drawn on, if it's drawn.
 pub fn place_of(tab: BrowserTab, selector: Str) -> (Int, Int)? {

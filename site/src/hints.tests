@@ -1,5 +1,8 @@
 import test_tabs { BrowserTab, css, open_tab }
-import ./helpers { door_count, hinted_post, label_at, place_of, post, whole_forecast, win_by_hints }
+import ./helpers {
+  door_count, has_door, hinted_post, label_at, place_of, post, whereabouts, whole_forecast,
+  win_by_hints,
+}
 
 with test_tabs
 
@@ -8,7 +11,7 @@ test "every floor can be won on the page by following its hints" {
   tab = open_tab("/?floor={each(1..=12)}")
   win_by_hints(tab)
   expect tab.texts(css(".verdict h3")) == ["Sweet dreams"]
-  expect tab.texts(css(".whereabouts")).all(text => text == "In the right room")
+  expect whereabouts(tab).all(text => text == "In the right room")
 }
 
 test "a hint stays until it's copied exactly, and doesn't follow the player to another floor" {
@@ -85,7 +88,7 @@ fn hint_after(floor: Int, posts: [(Int, Int)]) -> BrowserTab {
 }
 
 fn have_doors(tab: BrowserTab, posts: [(Int, Int)]) -> Bool {
-  door_count(tab) == posts.size and posts.all(((x, y)) => label_at(tab, x, y) != "Post {x}, {y}")
+  door_count(tab) == posts.size and posts.all(((x, y)) => has_door(tab, x, y))
 }
 
 test "a click on the hinted post brings over the stray door that's too close to it" {

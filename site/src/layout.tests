@@ -1,4 +1,4 @@
-import test_tabs { BoundingBox, BrowserTab, css, open_blank_tab, open_tab }
+import test_tabs { BoundingBox, BrowserTab, css, open_tab }
 import ./helpers { fates, floor_with, phone, post, sentence }
 
 with test_tabs
@@ -40,9 +40,7 @@ test "the lobby and the buttons above the list stay put as it grows or is switch
 }
 
 test "a phone shows the lobby and all six guests' forecast at once" {
-  tab = open_blank_tab()
-  tab.add_touch_screen()
-  tab.resize(360, 640)
+  tab = phone(360, 640)
   tab.visit("/?floor=12")
   tab.scroll_by(css("h2"), 0.0, 440.0)
   tab.tap(css("#choose-5"))

@@ -1,5 +1,5 @@
 import test_tabs { BrowserTab, css, open_tab }
-import ./helpers { fates, floor_with, parting, sentence, skip_through_night }
+import ./helpers { fates, floor_with, parting, pick_out, sentence, skip_through_night }
 
 with test_tabs
 
@@ -50,7 +50,7 @@ test "a guest may still be following at the night's end, or never get in" {
 test "in a replay, a guest's sentence is beneath their blame" {
   tab = floor_with(5, [(5, 3, "bar", "north")])
   skip_through_night(tab)
-  if tab.count(css(".followed.guest-1")) == 0 { tab.click(css("#follow-1")) }
+  pick_out(tab, 1)
   expect tab.texts(css(".followed > p"))
     == ["No door changed Ben's way.", "Ben follows Ada until Ben bumps into Ada."]
 }
@@ -59,6 +59,6 @@ test "Ada's blame has none, and nor has a guest who isn't astray" {
   tab = floor_with(1, [(5, 3, "elbow", "north")])
   skip_through_night(tab)
   expect tab.count(css(".followed.guest-0 .blame")) == 1 and sentence(tab) == ""
-  tab.click(css("#follow-1"))
+  pick_out(tab, 1)
   expect sentence(tab) == ""
 }

@@ -1,13 +1,13 @@
 import random
 import test_tabs { BrowserTab, css, open_tab }
 import ./helpers {
-  dotted_line, hinted_post, label_at, place_of, post, skip_through_night, whole_forecast,
+  dotted_line, has_door, hinted_post, place_of, post, skip_through_night, whole_forecast,
 }
 
 with test_tabs
 
 fn click_as_previewed(tab: BrowserTab, x: Int, y: Int) {
-  if label_at(tab, x, y) != "Post {x}, {y}" {
+  if has_door(tab, x, y) {
     tab.click(post(x, y))
     return
   }

@@ -2,7 +2,7 @@
 // goes to whatever is on top there.
 import random
 import test_tabs { BoundingBox, BrowserTab, css, open_tab }
-import ./helpers { door_count, label_at, phone, post }
+import ./helpers { door_count, has_door, label_at, phone, post }
 import ./rules/door { Post }
 import ./rules/floors
 import ./rules/workshop
@@ -89,11 +89,7 @@ fn scatter_doors(tab: BrowserTab, place: Str, seed: Int) -> List<Post> {
   }
 
   for spot in posts { tab.press_in(post(spot.x, spot.y), "enter") }
-  posts.filter(spot => has_door(tab, spot))
-}
-
-fn has_door(tab: BrowserTab, spot: Post) -> Bool {
-  label_at(tab, spot.x, spot.y) != "Post {spot.x}, {spot.y}"
+  posts.filter(spot => has_door(tab, spot.x, spot.y))
 }
 
 // The middle of a round button, and eight points just inside its edge.
@@ -121,7 +117,7 @@ test "in any window, all of any door's × stays under the pointer, and removes j
     }
 
     click_at(tab, points[1 + 3 * index])
-    expect doors.filter(other => has_door(tab, other)) == doors[index + 1..]
+    expect doors.filter(other => has_door(tab, other.x, other.y)) == doors[index + 1..]
     expect door_count(tab) == doors.size - index - 1
   }
 }
@@ -184,7 +180,7 @@ test "on any phone, a × is easy to tap, and out of the way of a finger that's m
     expect picture.y <= button.y and button.y + button.height <= picture.y + picture.height
 
     tab.tap(cross(door.x, door.y))
-    expect not has_door(tab, door) and door_count(tab) == doors.size - 1
+    expect not has_door(tab, door.x, door.y) and door_count(tab) == doors.size - 1
     tab.press("ctrl+z")
   }
 }

@@ -1,5 +1,5 @@
 import test_tabs { BrowserTab, css, open_tab, wait }
-import ./helpers { door_count, post }
+import ./helpers { beat_shown, door_count, post }
 
 with test_tabs
 
@@ -11,8 +11,6 @@ fn start_solved_night() -> BrowserTab {
   tab
 }
 
-fn beat_shown(tab: BrowserTab) -> Text { tab.texts(css(".beat"))[0] }
-
 fn thread(tab: BrowserTab, who: Int) -> Text? {
   tab.attribute(css(".thread.guest-{who} polyline"), "points")
 }
@@ -20,7 +18,7 @@ fn thread(tab: BrowserTab, who: Int) -> Text? {
 test "each guest leaves a thread along the way that they went" {
   tab = start_solved_night()
   wait(5s)
-  expect beat_shown(tab) == "Beat 12" and tab.is_visible("Play")
+  expect beat_shown(tab) == 12 and tab.is_visible("Play")
   expect thread(tab, 0) == "50,250 150,250 250,250 350,250 450,250 550,250 650,250 750,250 850,250"
   expect thread(tab, 1) == "50,250 150,250 250,250 350,250 450,250 450,350 450,450 450,550 450,650"
 }
@@ -46,8 +44,7 @@ test "a door swings the way that it's pushed" {
   turn = tab.attribute(css(".door .wings"), "transform") else ""
   expect turn.starts_with("rotate(-")
   wait(1s)
-  expect tab.attribute(css(".door .wings"), "transform") == "rotate(0)"
-    and beat_shown(tab) == "Beat 5"
+  expect tab.attribute(css(".door .wings"), "transform") == "rotate(0)" and beat_shown(tab) == 5
 }
 
 test "a pause finishes the beat, and quick steps are all counted" {
@@ -58,7 +55,7 @@ test "a pause finishes the beat, and quick steps are all counted" {
   expect tab.attribute(css(".walker.guest-0"), "transform") == "translate(250 250) scale(1.00)"
   for _ in 0..3 { tab.click("Forward a beat") }
   wait(2s)
-  expect beat_shown(tab) == "Beat 5"
+  expect beat_shown(tab) == 5
 }
 
 test "Play starts again from the end, at the chosen speed" {
@@ -68,7 +65,7 @@ test "Play starts again from the end, at the chosen speed" {
   tab.click("Speed: 1×")
   tab.click("Play")
   wait(1s)
-  expect beat_shown(tab) == "Beat 7"
+  expect beat_shown(tab) == 7
 }
 
 test "the speed goes round 1×, 2× and 5×, and is kept on another floor but not after a reload" {
@@ -94,7 +91,7 @@ test "going back in the middle of a night finds the doors as they were installed
   expect door_count(tab) == 1
   expect tab.attribute(css(".installed .brass"), "d") == "M0 0l0 -88M0 0l-88 0"
   tab.click("Let them in")
-  expect beat_shown(tab) == "Beat 0"
+  expect beat_shown(tab) == 0
 }
 
 test "a door that's pushed counterclockwise swings that way, and guests face the way they're going" {

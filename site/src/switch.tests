@@ -1,6 +1,6 @@
 import test_tabs { css, open_tab }
 import ./helpers {
-  door_count, dotted_line, fates, floor_with, parting, post, sentence, skip_through_night,
+  door_count, dotted_line, fates, floor_with, parting, pick_out, post, sentence, skip_through_night,
   thin_wings, whole_forecast,
 }
 
@@ -50,7 +50,7 @@ test "a replay has its sentence even with the forecast off" {
   tab = floor_with(5, [(5, 3, "bar", "north")])
   tab.click("Forecast")
   skip_through_night(tab)
-  if tab.count(css(".followed.guest-1")) == 0 { tab.click(css("#follow-1")) }
+  pick_out(tab, 1)
   expect tab.texts(css(".blame")) == ["No door changed Ben's way."]
   expect sentence(tab) == "Ben follows Ada until Ben bumps into Ada."
 }

@@ -1,12 +1,10 @@
 import test_tabs { BrowserTab, css, open_tab }
 import ./helpers {
-  door_count, dotted_line, fates, floor_with, label_at, outlook, parting, place_of, post, sentence,
-  thin_wings, whole_forecast,
+  door_count, dotted_line, faint_door, fates, floor_with, label_at, outlook, parting, place_of,
+  post, sentence, thin_wings, whole_forecast,
 }
 
 with test_tabs
-
-fn faint_door(tab: BrowserTab) -> (Int, Int)? { place_of(tab, ".door.ghost-door") }
 
 fn first_floor_with_ben_chosen() -> BrowserTab {
   tab = open_tab("/?floor=1")

@@ -1,5 +1,5 @@
 import test_tabs { BrowserTab, css, open_tab, wait }
-import ./helpers { post, skip_through_night }
+import ./helpers { beat_shown, news, pick_out, post, skip_through_night, whereabouts }
 
 with test_tabs
 
@@ -11,9 +11,8 @@ test "a win is announced only at the end, and leads to the next floor" {
   tab.click("Let them in")
   tab.type("Beat", "8")
   expect verdict(tab) == []
-  expect tab.texts(css(".news"))
-    == ["Ada finds the right room.", "A palm jams the elbow, so Ben turns right."]
-  expect tab.texts(css(".whereabouts")) == ["In the right room", "Walking south"]
+  expect news(tab) == ["Ada finds the right room.", "A palm jams the elbow, so Ben turns right."]
+  expect whereabouts(tab) == ["In the right room", "Walking south"]
 
   tab.click("Skip to the end")
   expect verdict(tab) == ["Sweet dreams", "Everyone is in the right room, after 12 beats."]
@@ -26,7 +25,7 @@ test "a mix-up says who ended up where" {
   tab = open_tab("/?floor=4")
   skip_through_night(tab)
   expect verdict(tab) == ["There's been a mix-up", "1 of 3 found the right room."]
-  expect tab.texts(css(".whereabouts")) == ["In the right room", "In Ada's room", "In Ada's room"]
+  expect whereabouts(tab) == ["In the right room", "In Ada's room", "In Ada's room"]
   expect not tab.is_visible("On to floor 5") and tab.count(css(".dusk.has-fallen")) == 0
 }
 
@@ -48,24 +47,24 @@ test "a loop names two beats at which everyone is in the same place" {
   at_end = positions(tab)
   expect at_end[1] == "translate(550 350) scale(1.00)"
   tab.click("Watch one lap")
-  expect tab.value("Beat") == "8" and positions(tab) == at_end
+  expect beat_shown(tab) == 8 and positions(tab) == at_end
   wait(1s)
   expect positions(tab) != at_end
   wait(5s)
-  expect tab.value("Beat") == "20"
+  expect beat_shown(tab) == 20
 }
 
 test "a night that never repeats in a thousand beats is left undecided" {
   tab = open_tab("/?puzzle=c0d0e0f0g0h0d5j1g6h6h4e2-ttttt")
   for (x, y) in [(2, 2), (5, 5), (4, 2), (9, 6), (3, 6)] { tab.click(post(x, y)) }
   skip_through_night(tab)
-  expect verdict(tab)[0] == "Still walking at dawn" and tab.value("Beat") == "1000"
+  expect verdict(tab)[0] == "Still walking at dawn" and beat_shown(tab) == 1000
   expect not tab.is_visible("Watch one lap")
 
   // Dev is in the wrong room, but Ben, who's still walking, may yet find his.
   expect tab.attribute(css("#follow-3"), "aria-expanded") == "true"
     and tab.count(css(".blame")) == 1
-  tab.click(css("#follow-1"))
+  pick_out(tab, 1)
   expect tab.count(css(".blame")) == 0
 }
 

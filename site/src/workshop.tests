@@ -1,5 +1,5 @@
 import test_tabs { BrowserTab, css, open_tab }
-import ./helpers { door_count, post, skip_through_night }
+import ./helpers { beat_shown, door_count, pick_out, post, skip_through_night, whereabouts }
 
 with test_tabs
 
@@ -76,7 +76,7 @@ test "guests who found different rooms can be given them" {
   furnish(tab, [(10, 4), (10, 4)])
   install_elbow(tab, 4, 5)
   skip_through_night(tab)
-  expect tab.texts(css(".whereabouts")) == ["In Cleo's room", "In Ada's room", "In Ada's room"]
+  expect whereabouts(tab) == ["In Cleo's room", "In Ada's room", "In Ada's room"]
   expect not tab.is_visible("Give each guest the room that they found")
 
   tab.click("Back to the doors")
@@ -117,11 +117,11 @@ test "a guest who's shut in on the mat makes a loop, with the rest still waiting
   tab = open_tab("/?floor=workshop")
   furnish(tab, [(1, 3), (2, 4), (1, 5)])
   skip_through_night(tab)
-  expect tab.texts(css(".verdict h3")) == ["An endless loop"] and tab.value("Beat") == "8"
-  expect tab.texts(css(".whereabouts")) == ["Going in circles", "Waiting", "Waiting"]
+  expect tab.texts(css(".verdict h3")) == ["An endless loop"] and beat_shown(tab) == 8
+  expect whereabouts(tab) == ["Going in circles", "Waiting", "Waiting"]
   expect tab.texts(css(".blame span")) == ["No door changed Ada's way."]
 
-  tab.click(css("#follow-2"))
+  pick_out(tab, 2)
   expect tab.texts(css(".blame span")) == ["No door changed Cleo's way."]
   expect tab.count(css(".entry")) == 0
 }
