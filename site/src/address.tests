@@ -1,5 +1,5 @@
 import test_tabs { BrowserTab, css, open_tab }
-import ./helpers { door_count, label_at, post, skip_through_night }
+import ./helpers { door_count, label_at, post, save_solved, skip_through_night }
 
 with test_tabs
 
@@ -83,8 +83,7 @@ fn expect_history_keeps_floors(steps: [Step]) {
       }
       :solve_next if solved < 12 => {
         solved += 1
-        keys = List.filled_by(solved, index => "\"floor-{index + 1}\"")
-        tab.store(:local, "revolving-door-hotel", "\{\"solved\":[{keys.join(",")}]}")
+        save_solved(tab, List.filled_by(solved, index => index + 1))
       }
       :back if at > 0 => {
         tab.back()

@@ -1,5 +1,5 @@
 import test_tabs { becomes_true, css, open_tab, wait }
-import ./helpers { faint_door, post }
+import ./helpers { cell, faint_door, post }
 
 with test_tabs
 
@@ -18,11 +18,11 @@ test "on a post, Left moves the focus, but not with Alt or Cmd" {
 test "on a square in the workshop, Left moves the focus, but not with Alt" {
   tab = open_tab("/?floor=workshop")
   tab.click("Palms and rooms")
-  tab.click(css("#cell-8-3"))
+  tab.click(cell(8, 3))
   tab.press("alt+left")
-  expect tab.is_focused(css("#cell-8-3"))
+  expect tab.is_focused(cell(8, 3))
   tab.press("left")
-  expect tab.is_focused(css("#cell-7-3"))
+  expect tab.is_focused(cell(7, 3))
 }
 
 fn browsers_arrows() -> List<Text> {
@@ -33,7 +33,7 @@ fn browsers_arrows() -> List<Text> {
 
 test "no arrow with Alt, Ctrl or Cmd moves the focus, or changes anything that the page says" {
   tab = open_tab("/?floor=workshop")
-  (job, target) = each(("Doors", post(5, 4)), ("Palms and rooms", css("#cell-5-4")))
+  (job, target) = each(("Doors", post(5, 4)), ("Palms and rooms", cell(5, 4)))
   tab.click(job)
   tab.focus(target)
   before = tab.screen()
@@ -60,7 +60,7 @@ test "no arrow with Alt, Ctrl or Cmd takes the faint door away from the pointer"
 test "the browser acts on an arrow with Alt, and not on one that the lobby takes" {
   tab = open_tab("/?floor=workshop")
   tab.resize(1280, 400)
-  (job, target) = each(("Doors", post(5, 1)), ("Palms and rooms", css("#cell-5-1")))
+  (job, target) = each(("Doors", post(5, 1)), ("Palms and rooms", cell(5, 1)))
   tab.click(job)
   tab.focus(target)
   top = tab.bounding_box(css("h1")).y

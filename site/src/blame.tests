@@ -1,5 +1,7 @@
 import test_tabs { BrowserTab, css, open_tab, wait }
-import ./helpers { beat_shown, floor_with, news, pick_out, post, skip_through_night, whereabouts }
+import ./helpers {
+  SavedDoor, beat_shown, floor_with, news, pick_out, post, skip_through_night, whereabouts,
+}
 
 with test_tabs
 
@@ -10,7 +12,7 @@ fn line_for_beat(tab: BrowserTab, beat: Int) -> List<Text> {
   tab.texts(css(".entry")).filter(line => line.starts_with("{beat} "))
 }
 
-fn night_with(floor: Int, doors: [(Int, Int, Str, Str)]) -> BrowserTab {
+fn night_with(floor: Int, doors: [SavedDoor]) -> BrowserTab {
   tab = floor_with(floor, doors)
   skip_through_night(tab)
   tab

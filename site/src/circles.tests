@@ -1,7 +1,9 @@
 import test_tabs { BrowserTab, css, open_tab, wait }
 import ./helpers {
-  beat_shown, floor_with, news, pick_out, post, skip_through_night, whereabouts, win_by_hints,
+  annex_with, beat_shown, end_of_undecided_night, floor_with, news, pick_out, skip_through_night,
+  whereabouts, win_by_hints,
 }
+import ./rules/lobby_codes
 
 with test_tabs
 
@@ -153,7 +155,7 @@ test "it's the same with the forecast on or off" {
 }
 
 test "a guest who turns on the mat is going in circles, and one behind her is still waiting" {
-  tab = open_tab("/?puzzle=k4d8b3c4b5-e")
+  tab = annex_with(lobby_codes.shut_in)
   skip_through_night(tab)
   expect beat_shown(tab) == 8 and whereabouts(tab) == [circling, "Waiting"]
   expect story_of(tab, 0) == ["1 Ada comes in.", "5 {full_circle("Ada", 4)}"]
@@ -163,7 +165,7 @@ test "a guest who turns on the mat is going in circles, and one behind her is st
 }
 
 test "guests on one circuit come full circle one after another" {
-  tab = open_tab("/?puzzle=f0g0h0-e")
+  tab = annex_with("f0g0h0")
   skip_through_night(tab)
   expect laps_told(tab) == [
     "42 {full_circle("Ada", 32)}",
@@ -180,9 +182,7 @@ test "nobody goes in circles on the first floor, with no doors or when it's won"
 }
 
 test "nobody is said to be going in circles in an undecided night" {
-  tab = open_tab("/?puzzle=c0d0e0f0g0h0d5j1g6h6h4e2-ttttt")
-  for (x, y) in [(2, 2), (5, 5), (4, 2), (9, 6), (3, 6)] { tab.click(post(x, y)) }
-  skip_through_night(tab)
+  tab = end_of_undecided_night()
   expect beat_shown(tab) == 1000 and whereabouts(tab)[1].starts_with("Walking ")
   expect not whereabouts(tab).has(circling) and laps_told(tab) == []
 }

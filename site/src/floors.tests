@@ -1,5 +1,7 @@
 import test_tabs { css, open_tab, wait }
-import ./helpers { door_count, label_at, post, skip_through_night, win_by_hints }
+import ./helpers {
+  door_count, floor_with, label_at, post, save_solved, skip_through_night, win_by_hints,
+}
 
 with test_tabs
 
@@ -67,12 +69,7 @@ test "a tab follows another on the same floor, and can't undo its work" {
 }
 
 test "saved doors that aren't allowed are left out" {
-  doors = [(5, 3), (2, 5), (99, 1)].map(
-    ((x, y)) => `{"post":{"x":` + "{x},\"y\":{y}" + `},"shape":"elbow","facing":"west"}`
-  )
-  tab = open_tab("/")
-  tab.store(:local, "revolving-door-hotel", `{"doors":{"floor-1":[` + doors.join(",") + "]}}")
-  tab.reload()
+  tab = floor_with(1, [(5, 3, "elbow", "west"), (2, 5, "elbow", "west"), (99, 1, "elbow", "west")])
   expect door_count(tab) == 1
     and label_at(tab, 5, 3) == "Post 5, 3: the elbow, pointing north and west"
 }
@@ -91,8 +88,7 @@ test "an address for no floor leads to the first" {
 
 test "the top floor leads back to one that was skipped, and at last to the workshop" {
   tab = open_tab("/?floor=12")
-  solved = [1, 2, 3, 4, 6, 7, 8, 9, 10, 11].map(number => "\"floor-{number}\"").join(",")
-  tab.store(:local, "revolving-door-hotel", `{"solved":[` + solved + "]}")
+  save_solved(tab, [1, 2, 3, 4, 6, 7, 8, 9, 10, 11])
   win_by_hints(tab)
   tab.click("On to floor 5")
   win_by_hints(tab)

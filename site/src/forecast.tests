@@ -1,5 +1,8 @@
 import test_tabs { BrowserTab, css, open_tab }
-import ./helpers { dotted_line, fates, floor_with, outlook, post, skip_through_night, thin_wings }
+import ./helpers {
+  annex_with, cell, dotted_line, fates, floor_with, outlook, post, skip_through_night, thin_wings,
+}
+import ./rules/lobby_codes
 
 with test_tabs
 
@@ -22,15 +25,15 @@ test "the list says where each guest would end up, and solves no floor" {
 test "a guest who's still out is in an endless loop, or else undecided" {
   expect fates(floor_with(3, [(8, 4, "elbow", "south")]))
     == ["Endless loop", "Right room", "Endless loop"]
-  expect fates(open_tab("/?puzzle=g0j0a1g8i0e4g3c2g1j5b1-e")) == List.filled(5, "Undecided")
-  expect fates(open_tab("/?puzzle=k4d8b3c4b5-e")) == ["Endless loop", "Endless loop"]
+  expect fates(annex_with(lobby_codes.undecided)) == List.filled(5, "Undecided")
+  expect fates(annex_with(lobby_codes.shut_in)) == ["Endless loop", "Endless loop"]
 }
 
 test "the list is in both of the workshop's tabs" {
   tab = open_tab("/?floor=workshop")
   expect fates(tab) == ["Right room", "Ada's room", "Ada's room"]
   tab.click("Palms and rooms")
-  tab.click(css("#cell-2-0"))
+  tab.click(cell(2, 0))
   expect outlook(tab) == "1 of 4 would find the right room."
   expect fates(tab) == ["Right room", "Ada's room", "Ada's room", "Ada's room"]
 }
@@ -73,7 +76,7 @@ test "the choice goes back to Ada when its name leaves the list, and stays there
   tab.click("Palms and rooms")
   tab.click(css("#choose-2"))
   expect tab.count(css(".dotted-line.guest-2")) == 1
-  tab.click(css("#cell-7-8"))
+  tab.click(cell(7, 8))
   expect fates(tab).size == 2 and chosen(tab) == ["Ada"]
   tab.click("Undo")
   expect fates(tab).size == 3 and chosen(tab) == ["Ada"]
@@ -84,7 +87,7 @@ test "the choice goes back to Ada when its name leaves the list, and stays there
   // When Ben's room is bricked up, Cleo's becomes his, so it's her name that goes.
   tab.click("Undo")
   tab.press("2")
-  tab.click(css("#cell-3-8"))
+  tab.click(cell(3, 8))
   expect chosen(tab) == ["Ben"]
 }
 
@@ -92,12 +95,12 @@ test "so it does when another tab bricks up the room" {
   (first, second) = (open_tab("/?floor=workshop"), open_tab("/?floor=workshop"))
   first.press("3")
   second.click("Palms and rooms")
-  second.click(css("#cell-7-8"))
+  second.click(cell(7, 8))
   expect fates(first).size == 2 and chosen(first) == ["Ada"]
 }
 
 test "a guest who never gets in has no dotted line" {
-  tab = open_tab("/?puzzle=k4d8b3c4b5-e")
+  tab = annex_with(lobby_codes.shut_in)
   expect dotted_line(tab) == "50,450 150,450"
   tab.press("2")
   expect dotted_line(tab) is none

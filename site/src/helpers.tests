@@ -1,6 +1,7 @@
 import test_tabs { BrowserTab, css, open_blank_tab, open_tab }
 
 pub fn post(x: Int, y: Int) -> Text { css("#post-{x}-{y}") }
+pub fn cell(x: Int, y: Int) -> Text { css("#cell-{x}-{y}") }
 
 // What the page says is standing at a post.
 pub fn label_at(tab: BrowserTab, x: Int, y: Int) -> Text {
@@ -18,15 +19,41 @@ pub fn phone(width: Int, height: Int) -> BrowserTab {
   tab
 }
 
-// A floor with just these doors, each given by its post, its shape and its facing.
-pub fn floor_with(floor: Int, doors: [(Int, Int, Str, Str)]) -> BrowserTab {
-  saved = doors.map(((x, y, shape, facing)) => {
+// A door in a saved game, given by its post, its shape and its facing.
+pub type SavedDoor = (Int, Int, Str, Str)
+
+// Replaces the saved game with one that has just these doors, on one floor.
+fn save_doors(tab: BrowserTab, floor: Int, doors: [SavedDoor]) {
+  listed = doors.map(((x, y, shape, facing)) => {
     "\{\"post\":\{\"x\":{x},\"y\":{y}},\"shape\":\"{shape}\",\"facing\":\"{facing}\"}"
   })
 
+  save(tab, "\{\"doors\":\{\"floor-{floor}\":[{listed.join(",")}]}}")
+}
+
+// Replaces the saved game with one that has no doors, and just these floors solved.
+pub fn save_solved(tab: BrowserTab, floors: [Int]) {
+  save(tab, "\{\"solved\":[{floors.map(floor => "\"floor-{floor}\"").join(",")}]}")
+}
+
+// The page hears this as another tab's doing.
+pub fn save(tab: BrowserTab, game: Str) { tab.store(:local, "revolving-door-hotel", game) }
+
+pub fn floor_with(floor: Int, doors: [SavedDoor]) -> BrowserTab {
   tab = open_tab("/?floor={floor}")
-  tab.store(:local, "revolving-door-hotel", "\{\"doors\":\{\"floor-{floor}\":[{saved.join(",")}]}}")
+  save_doors(tab, floor, doors)
   tab.reload()
+  tab
+}
+
+// The annex, with this lobby and one elbow to install.
+pub fn annex_with(lobby_code: Str) -> BrowserTab { open_tab("/?puzzle={lobby_code}-e") }
+
+// The end of a night that's left undecided, with Dev in the wrong room and Ben still walking.
+pub fn end_of_undecided_night() -> BrowserTab {
+  tab = open_tab("/?puzzle=c0d0e0f0g0h0d5j1g6h6h4e2-ttttt")
+  for (x, y) in [(2, 2), (5, 5), (4, 2), (9, 6), (3, 6)] { tab.click(post(x, y)) }
+  skip_through_night(tab)
   tab
 }
 

@@ -1,5 +1,5 @@
 import test_tabs { BoundingBox, BrowserTab, css, open_tab }
-import ./helpers { fates, floor_with, phone, post, sentence }
+import ./helpers { cell, fates, floor_with, phone, post, sentence }
 
 with test_tabs
 
@@ -33,7 +33,7 @@ test "the lobby and the buttons above the list stay put as it grows or is switch
   tab.click("Palms and rooms")
   fixed = ".board, .controls button, [role=tab], .main-button, .forecast input"
   before = places(tab, fixed)
-  for x in 2..5 { tab.click(css("#cell-{x}-0")) }
+  for x in 2..5 { tab.click(cell(x, 0)) }
   expect fates(tab).size == 6 and places(tab, fixed) == before
   tab.click("Forecast")
   expect places(tab, fixed) == before

@@ -1,5 +1,8 @@
 import test_tabs { BrowserTab, css, open_tab }
-import ./helpers { fates, floor_with, parting, pick_out, sentence, skip_through_night }
+import ./helpers {
+  annex_with, cell, fates, floor_with, parting, pick_out, sentence, skip_through_night,
+}
+import ./rules/lobby_codes
 
 with test_tabs
 
@@ -15,7 +18,7 @@ test "with no doors, Ada leads and each of the rest follows the nearest ahead" {
   tab = open_tab("/?floor=workshop")
   expect told_of(tab, "3") == ("Cleo follows Ben all the way.", none)
   tab.click("Palms and rooms")
-  tab.click(css("#cell-7-8"))
+  tab.click(cell(7, 8))
   expect sentence(tab) == "Ada leads the way."
 }
 
@@ -42,9 +45,9 @@ test "a bump into another guest parts them too, whichever of the two it stops" {
 }
 
 test "a guest may still be following at the night's end, or never get in" {
-  expect told_of(open_tab("/?puzzle=c0d0-e"), "2")
+  expect told_of(annex_with("c0d0"), "2")
     == ("Ben is still following Ada when the night ends.", none)
-  expect told_of(open_tab("/?puzzle=k4d8b3c4b5-e"), "2") == ("Ben never gets in.", none)
+  expect told_of(annex_with(lobby_codes.shut_in), "2") == ("Ben never gets in.", none)
 }
 
 test "in a replay, a guest's sentence is beneath their blame" {

@@ -1,7 +1,7 @@
 import test_tabs { css, open_tab }
 import ./helpers {
-  door_count, dotted_line, fates, floor_with, parting, pick_out, post, sentence, skip_through_night,
-  thin_wings, whole_forecast,
+  door_count, dotted_line, fates, floor_with, parting, pick_out, post, save, sentence,
+  skip_through_night, thin_wings, whole_forecast,
 }
 
 with test_tabs
@@ -55,11 +55,11 @@ test "a replay has its sentence even with the forecast off" {
   expect sentence(tab) == "Ben follows Ada until Ben bumps into Ada."
 }
 
+// This save is written out, so that it stays just as an older page wrote it.
 test "what was saved before there was a switch still loads, and outlasts switching" {
   tab = open_tab("/?floor=1")
-  tab.store(
-    :local,
-    "revolving-door-hotel",
+  save(
+    tab,
     `{"doors":{"floor-1":[{"post":{"x":5,"y":3},"shape":"elbow","facing":"west"}]},"solved":["floor-1"],"workshop":""}`,
   )
 

@@ -1,8 +1,9 @@
 import test_tabs { BrowserTab, css, open_tab }
 import ./helpers {
-  door_count, dotted_line, faint_door, fates, floor_with, label_at, outlook, parting, place_of,
-  post, sentence, thin_wings, whole_forecast,
+  annex_with, door_count, dotted_line, faint_door, fates, floor_with, label_at, outlook, parting,
+  place_of, post, sentence, thin_wings, whole_forecast,
 }
+import ./rules/lobby_codes
 
 with test_tabs
 
@@ -192,7 +193,7 @@ test "a post that got the focus from a click or a tap isn't tried" {
 }
 
 test "a door can be tried on a night of a thousand beats" {
-  tab = open_tab("/?puzzle=g0j0a1g8i0e4g3c2g1j5b1-e")
+  tab = annex_with(lobby_codes.undecided)
   tab.press("5")
   tab.hover(post(4, 7))
   promised = whole_forecast(tab)

@@ -1,5 +1,7 @@
 import test_tabs { BrowserTab, css, open_tab, wait }
-import ./helpers { beat_shown, news, pick_out, post, skip_through_night, whereabouts }
+import ./helpers {
+  beat_shown, end_of_undecided_night, news, pick_out, post, skip_through_night, whereabouts,
+}
 
 with test_tabs
 
@@ -55,9 +57,7 @@ test "a loop names two beats at which everyone is in the same place" {
 }
 
 test "a night that never repeats in a thousand beats is left undecided" {
-  tab = open_tab("/?puzzle=c0d0e0f0g0h0d5j1g6h6h4e2-ttttt")
-  for (x, y) in [(2, 2), (5, 5), (4, 2), (9, 6), (3, 6)] { tab.click(post(x, y)) }
-  skip_through_night(tab)
+  tab = end_of_undecided_night()
   expect verdict(tab)[0] == "Still walking at dawn" and beat_shown(tab) == 1000
   expect not tab.is_visible("Watch one lap")
 

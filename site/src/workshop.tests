@@ -1,11 +1,11 @@
 import test_tabs { BrowserTab, css, open_tab }
-import ./helpers { beat_shown, door_count, pick_out, post, skip_through_night, whereabouts }
+import ./helpers { beat_shown, cell, door_count, pick_out, post, skip_through_night, whereabouts }
 
 with test_tabs
 
 fn furnish(tab: BrowserTab, cells: [(Int, Int)]) {
   tab.click("Palms and rooms")
-  for (x, y) in cells { tab.click(css("#cell-{x}-{y}")) }
+  for (x, y) in cells { tab.click(cell(x, y)) }
 }
 
 fn install_elbow(tab: BrowserTab, x: Int, y: Int) {
@@ -29,11 +29,11 @@ test "the keys open rooms along the wall, up to six, and the way in stays clear"
   tab = open_tab("/?floor=workshop")
   furnish(tab, [(1, 4)])
   expect tab.texts(css(".advice")) == ["The way in has to stay clear."]
-  tab.click(css("#cell-1-0"))
-  expect tab.attribute(css("#cell-1-0"), "aria-label") == "Square 1, 0: Dev's room"
+  tab.click(cell(1, 0))
+  expect tab.attribute(cell(1, 0), "aria-label") == "Square 1, 0: Dev's room"
   for key in ["left", "up"] {
     tab.press(key)
-    expect tab.is_focused(css("#cell-1-0"))
+    expect tab.is_focused(cell(1, 0))
   }
 
   for _ in 0..3 {
@@ -41,8 +41,8 @@ test "the keys open rooms along the wall, up to six, and the way in stays clear"
     tab.press("enter")
   }
 
-  expect tab.attribute(css("#cell-3-0"), "aria-label") == "Square 3, 0: Finn's room"
-  expect tab.attribute(css("#cell-4-0"), "aria-label") == "Square 4, 0: wall"
+  expect tab.attribute(cell(3, 0), "aria-label") == "Square 3, 0: Finn's room"
+  expect tab.attribute(cell(4, 0), "aria-label") == "Square 4, 0: wall"
   expect tab.texts(css(".advice")) == ["The coach holds only six guests, so six rooms is the most."]
 }
 

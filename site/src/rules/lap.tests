@@ -1,5 +1,6 @@
 import ./door { Door, Post }
 import ./floors
+import ./lobby_codes
 import ./night
 import ./workshop
 
@@ -15,7 +16,7 @@ test "each guest's first lap begins when they join the circuit" {
 }
 
 test "a lap can begin on the mat, and a guest on the coach has none" {
-  hall = workshop.read_lobby("k4d8b3c4b5") else panic("the code is sound")
+  hall = workshop.read_lobby(lobby_codes.shut_in) else panic("the code is sound")
   expect laps(night.run(hall, [])) == [some((1, 5)), none]
 }
 

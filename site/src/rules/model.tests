@@ -10,6 +10,7 @@ import ./grid { Cell, Heading }
 import ./helpers { workshop_plan }
 import ./lap { Lap }
 import ./lobby { Lobby }
+import ./lobby_codes
 import ./names
 import ./night { Ending, Night }
 import ./plan { Plan }
@@ -441,7 +442,7 @@ test "the workshop's nights reach every rule" {
 }
 
 test "a guest who's shut in on the mat keeps the rest on the coach, which is a loop" {
-  hall = workshop.read_lobby("k4d8b3c4b5") else panic("the code is sound")
+  hall = workshop.read_lobby(lobby_codes.shut_in) else panic("the code is sound")
   expect_model_agrees(hall, [])
 
   // Ada faces east again every four beats, but the countdown runs out only at beat 4.
