@@ -73,7 +73,7 @@ test "a refused door says why, and leaves nothing to undo" {
   expect not tab.is_visible("That would have a door swinging across a doorway.")
 }
 
-test "removing can be undone and redone" {
+test "removing a door can be undone and redone" {
   tab = open_tab("/")
   tab.click(post(5, 3))
   tab.click("Remove the door at 5, 3")
@@ -87,7 +87,7 @@ test "removing can be undone and redone" {
   expect door_count(tab) == 1
 }
 
-test "the keyboard can do it all, and stops at the walls" {
+test "the keyboard can install and remove a door, and the arrows stop at the walls" {
   tab = open_tab("/")
   tab.focus(post(2, 2))
   for key in ["up", "up", "right", "down", "enter"] { tab.press(key) }

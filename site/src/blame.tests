@@ -157,7 +157,7 @@ test "a guest in the sweep isn't named if a palm is in it too" {
   expect tab.attribute(css(".jam"), "transform") == "translate(650 450)"
 }
 
-test "nor is a guest who has hold of the door, if a palm would have jammed it anyway" {
+test "a guest who has hold of the door isn't named if a palm would have jammed it anyway" {
   // Ada has hold of elbow 1 when Dev pushes it.
   tab = night_with(12, [(3, 4, "elbow", "west"), (7, 4, "elbow", "north")])
   pick_out(tab, 3)
@@ -193,7 +193,7 @@ test "a guest who had hold of the door is blamed" {
   expect tab.count(css(".thread.faded")) == 1 and tab.count(css(".thread.faded.guest-1")) == 1
 }
 
-test "so is a guest who was in its sweep" {
+test "a guest who was in the door's sweep is blamed" {
   tab = night_with(3, [(6, 4, "elbow", "south"), (8, 5, "elbow", "south")])
   pick_out(tab, 0)
   expect blame_shown(tab) == [

@@ -61,7 +61,7 @@ test "a line says that its guest is going in circles once their own first lap ha
   ]
 }
 
-test "the lines are the same whether a beat is played, stepped, skipped or wound back to" {
+test "the guests' lines are the same whether a beat is played, stepped, skipped or wound back to" {
   tab = second_floor()
   tab.set_frame_rate(10)
   tab.click("Let them in")
@@ -110,7 +110,7 @@ test "the story and the news tell of a lap at the beat that ends it" {
   expect laps_told(tab) == ["17 {full_circle("Ada", 12)}", "20 {full_circle("Ben", 12)}"]
 }
 
-test "clicking the entry plays that first lap, and stops at its end" {
+test "clicking a lap's entry plays that first lap, and stops at its end" {
   tab = second_floor()
   skip_through_night(tab)
   tab.click("17 {full_circle("Ada", 12)}")
@@ -145,7 +145,7 @@ test "one guest goes in circles to the end, while the rest find rooms" {
   expect whereabouts_at(tab, 33)[1] == "Walking north"
 }
 
-test "it's the same with the forecast on or off" {
+test "guests are said to be going in circles whether the forecast is on or off" {
   tab = floor_with(4, [(3, 3, "tee", "west")])
   if each(true, false) { tab.click("Forecast") }
   skip_through_night(tab)

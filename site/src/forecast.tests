@@ -6,7 +6,7 @@ import ./rules/lobby_codes
 
 with test_tabs
 
-test "the list says where each guest would end up, and solves no floor" {
+test "the forecast says where each guest would end up, and solves no floor" {
   tab = open_tab("/?floor=1")
   expect outlook(tab) == "1 of 2 would find the right room."
   expect tab.texts(css(".forecast li b")) == ["Ada", "Ben"]
@@ -29,7 +29,7 @@ test "a guest who's still out is in an endless loop, or else undecided" {
   expect fates(annex_with(lobby_codes.shut_in)) == ["Endless loop", "Endless loop"]
 }
 
-test "the list is in both of the workshop's tabs" {
+test "the forecast is in both of the workshop's tabs" {
   tab = open_tab("/?floor=workshop")
   expect fates(tab) == ["Right room", "Ada's room", "Ada's room"]
   tab.click("Palms and rooms")
@@ -40,7 +40,7 @@ test "the list is in both of the workshop's tabs" {
 
 fn chosen(tab: BrowserTab) -> List<Text> { tab.texts(css(".prospect[aria-pressed=true] b")) }
 
-test "a click or a key makes the dotted line that guest's walk, in their color" {
+test "a click or a key chooses a guest, whose walk becomes the dotted line, in their color" {
   tab = floor_with(1, [(5, 3, "elbow", "west")])
   expect chosen(tab) == ["Ada"] and tab.count(css(".dotted-line.guest-0")) == 1
   if each(true, false) { tab.click(css("#choose-1")) } else { tab.press("2") }
@@ -53,7 +53,7 @@ test "a click or a key makes the dotted line that guest's walk, in their color" 
   expect chosen(tab) == ["Ben"] and tab.is_disabled("Undo")
 }
 
-test "the choice survives edits, Undo and replays, but not a change of place" {
+test "the chosen guest survives edits, Undo and replays, but not a change of place" {
   tab = open_tab("/?floor=12")
   tab.press("6")
   tab.click(post(3, 4))
@@ -71,7 +71,7 @@ test "the choice survives edits, Undo and replays, but not a change of place" {
   expect chosen(tab) == ["Ada"]
 }
 
-test "the choice goes back to Ada when its name leaves the list, and stays there" {
+test "the chosen guest goes back to Ada when their name leaves the list, and stays there" {
   tab = open_tab("/?floor=workshop")
   tab.click("Palms and rooms")
   tab.click(css("#choose-2"))
@@ -91,7 +91,7 @@ test "the choice goes back to Ada when its name leaves the list, and stays there
   expect chosen(tab) == ["Ben"]
 }
 
-test "so it does when another tab bricks up the room" {
+test "the chosen guest goes back to Ada when another tab bricks up their room" {
   (first, second) = (open_tab("/?floor=workshop"), open_tab("/?floor=workshop"))
   first.press("3")
   second.click("Palms and rooms")

@@ -1,5 +1,5 @@
 import test_tabs { BrowserTab, css, open_tab, wait }
-import ./helpers { beat_shown, door_count, post }
+import ./helpers { beat_shown }
 
 with test_tabs
 
@@ -32,23 +32,6 @@ test "the handbook explains going in circles" {
   tab = open_tab("/")
   tab.press("?")
   expect tab.has_text(css("dialog"), "is “Going in circles” from the end of their first lap")
-}
-
-test "keys start, step and leave a replay, and can't change the doors during one" {
-  tab = open_tab("/")
-  tab.click(post(5, 3))
-  tab.press("p")
-  wait(500ms)
-  for key in ["p", ".", ".", ",", "ctrl+z"] {
-    tab.press(key)
-    wait(1s)
-  }
-
-  expect beat_shown(tab) == 3
-  tab.press("escape")
-  expect door_count(tab) == 1
-  tab.press("ctrl+z")
-  expect door_count(tab) == 0
 }
 
 test "Escape closes the handbook without ending the replay behind it" {
@@ -87,7 +70,7 @@ test "one Escape closes a handbook that was opened from the keyboard" {
   expect_one_escape_closes_handbook(tab)
 }
 
-test "one Escape closes it however it was opened, and wherever the focus or the pointer is" {
+test "one Escape closes the handbook however it was opened, and wherever the focus or pointer is" {
   set_time_limit(120s)
   tab = paused_replay()
   match each("click", "?", "enter", "space") {

@@ -37,7 +37,7 @@ test "a guest follows whoever they match for longest, who may not be just ahead"
   expect told_of(tab, "4") == ("Dev follows Ben all the way.", none)
 }
 
-test "a bump into another guest parts them too, whichever of the two it stops" {
+test "a bump into another guest parts a follower from their leader, whichever of the two it stops" {
   tab = floor_with(3, [(8, 4, "elbow", "south")])
   expect told_of(tab, "2") == ("Ben follows Ada until Ben bumps into Ada.", some((6, 3)))
   expect told_of(tab, "3")
@@ -58,7 +58,7 @@ test "in a replay, a guest's sentence is beneath their blame" {
     == ["No door changed Ben's way.", "Ben follows Ada until Ben bumps into Ada."]
 }
 
-test "Ada's blame has none, and nor has a guest who isn't astray" {
+test "in a replay, there's no sentence beneath Ada's blame, or for a guest who isn't astray" {
   tab = floor_with(1, [(5, 3, "elbow", "north")])
   skip_through_night(tab)
   expect tab.count(css(".followed.guest-0 .blame")) == 1 and sentence(tab) == ""

@@ -111,3 +111,20 @@ test "a door that's pushed counterclockwise swings that way, and guests face the
   degrees = turn.replace("rotate(", "").replace(")", "").to_int() else panic("it isn't an angle")
   expect 30 < degrees < 70
 }
+
+test "keys start, step and leave a replay, and can't change the doors during one" {
+  tab = open_tab("/")
+  tab.click(post(5, 3))
+  tab.press("p")
+  wait(500ms)
+  for key in ["p", ".", ".", ",", "ctrl+z"] {
+    tab.press(key)
+    wait(1s)
+  }
+
+  expect beat_shown(tab) == 3
+  tab.press("escape")
+  expect door_count(tab) == 1
+  tab.press("ctrl+z")
+  expect door_count(tab) == 0
+}

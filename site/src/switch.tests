@@ -6,7 +6,7 @@ import ./helpers {
 
 with test_tabs
 
-test "off, only Ada's walk shows, for the doors as they stand" {
+test "with the forecast off, only Ada's walk shows, for the doors as they stand" {
   tab = floor_with(3, [(6, 3, "elbow", "south"), (5, 6, "elbow", "north")])
   walk = dotted_line(tab)
   tab.press("3")
@@ -28,14 +28,14 @@ test "off, only Ada's walk shows, for the doors as they stand" {
   expect whole_forecast(tab) == shown
 }
 
-test "off, not even Ada is shown a door that somebody else has turned" {
+test "with the forecast off, not even Ada is shown a door that somebody else has turned" {
   tab = floor_with(6, [(8, 3, "gate", "east"), (9, 6, "tee", "north")])
   expect thin_wings(tab) != []
   tab.click("Forecast")
   expect thin_wings(tab) == []
 }
 
-test "it's on at first, and is then kept for every place and tab" {
+test "the forecast is on at first, and its switch is then kept for every place and tab" {
   (tab, other) = (open_tab("/?floor=5"), open_tab("/?floor=workshop"))
   other.click(post(4, 2))
   expect tab.is_checked("Forecast")
@@ -71,7 +71,7 @@ test "what was saved before there was a switch still loads, and outlasts switchi
   }
 }
 
-test "the switch works when the browser can't save" {
+test "the forecast's switch works when the browser can't save" {
   tab = open_tab("/")
   tab.set_storage_full(true)
   tab.click("Forecast")

@@ -136,7 +136,7 @@ fn reach_post_5_3_by_keys(tab: BrowserTab) {
   for key in ["right", "right", "right", "down"] { tab.press(key) }
 }
 
-test "the keyboard's focus on an empty post tries a door too, until it leaves the posts" {
+test "the keyboard's focus on an empty post tries a door there, until it leaves the posts" {
   tab = first_floor_with_ben_chosen()
   reach_post_5_3_by_keys(tab)
   expect_elbow_is_tried(tab)
@@ -151,7 +151,7 @@ test "the keyboard's focus on an empty post tries a door too, until it leaves th
   expect_elbow_is_tried(tab)
 }
 
-test "of the pointer and the keyboard, the one that was used last counts" {
+test "of the pointer and the keyboard, the one that was used last says which post is tried" {
   tab = first_floor_with_ben_chosen()
   tab.hover(post(3, 5))
   reach_post_5_3_by_keys(tab)

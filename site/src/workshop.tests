@@ -63,7 +63,7 @@ test "gates whose circles just miss are told that they share a square" {
     == ["That's too close to another door. Their circles can't share a square."]
 }
 
-test "the other floors can't be furnished" {
+test "only the workshop can be furnished, and not a floor" {
   tab = open_tab("/?floor=workshop")
   furnish(tab, [])
   tab.click("Floor 1")

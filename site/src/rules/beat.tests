@@ -61,7 +61,7 @@ test "a palm in the sweep of any wing jams the door" {
   expect beat.after.doors == [door(:elbow, :north)]
 }
 
-test "so does another guest, unless they arrived earlier and have just stepped out of it" {
+test "a guest in the sweep jams the door, unless they arrived earlier and have just stepped out" {
   (pusher, bystander) = (at(2, 2, :east), at(3, 3, :south))
   jammed = play_once(open_floor, [pusher, bystander], [door(:elbow, :north)])
   expect jammed.moves[0] == pushed(:clockwise, :jammed(Cell { x: 3, y: 3 }, :guest(1)))

@@ -20,7 +20,7 @@ test "a lap can begin on the mat, and a guest on the coach has none" {
   expect laps(night.run(hall, [])) == [some((1, 5)), none]
 }
 
-test "guests who end in rooms have none" {
+test "guests who end in rooms have no lap" {
   tee = Door { post: Post { x: 7, y: 4 }, shape: :tee, facing: :north }
   played = night.run(floors.all[8].lobby, [tee])
   expect played.length() == 64

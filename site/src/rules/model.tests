@@ -391,12 +391,12 @@ test "nights and their blame match the model" (
   expect_model_agrees(floor.lobby, doors)
 }
 
-test "so does each floor's whole solution" {
+test "the night of each floor's whole solution matches the model" {
   floor = floors.all[each(0..floors.all.size)]
   expect_model_agrees(floor.lobby, floor.solution)
 }
 
-test "so do the workshop's nights" (seed: u64) {
+test "the workshop's nights match the model" (seed: u64) {
   plan = workshop_plan(seed)
   expect_model_agrees(plan.lobby, plan.doors)
 }

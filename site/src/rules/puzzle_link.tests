@@ -1,7 +1,7 @@
 import ./door { Post }
 import ./helpers { workshop_plan }
 
-test "a code has the lobby, and just the doors that were used" {
+test "a puzzle's code has the lobby, and just the doors that were used" {
   var solved = Plan(workshop.first_lobby, workshop.stock)
   for (x, y, shape) in [
     (2, 2, Shape.tee),
@@ -31,7 +31,7 @@ test "a friend gets the same lobby, and just the doors to build the same answer"
   expect Plan(lobby, stock, doors: sent.doors).doors == sent.doors
 }
 
-test "a damaged code is refused" {
+test "a puzzle's damaged code is refused" {
   expect read_puzzle(each("", "k4", "k4-", "-e", "k4-x", "k4-e-e", "k4-" + "e".repeat(25))) is none
 }
 

@@ -29,7 +29,7 @@ test "any lobby that can be built reads back from its code" (clicks: List<(Colum
   expect read_lobby(lobby_code(built)) == some(built)
 }
 
-test "a damaged code is refused" {
+test "a lobby's damaged code is refused" {
   expect read_lobby(each("", "c3", "k4d", "k4z3", "k4b4", "k4é", "K4", "b0c0d0e0f0g0h0")) is none
 }
 
