@@ -65,7 +65,7 @@ type FloorNumber = Int where 1 <= it <= 4
 type Step = open(Nameless) | take_lift(FloorNumber) | solve_next | back | forward | reload
 type Session = List<Step> where it.size <= 12
 
-// Each step is followed by a look at the floor, so an extra entry in the history shows up too.
+// The floor is looked at after each step, so an extra entry in the history shows up too.
 fn expect_history_keeps_floors(steps: [Step]) {
   tab = open_tab("/")
   var history: List<Int> = [1], at = 0, solved = 0

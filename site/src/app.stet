@@ -19,7 +19,7 @@ import ./state/game
 import ./state/place
 import ./state/replay
 
-task follow_address {
+task go_to_address {
   restart on router.url
 
   destination = place.from_address()
@@ -82,7 +82,7 @@ view Stage() {
           lobby={film.lobby}
           night={film.night}
           now={replay.playhead}
-          followed={replay.followed}
+          picked_out={replay.picked_out}
           misleading={replay.misleading}
         />
       </div>

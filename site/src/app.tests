@@ -22,7 +22,7 @@ test "a click installs a door, and more clicks turn it" {
   expect label_at(tab, 5, 3) == "Post 5, 3: the elbow, pointing north and east"
 }
 
-test "the dotted line is Ada's walk, and follows each change" {
+test "the dotted line is Ada's walk, and is redrawn after each change" {
   tab = open_tab("/")
   tab.click(post(5, 3))
   expect tab.attribute(css(".dotted-line"), "points")

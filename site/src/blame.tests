@@ -41,10 +41,10 @@ test "the end picks out the lost guest, the door that misled her and who turned 
 
 test "a click on the guest who's picked out picks out nobody, even at the end again" {
   tab = night_with_only_the_tee()
-  expect tab.count(css(".followed.guest-2 .diary")) == 1
+  expect tab.count(css(".picked-out.guest-2 .diary")) == 1
   expect tab.count(css(".halo")) == 1 and tab.count(css(".thread.faded")) == 1
-  signs_of_picking_out = css(".followed, .diary, .halo, .thread.faded")
-  tab.click(css("#follow-2"))
+  signs_of_picking_out = css(".picked-out, .diary, .halo, .thread.faded")
+  tab.click(css("#pick-out-2"))
   expect tab.count(signs_of_picking_out) == 0
   tab.type("Beat", "0")
   expect news(tab) == ["The coach has arrived."]

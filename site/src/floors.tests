@@ -59,7 +59,7 @@ test "two tabs on different floors keep each other's work" {
   expect door_count(open_tab("/?floor=1")) == 1 and door_count(open_tab("/?floor=3")) == 1
 }
 
-test "a tab follows another on the same floor, and can't undo its work" {
+test "a tab keeps up with another on the same floor, and can't undo its work" {
   (first, second) = (open_tab("/?floor=3"), open_tab("/?floor=3"))
   first.click(post(2, 2))
   first.click("Let them in")

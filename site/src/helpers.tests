@@ -123,20 +123,20 @@ pub fn news(tab: BrowserTab) -> List<Text> { tab.texts(css(".news")) }
 
 // Picks out this guest in the replay, unless the end already has.
 pub fn pick_out(tab: BrowserTab, who: Int) {
-  if tab.count(css(".followed.guest-{who}")) == 0 { tab.click(css("#follow-{who}")) }
+  if tab.count(css(".picked-out.guest-{who}")) == 0 { tab.click(css("#pick-out-{who}")) }
 }
 
 pub fn win_by_hints(tab: BrowserTab) {
   for _ in 0..5 {
     tab.click("Hint")
-    follow_hint(tab)
+    copy_hint(tab)
   }
 
   skip_through_night(tab)
 }
 
 // Clicks the hinted post until the door there matches, as a player would.
-fn follow_hint(tab: BrowserTab) {
+fn copy_hint(tab: BrowserTab) {
   for _ in 0..4 {
     if hinted_post(tab) is some((x, y)) { tab.click(post(x, y)) }
   }

@@ -6,7 +6,7 @@ import ./helpers {
 
 with test_tabs
 
-test "every floor can be won on the page by following its hints" {
+test "every floor can be won on the page by copying its hints" {
   set_time_limit(120s)
   tab = open_tab("/?floor={each(1..=12)}")
   win_by_hints(tab)
@@ -14,7 +14,7 @@ test "every floor can be won on the page by following its hints" {
   expect whereabouts(tab).all(text => text == "In the right room")
 }
 
-test "a hint stays until it's copied exactly, and doesn't follow the player to another floor" {
+test "a hint stays until it's copied exactly, and goes when the player leaves the floor" {
   tab = open_tab("/?floor=2")
   tab.click("Hint")
   tab.click(post(7, 2))
@@ -33,7 +33,7 @@ test "a hint doesn't spoil doors that already work" {
   expect not tab.is_visible("These doors will do nicely. Let them in!")
 }
 
-test "following a hint moves the door that's wrong, and not a newer one that's right" {
+test "a hinted click moves the door that's wrong, and not a newer one that's right" {
   tab = open_tab("/?floor=3")
   tab.click(post(2, 2))
   for _ in 0..4 { tab.click(post(6, 3)) }
@@ -43,7 +43,7 @@ test "following a hint moves the door that's wrong, and not a newer one that's r
   expect label_at(tab, 6, 3) == "Post 6, 3: elbow 2, pointing south and west"
 }
 
-test "following hints brings over a door that's on the post meant for another kind" {
+test "copying hints brings over a door that's on the post meant for another kind" {
   // The solution has a tee here, and its two elbows elsewhere.
   tab = open_tab("/?floor=11")
   tab.click(post(7, 7))

@@ -54,14 +54,14 @@ test "in a replay, a guest's sentence is beneath their blame" {
   tab = floor_with(5, [(5, 3, "bar", "north")])
   skip_through_night(tab)
   pick_out(tab, 1)
-  expect tab.texts(css(".followed > p"))
+  expect tab.texts(css(".picked-out > p"))
     == ["No door changed Ben's way.", "Ben follows Ada until Ben bumps into Ada."]
 }
 
 test "in a replay, there's no sentence beneath Ada's blame, or for a guest who isn't astray" {
   tab = floor_with(1, [(5, 3, "elbow", "north")])
   skip_through_night(tab)
-  expect tab.count(css(".followed.guest-0 .blame")) == 1 and sentence(tab) == ""
+  expect tab.count(css(".picked-out.guest-0 .blame")) == 1 and sentence(tab) == ""
   pick_out(tab, 1)
   expect sentence(tab) == ""
 }

@@ -62,7 +62,7 @@ test "a night that never repeats in a thousand beats is left undecided" {
   expect not tab.is_visible("Watch one lap")
 
   // Dev is in the wrong room, but Ben, who's still walking, may yet find his.
-  expect tab.attribute(css("#follow-3"), "aria-expanded") == "true"
+  expect tab.attribute(css("#pick-out-3"), "aria-expanded") == "true"
     and tab.count(css(".blame")) == 1
   pick_out(tab, 1)
   expect tab.count(css(".blame")) == 0

@@ -15,7 +15,7 @@ pub fn begin(event: PointerEvent, post: Post) {
   @drag = if is_on_door { Drag { pointer: event.id, from: post, to: post } } else { none }
 }
 
-pub fn follow(event: PointerEvent) {
+pub fn track_pointer(event: PointerEvent) {
   if edit @drag is some(held) and held.pointer == event.id {
     held.to = Post {
       x: held.from.x + whole_cells(event.x / event.width),

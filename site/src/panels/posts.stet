@@ -64,7 +64,7 @@ view Spot(post: Post, is_current: Bool, on.choose) {
       on.pointerenter={if not event.touch { trying.point_at(post) }}
       on.pointerleave={trying.point_at(none)}
       on.pointerdown={dragging.begin(event, post)}
-      on.pointermove={dragging.follow(event)}
+      on.pointermove={dragging.track_pointer(event)}
       on.pointerup={dragging.drop(event)}
       on.pointercancel={dragging.cancel()}
       on.click={

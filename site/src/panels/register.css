@@ -5,7 +5,7 @@
 .right { color: var(--right) }
 .wrong { color: var(--wrong) }
 
-.followed { background: var(--panel); box-shadow: inset 3px 0 var(--guest) }
+.picked-out { background: var(--panel); box-shadow: inset 3px 0 var(--guest) }
 .entry:hover { background: var(--wall) }
 .blame, .sentence { padding: 0.1rem 0.6rem 0.5rem 0.75rem; line-height: 1.35 }
 .sentence { color: var(--faded) }

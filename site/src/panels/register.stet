@@ -1,4 +1,4 @@
-// The list of guests, and where each has got to. The guest who's being followed has their story.
+// The list of guests, and where each has got to. The guest who's picked out has their story.
 import ../rules/story
 import ../state/replay { Film }
 import ./guest_line { GuestLine }
@@ -6,13 +6,13 @@ import ./guest_line { GuestLine }
 pub view Register(film: Film) {
   <ul class="register" aria-label="Guests">
     for who, guest in film.night.scenes[replay.beats_done].guests key who {
-      is_followed = replay.followed == some(who)
-      <li class="guest-{who}" class.followed={is_followed}>
+      is_picked_out = replay.picked_out == some(who)
+      <li class="guest-{who}" class.picked-out={is_picked_out}>
         <GuestLine
           who={who}
-          id="follow-{who}"
-          aria-expanded={is_followed}
-          on.click={replay.toggle_following(who)}
+          id="pick-out-{who}"
+          aria-expanded={is_picked_out}
+          on.click={replay.toggle_picked_out(who)}
         >
           <span
             class="whereabouts"
@@ -22,7 +22,7 @@ pub view Register(film: Film) {
             {story.whereabouts(film.night, who, film.laps[who], replay.beats_done)}
           </span>
         </GuestLine>
-        if is_followed {
+        if is_picked_out {
           if replay.has_seen_end and film.night.is_astray(who) { <Blame film={film} who={who}/> }
           <Diary film={film} who={who}/>
         }

@@ -1,4 +1,4 @@
-// The click or the drop that the player is thinking of, and the night that would follow it. This
+// The click or the drop that the player is thinking of, and the night that would come of it. This
 // only reads the game, so looking changes nothing.
 import ../rules/door { Door, Post }
 import ../rules/plan { Plan }

@@ -77,12 +77,12 @@ pub view PlanBoard(
   </Frame>
 }
 
-// While a guest is followed, every thread fades but theirs and those of whoever the blame names.
+// While a guest is picked out, every thread fades but theirs and those of whoever the blame names.
 pub view NightBoard(
   lobby: Lobby,
   night: Night,
   now: Playhead,
-  followed: Size? = none,
+  picked_out: Size? = none,
   misleading: Detour? = none,
   is_close_up: Bool = false,
 ) {
@@ -98,7 +98,7 @@ pub view NightBoard(
       for index, door in @doors key index { <Drum door={door}/> }
       <marks.Dusk lobby={lobby} has_fallen={@is_asleep}/>
       for who in 0..lobby.rooms.size {
-        is_faded = followed is some(guest)
+        is_faded = picked_out is some(guest)
           and who != guest
           and @blocker != some(who)
           and @turner != some(who)

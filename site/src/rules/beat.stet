@@ -59,7 +59,7 @@ pub fn play(lobby: Lobby, before: Scene) -> Beat {
 
   // Each guest goes one cell straight on, or else is blocked and turns right on the spot.
   claim every who, move in result.moves {
-    follows(lobby, before.guests[who], move, result.after.guests[who])
+    moves_guest(lobby, before.guests[who], move, result.after.guests[who])
   }
 
   // A door ends the beat exactly one quarter round if somebody turned it, and otherwise as it was.
@@ -105,7 +105,7 @@ pub fn play(lobby: Lobby, before: Scene) -> Beat {
     invariant laws.situation(lobby, before, moves, after.guests, who).matches(after)
     invariant after.pause == if moves.has(:come_in) { 3 } else { max(before.pause - 1, 0) }
     invariant every done, made in moves {
-      follows(lobby, before.guests[done], made, after.guests[done])
+      moves_guest(lobby, before.guests[done], made, after.guests[done])
     }
 
     // A door that turns hasn't been pushed yet in this beat, so it's still as the beat found it.
@@ -130,7 +130,7 @@ pub fn play(lobby: Lobby, before: Scene) -> Beat {
 fn take_turn(lobby: Lobby, edit scene: Scene, who: Size, earlier: [Move]) -> Move {
   require who < scene.guests.size
   claim scene.guests.size == (old scene).guests.size and scene.doors.size == (old scene).doors.size
-  claim follows(lobby, (old scene).guests[who], result, scene.guests[who])
+  claim moves_guest(lobby, (old scene).guests[who], result, scene.guests[who])
   claim every other, guest in (old scene).guests { other == who or scene.guests[other] == guest }
   claim every index, door in (old scene).doors {
     scene.doors[index] == if result.turn_of(index) is some(spin) { door.turned(spin) } else { door }
@@ -279,7 +279,9 @@ pub spec fn lead_to(lobby: Lobby, before: Scene, moves: [Move], after: Scene) ->
   opaque
   moves.size == before.guests.size == after.guests.size
     and before.doors.size == after.doors.size
-    and (every who, move in moves { follows(lobby, before.guests[who], move, after.guests[who]) })
+    and (every who, move in moves {
+      moves_guest(lobby, before.guests[who], move, after.guests[who])
+    })
     and every index, door in before.doors {
       (every move in moves {
         if move.turn_of(index) is some(spin) { after.doors[index] == door.turned(spin) }
@@ -287,7 +289,8 @@ pub spec fn lead_to(lobby: Lobby, before: Scene, moves: [Move], after: Scene) ->
     }
 }
 
-spec fn follows(lobby: Lobby, before: Guest, move: Move, after: Guest) -> Bool {
+// Whether this move takes one guest from where they were `before` to where they are `after`.
+spec fn moves_guest(lobby: Lobby, before: Guest, move: Move, after: Guest) -> Bool {
   match before {
     :on_coach => if move == :come_in {
       after == :walking(lobby.mat(), :east)

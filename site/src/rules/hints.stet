@@ -8,8 +8,8 @@ pub fn next(plan: Plan, solution: [Door]) -> Door? {
 
 // Stands a door of the wanted shape on the wanted post. With none to spare, it brings over the
 // oldest stray whose move is allowed.
-pub fn follow(edit plan: Plan, wanted: Door, solution: [Door]) {
-  // Following a hint never costs the player a door that's on its proper post.
+pub fn bring_door(edit plan: Plan, wanted: Door, solution: [Door]) {
+  // Bringing a door to a hint never costs the player a door that's on its proper post.
   claim every door in (old plan).doors {
     if any right in solution { right.post == door.post and right.shape == door.shape } {
       plan.doors.has(door)

@@ -28,7 +28,7 @@ fn guess(floor: Floor, seed: u64) -> Plan {
 // The player takes away any door that's in the way, and clicks the post until its door matches.
 fn copy_hint(edit plan: Plan, wanted: Door, solution: [Door]) {
   plan.set_doors(plan.doors.filter(door => not wanted.drum().any(cell => door.covers(cell))))
-  follow(edit plan, wanted, solution)
+  bring_door(edit plan, wanted, solution)
   for _ in Heading.all {
     if not plan.has(wanted) {
       plan.rotate(plan.door_at(wanted.post) else panic("it's there"))
@@ -88,11 +88,11 @@ test "with none to spare, a hint brings the oldest stray that can come, or is re
       if before.spare(wanted.shape) > 0 or before.door_at(wanted.post) is not none { continue }
       var after = copy before
       if door_to_bring(before, wanted, floor.solution) is some(brought) {
-        follow(edit after, wanted, floor.solution)
+        bring_door(edit after, wanted, floor.solution)
         expect after.doors.map(door => door.post)
           == before.doors.map(door => if door == brought { wanted.post } else { door.post })
       } else {
-        expect follow(edit after, wanted, floor.solution) fails Refusal.crowded
+        expect bring_door(edit after, wanted, floor.solution) fails Refusal.crowded
         expect after == before
       }
     }

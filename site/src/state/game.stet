@@ -57,8 +57,8 @@ pub fn go_to(destination: Place) {
   pick(first_choice(@plan))
 }
 
-// If another tab changes this place, this one follows, so that Undo can't erase the other's work.
-task follow_other_tabs {
+// If another tab changes this place, this one keeps up, so that Undo can't erase the other's work.
+task keep_up_with_other_tabs {
   restart on saved.outside_changes
 
   latest = @here.saved_plan()
@@ -94,7 +94,7 @@ pub fn press(post: Post) {
 // A click and its preview both go through this, so that they agree.
 fn put_chosen_door(edit changed: Plan, post: Post) {
   if @hint is some(:try_this(wanted)) and wanted.post == post and wanted.shape == @shape {
-    hints.follow(edit changed, wanted, @here.solution())
+    hints.bring_door(edit changed, wanted, @here.solution())
   } else {
     changed.put(post, @shape)
   }

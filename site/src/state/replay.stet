@@ -34,7 +34,7 @@ pub var speed = Speed.stroll
 pub var has_seen_end = false
 
 // The guest whose thread and story are picked out.
-pub var followed: Size? = none
+pub var picked_out: Size? = none
 
 pub live length = if @film is some(shown) { shown.night.length() } else { 0 }
 pub live playhead = Playhead.at(@time)
@@ -43,11 +43,11 @@ pub live playhead = Playhead.at(@time)
 pub live beat = @playhead.beat
 pub live beats_done = @playhead.beats_done()
 
-// The detour that's blamed for the followed guest going astray, once the player has seen the end.
+// The detour that's blamed for the picked-out guest going astray, once the player has seen the end.
 pub live misleading = find_misleading()
 
 fn find_misleading() -> Detour? {
-  (shown, who) = (try @film, try @followed)
+  (shown, who) = (try @film, try @picked_out)
   if not @has_seen_end or not shown.night.is_astray(who) { return none }
   blame.misleading(shown.lobby, shown.night, who)
 }
@@ -62,7 +62,7 @@ pub fn start() {
 pub fn close() {
   (@time, @goal) = (0.0, 0)
   (@is_playing, @has_seen_end) = (false, false)
-  @followed = none
+  @picked_out = none
   @film = none
 }
 
@@ -115,8 +115,8 @@ pub fn seek(to: Int) {
   arrive()
 }
 
-pub fn toggle_following(who: Size) {
-  @followed = if @followed == some(who) { none } else { who }
+pub fn toggle_picked_out(who: Size) {
+  @picked_out = if @picked_out == some(who) { none } else { who }
 }
 
 pub fn change_speed() { @speed = Speed.all[(Int(@speed) + 1) % Speed.all.size] }
@@ -132,7 +132,7 @@ fn finish() {
   @has_seen_end = true
   saved.mark_if_won(game.here.key(), shown.night)
   for who in 0..shown.lobby.rooms.size {
-    if @followed is none and shown.night.is_astray(who) { @followed = who }
+    if @picked_out is none and shown.night.is_astray(who) { @picked_out = who }
   }
 }
 
