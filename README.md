@@ -73,7 +73,7 @@ The first four are the brief's. The details, and the rest, were decided here.
    it would have jammed on a wall or a palm. Such a detour is somebody else's doing if they had
    turned the door, or were in the way. The door that **misled** a guest is the one at their last
    detour that was somebody else's doing, or failing that, at their last of any kind. The blame goes
-   by a door's last turn, and looks no further back. In a loop it may fall on the last lap.
+   by a door's last turn, and looks no further back. In a loop it may fall in the last time round.
 8. When a door turns a guest aside, another guest is **in the way** if they had hold of it (rule 3),
    or else were in its sweep. Of several in the sweep, the blame and the story name the same one. If
    a wall or a palm would have jammed that push anyway, nobody is in the way, and the story and the

@@ -95,7 +95,7 @@ h1, h2, h3 { font-family: var(--font-heading) }
 .note { color: var(--faded) }
 
 .board { display: block; width: 100%; height: auto; user-select: none }
-.ghost-door { opacity: 0.45 }
+.faint-door { opacity: 0.45 }
 .leaving { opacity: 0.25; filter: grayscale(1) }
 
 /* The picture is as large as it can be while its controls stay in the window. */

@@ -41,9 +41,9 @@ test "the end picks out the lost guest, the door that misled her and who turned 
 
 test "a click on the guest who's picked out picks out nobody, even at the end again" {
   tab = night_with_only_the_tee()
-  expect tab.count(css(".picked-out.guest-2 .diary")) == 1
+  expect tab.count(css(".picked-out.guest-2 .story")) == 1
   expect tab.count(css(".halo")) == 1 and tab.count(css(".thread.faded")) == 1
-  signs_of_picking_out = css(".picked-out, .diary, .halo, .thread.faded")
+  signs_of_picking_out = css(".picked-out, .story, .halo, .thread.faded")
   tab.click(css("#pick-out-2"))
   expect tab.count(signs_of_picking_out) == 0
   tab.type("Beat", "0")
@@ -70,7 +70,7 @@ test "a door's hub has the color of the last guest to turn it" {
   }
 }
 
-test "a guest's diary goes to each beat, and the palm that jams is ringed" {
+test "a guest's story goes to each beat, and the palm that jams is ringed" {
   tab = night_with_only_the_tee()
   pick_out(tab, 1)
   expect blame_shown(tab) == [] and label_shown(tab) == []

@@ -36,7 +36,7 @@ test "Escape gives up a drag" {
   tab.hover(post(3, 3))
   tab.pointer_down()
   tab.point_at(post(5, 2), 20.0, 20.0)
-  expect tab.attribute(css(".door.ghost-door"), "transform") == "translate(500 200)"
+  expect tab.attribute(css(".door.faint-door"), "transform") == "translate(500 200)"
   tab.press("escape")
   tab.pointer_up()
   expect door_count(tab) == 1
@@ -62,5 +62,5 @@ test "a drag that's cut short by the replay is forgotten" {
   tab.press("p")
   tab.pointer_up()
   tab.click("Back to the doors")
-  expect tab.count(css(".door.ghost-door")) == 0
+  expect tab.count(css(".door.faint-door")) == 0
 }

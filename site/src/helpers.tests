@@ -87,7 +87,7 @@ pub fn thin_wings(tab: BrowserTab) -> List<Text> {
 
 fn thin_winged_posts(tab: BrowserTab) -> List<(Int, Int)> {
   List.filled_by(tab.count(css(".thin-wings")), index => {
-    place_of(tab, ".leftovers > :nth-child({index + 1})") else panic("it was counted")
+    place_of(tab, ".all-thin-wings > :nth-child({index + 1})") else panic("it was counted")
   })
 }
 
@@ -143,7 +143,7 @@ fn copy_hint(tab: BrowserTab) {
 }
 
 pub fn hinted_post(tab: BrowserTab) -> (Int, Int)? { place_of(tab, ".blueprint") }
-pub fn faint_door(tab: BrowserTab) -> (Int, Int)? { place_of(tab, ".door.ghost-door") }
+pub fn faint_door(tab: BrowserTab) -> (Int, Int)? { place_of(tab, ".door.faint-door") }
 
 // The post or the square that something is drawn on, if it's drawn.
 pub fn place_of(tab: BrowserTab, selector: Str) -> (Int, Int)? {

@@ -14,7 +14,7 @@ fn click_as_previewed(tab: BrowserTab, x: Int, y: Int) {
 
   tab.hover(post(x, y))
   has_stud = tab.count(css("#post-{x}-{y}.is-free")) == 1
-  promised = wings_at(tab, "ghost-door", x, y)
+  promised = wings_at(tab, "faint-door", x, y)
   foretold = whole_forecast(tab)
   tab.click(post(x, y))
   expect whole_forecast(tab) == foretold

@@ -23,7 +23,7 @@ test "with the forecast off, only Ada's walk shows, for the doors as they stand"
     expect parting(tab) is none and thin_wings(tab) == [] and tab.count(css(".leaving")) == 0
   }
 
-  expect tab.count(css(".door.ghost-door")) == 1 and tab.is_disabled("Undo")
+  expect tab.count(css(".door.faint-door")) == 1 and tab.is_disabled("Undo")
   tab.click("Forecast")
   expect whole_forecast(tab) == shown
 }

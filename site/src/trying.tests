@@ -120,7 +120,7 @@ test "doors are numbered as they are in the night that's being tried" {
   tab.press("3")
   expect tab.texts(css(".door text")) == []
   tab.hover(post(5, 6))
-  expect tab.texts(css(".installed text")) == ["1"] and tab.texts(css(".ghost-door text")) == ["2"]
+  expect tab.texts(css(".installed text")) == ["1"] and tab.texts(css(".faint-door text")) == ["2"]
   expect label_at(tab, 6, 3) == "Post 6, 3: the elbow, pointing south and west"
 
   // Without elbow 1, the other would be just "the elbow".

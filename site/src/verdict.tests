@@ -68,7 +68,7 @@ test "a night that never repeats in a thousand beats is left undecided" {
   expect tab.count(css(".blame")) == 0
 }
 
-test "a loop is found though a bar has gone half way round in each lap" {
+test "a loop is found though a bar has gone half way round in that time" {
   tab = open_tab("/?puzzle=c0d0e0f0g0h0g7h3-bb")
   for (x, y) in [(4, 4), (8, 7)] { tab.click(post(x, y)) }
   skip_through_night(tab)

@@ -18,8 +18,9 @@ pub view Bulletin(film: Film) {
       }
     </div>
     if not @is_over {
-      <Latest entries={film.entries}/>
+      <News entries={film.entries}/>
     } else if film.night.ending is :endless(from) {
+      // Despite its words, this plays the whole lobby's loop, and not one guest's lap.
       <button class="link" on.click={replay.play_between(from, replay.length)}>
         "Watch one lap"
       </button>
@@ -44,7 +45,7 @@ fn rebook() {
 }
 
 // The last beat in which anything happened stays up until there's another.
-view Latest(entries: List<Entry>) {
+view News(entries: List<Entry>) {
   live beat = entries.last_where(entry => entry.beat <= replay.beat)?.beat
 
   if @beat is some(latest) {

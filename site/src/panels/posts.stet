@@ -25,7 +25,7 @@ pub view Installer() {
     plan={game.plan}
     night={trying.night}
     chosen={game.forecast_guest}
-    ghost={trying.door}
+    faint_door={trying.faint_door}
     hint={@hint}
   />
   <div role="group" aria-label="Posts">
@@ -38,7 +38,7 @@ pub view Installer() {
 view Spot(post: Post, is_current: Bool, on.choose) {
   live lobby = game.plan.lobby
   live has_door = game.plan.door_at(post) is not none
-  live is_tried = trying.door?.post == some(post)
+  live is_tried = trying.faint_door?.post == some(post)
 
   <div
     class="spot"

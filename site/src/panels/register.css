@@ -10,8 +10,8 @@
 .blame, .sentence { padding: 0.1rem 0.6rem 0.5rem 0.75rem; line-height: 1.35 }
 .sentence { color: var(--faded) }
 
-.diary { max-height: 8.5rem; margin: 0; padding: 0 0 0.3rem 3px; overflow-y: auto; list-style: none }
-.diary li { margin: 0 }
+.story { max-height: 8.5rem; margin: 0; padding: 0 0 0.3rem 3px; overflow-y: auto; list-style: none }
+.story li { margin: 0 }
 
 .entry {
   display: grid;

@@ -24,7 +24,7 @@ pub view Register(film: Film) {
         </GuestLine>
         if is_picked_out {
           if replay.has_seen_end and film.night.is_astray(who) { <Blame film={film} who={who}/> }
-          <Diary film={film} who={who}/>
+          <Story film={film} who={who}/>
         }
       </li>
     }
@@ -42,10 +42,10 @@ view Blame(film: Film, who: Size) {
   if who > 0 { <p class="sentence">{story.sentence(film.night, who)}</p> }
 }
 
-view Diary(film: Film, who: Size) {
+view Story(film: Film, who: Size) {
   live last_beat = if replay.has_seen_end { replay.length } else { replay.beats_done }
 
-  <ol class="diary">
+  <ol class="story">
     for index, entry in film.entries if entry.guest == who and entry.beat <= @last_beat key index {
       <li>
         <button

@@ -57,9 +57,9 @@ fn preview() -> Plan? {
 }
 
 // The door that the change would stand on the post, unless it's a drop off the floor.
-pub live door = find_door()
+pub live faint_door = find_faint_door()
 
-fn find_door() -> Door? {
+fn find_faint_door() -> Door? {
   changed = try @tried
   changed.doors[try changed.door_at(try @aim?.to)]
 }

@@ -5,7 +5,7 @@ import ../rules/lobby { Lobby }
 import ../rules/names
 import ../rules/night { Night }
 import ../rules/plan { Plan }
-import ./figures { Drum, Walker, Wings }
+import ./figures { Circle, Walker, Wings }
 import ./layout { cell_size }
 import ./marks
 import ./motion { Playhead }
@@ -27,14 +27,14 @@ view Frame(lobby: Lobby, is_close_up: Bool = false, children: view()) {
   </svg>
 }
 
-// The lobby before the coach unloads. `ghost` is a door that the player is thinking of, and `night`
-// is the one that's forecast, whose doors may not be the plan's. With no `chosen` guest, all that's
-// shown of it is Ada's walk.
+// The lobby before the coach unloads. `faint_door` is one that the player is thinking of, and
+// `night` is the one that's forecast, whose doors may not be the plan's. With no `chosen` guest,
+// all that's shown of it is Ada's walk.
 pub view PlanBoard(
   plan: Plan,
   night: Night,
   chosen: Size?,
-  ghost: Door? = none,
+  faint_door: Door? = none,
   hint: Door? = none,
 ) {
   live tried = night.scenes[0].doors
@@ -44,8 +44,8 @@ pub view PlanBoard(
 
   <Frame lobby={plan.lobby}>
     <Scenery lobby={plan.lobby}>
-      for index, door in plan.doors key index { <Drum door={door}/> }
-      if ghost is some(door) { <g class="ghost-door"><Drum door={door}/></g> }
+      for index, door in plan.doors key index { <Circle door={door}/> }
+      if faint_door is some(door) { <g class="faint-door"><Circle door={door}/></g> }
       if chosen is some(who) and forecast.course(night, who).parting_square() is some(cell) {
         <marks.PartingSquare cell={cell} who={who}/>
       }
@@ -61,13 +61,13 @@ pub view PlanBoard(
       />
     }
     if hint is some(door) { <marks.Blueprint door={door}/> }
-    if ghost is some(door) {
-      <Wings class="ghost-door" door={door} number={number(door)}/>
+    if faint_door is some(door) {
+      <Wings class="faint-door" door={door} number={number(door)}/>
     }
     if chosen is some(who) {
-      <g class="leftovers">
-        for left in forecast.leftovers(night, who) key (left.door.post.x, left.door.post.y) {
-          <marks.ThinWings left={left}/>
+      <g class="all-thin-wings">
+        for thin in forecast.thin_wings(night, who) key (thin.door.post.x, thin.door.post.y) {
+          <marks.ThinWings thin={thin}/>
         }
       </g>
     }
@@ -95,7 +95,7 @@ pub view NightBoard(
 
   <Frame lobby={lobby} is_close_up={is_close_up}>
     <Scenery lobby={lobby}>
-      for index, door in @doors key index { <Drum door={door}/> }
+      for index, door in @doors key index { <Circle door={door}/> }
       <marks.Dusk lobby={lobby} has_fallen={@is_asleep}/>
       for who in 0..lobby.rooms.size {
         is_faded = picked_out is some(guest)

@@ -6,7 +6,7 @@
 .hat { fill: var(--guest); stroke: white; stroke-width: 3 }
 .walker text { fill: white; font-size: 23px; font-weight: 700; text-anchor: middle }
 
-.drum { fill: #e2b85730; stroke: #b8964a; stroke-width: 3 }
+.door-circle { fill: #e2b85730; stroke: #b8964a; stroke-width: 3 }
 .wings { stroke-linecap: round; stroke-linejoin: round }
 .frame { stroke: #3b2c0e; stroke-width: 19 }
 .brass { stroke: var(--brass); stroke-width: 14 }

@@ -27,9 +27,9 @@ pub view Walker(who: Size, pose: Pose, ...g) {
 }
 
 // The circle that a door turns in, which is inlaid in the floor.
-pub view Drum(door: Door) {
+pub view Circle(door: Door) {
   <circle
-    class="drum"
+    class="door-circle"
     cx={door.post.x * cell_size}
     cy={door.post.y * cell_size}
     r={door.shape.reach * cell_size - 4}

@@ -2,7 +2,7 @@
 import ../rules/beat { Move }
 import ../rules/blame { Detour }
 import ../rules/door { Door }
-import ../rules/forecast { Leftover }
+import ../rules/forecast
 import ../rules/grid { Cell }
 import ../rules/lobby { Lobby }
 import ../rules/names
@@ -21,12 +21,12 @@ pub view Blueprint(door: Door) {
 
 // A door's wings as a guest will find them. Each is tipped with the hat of whoever left it there,
 // since Ben's are as blue as a hint. They leave the hub clear, which may have a number on it.
-pub view ThinWings(left: Leftover) {
-  live door = left.door
+pub view ThinWings(thin: forecast.ThinWings) {
+  live door = thin.door
   live length = @door.shape.reach * cell_size - 20
 
   <g
-    class="thin-wings guest-{left.turned_by}"
+    class="thin-wings guest-{thin.turned_by}"
     transform="translate({@door.post.x * cell_size} {@door.post.y * cell_size})"
   >
     for side in @door.wings() {
@@ -36,7 +36,7 @@ pub view ThinWings(left: Leftover) {
         <path class="edge" d={line}/>
         <circle cx={x} cy={y} r="13"/>
         <path d={line}/>
-        <text x={x} y={y + 6}>{names.initial(left.turned_by)}</text>
+        <text x={x} y={y + 6}>{names.initial(thin.turned_by)}</text>
       </g>
     }
   </g>

@@ -1,6 +1,6 @@
 polyline, line { fill: none; stroke: var(--guest); stroke-linecap: round; stroke-linejoin: round }
 
-/* The dots divide a cell evenly, so that they fall in the same places on every lap of a loop. */
+/* The dots divide a cell evenly, so that they fall in the same places on every lap. */
 .dotted-line { stroke-width: 9; stroke-dasharray: 0 25; opacity: 0.75 }
 
 .thread { stroke-width: 7; transition: opacity 0.2s }

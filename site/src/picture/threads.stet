@@ -10,14 +10,14 @@ import ./motion { Playhead, mix }
 fn route(lobby: Lobby, night: Night, who: Size, beat: Size) -> List<Cell> {
   var cells: List<Cell> = [lobby.entrance()]
   for scene in night.scenes[..beat + 1] {
-    cell = whereabouts(lobby, scene.guests[who])
+    cell = cell_of(lobby, scene.guests[who])
     if cells.last() != some(cell) { cells.push(cell) }
   }
 
   cells
 }
 
-fn whereabouts(lobby: Lobby, guest: Guest) -> Cell {
+fn cell_of(lobby: Lobby, guest: Guest) -> Cell {
   match guest {
     :on_coach => lobby.entrance()
     :walking(cell, _) => cell
@@ -43,8 +43,8 @@ pub view DottedLine(lobby: Lobby, night: Night, who: Size) {
 pub view Thread(lobby: Lobby, night: Night, who: Size, now: Playhead, ...g) {
   live done = now.beats_done()
   live laid = points(route(lobby, night, who, @done))
-  live from = center(whereabouts(lobby, night.scenes[@done].guests[who]))
-  live to = center(whereabouts(lobby, night.scenes[now.beat].guests[who]))
+  live from = center(cell_of(lobby, night.scenes[@done].guests[who]))
+  live to = center(cell_of(lobby, night.scenes[now.beat].guests[who]))
   live offset = 5 * (2 * who + 1 - lobby.rooms.size)
 
   <g class="thread guest-{who}" transform="translate({@offset} {@offset})" ...>

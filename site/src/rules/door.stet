@@ -132,8 +132,8 @@ spec fn Door.is_alongside(self, cell: Cell, side: Heading) -> Bool {
   0 < x * side.dx + y * side.dy < 2 * @shape.reach
 }
 
-// The square of cells that the door's circle touches.
-pub fn Door.drum(self) -> List<Cell> {
+// The cells that the door's circle reaches into.
+pub fn Door.circle(self) -> List<Cell> {
   claim every cell: Cell { result.has(cell) == @touches(cell) }
 
   reach = @shape.reach
@@ -163,7 +163,7 @@ pub fn Door.covers(self, cell: Cell) -> Bool {
 pub fn Door.sweep(self, spin: Spin) -> List<Cell> {
   claim every cell: Cell { result.has(cell) == @passes_over(cell, spin) }
 
-  @drum().filter(cell => {
+  @circle().filter(cell => {
     Heading.all.any(
       side => @has_wing(side) and @reaches(cell, side) and @reaches(cell, side.turned(spin))
     )

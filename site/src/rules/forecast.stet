@@ -23,17 +23,18 @@ pub fn fate(night: Night, who: Size) -> Fate {
 }
 
 // A door that a guest finds with its wings moved, and the last guest to have turned it.
-pub data Leftover { door: Door, turned_by: Size }
+pub data ThinWings { door: Door, turned_by: Size }
 
-pub fn leftovers(night: Night, who: Size) -> List<Leftover> {
-  claim every left: Leftover {
-    result.has(left)
-      == any index in 0..night.scenes[0].doors.size { leftover(night, who, index) == some(left) }
+pub fn thin_wings(night: Night, who: Size) -> List<ThinWings> {
+  claim every thin: ThinWings {
+    result.has(thin) == any index in 0..night.scenes[0].doors.size {
+      thin_wings_at(night, who, index) == some(thin)
+    }
   }
 
-  var found = List<Leftover>()
+  var found = List<ThinWings>()
   for index in 0..night.scenes[0].doors.size {
-    if leftover(night, who, index) is some(left) { found.push(left) }
+    if thin_wings_at(night, who, index) is some(thin) { found.push(thin) }
   }
 
   found
@@ -41,16 +42,16 @@ pub fn leftovers(night: Night, who: Size) -> List<Leftover> {
 
 // The door as it stands just before the guest's first move from inside its circle, unless that's as
 // it was installed. An earlier arrival may have turned it in that very beat.
-fn leftover(night: Night, who: Size, index: Size) -> Leftover? {
+fn thin_wings_at(night: Night, who: Size, index: Size) -> ThinWings? {
   // There was such a move, and whoever is named was the last to turn the door before it.
-  claim if result is some(left) {
+  claim if result is some(thin) {
     any at in 0..night.moves.size {
       first_moves_in_circle(night, who, index, at) and any beat in 1..=at + 1 {
         blame.is_last_turn(
           night.moves,
           index,
           Instant { beat: at + 1, guest: who },
-          Instant { beat, guest: left.turned_by },
+          Instant { beat, guest: thin.turned_by },
         )
       }
     }
@@ -63,7 +64,7 @@ fn leftover(night: Night, who: Size, index: Size) -> Leftover? {
 
   turn = try blame.last_turn(night.moves, index, Instant { beat: at + 1, guest: who })
   door = night.scenes[turn.beat].doors[index]
-  if door.wings() == installed.wings() { none } else { Leftover { door, turned_by: turn.guest } }
+  if door.wings() == installed.wings() { none } else { ThinWings { door, turned_by: turn.guest } }
 }
 
 // How a guest's walk compares with those of the earlier arrivals.
@@ -236,7 +237,8 @@ spec fn is_in_circle(night: Night, who: Size, index: Size, at: Size) -> Bool {
 // The harm would be to show a door that the guest doesn't meet, or to hide one that they do.
 pub proof fn door_is_met(lobby: Lobby, night: Night, who: Size, index: Size, at: Size) {
   require night.is_played_in(lobby) and at < night.moves.size
-  require first_moves_in_circle(night, who, index, at) and leftover(night, who, index) returns _
+  require first_moves_in_circle(night, who, index, at)
+    and thin_wings_at(night, who, index) returns _
 
   spec installed = night.scenes[0].doors[index]
   spec met = laws.situation(
@@ -246,9 +248,9 @@ pub proof fn door_is_met(lobby: Lobby, night: Night, who: Size, index: Size, at:
     night.scenes[at + 1].guests,
     who,
   ).door(index)
-  claim match leftover(night, who, index) {
+  claim match thin_wings_at(night, who, index) {
     none => met.wings() == installed.wings()
-    some(left) => left.door == met and met.wings() != installed.wings()
+    some(thin) => thin.door == met and met.wings() != installed.wings()
   }
 
   since = blame.last_turn(night.moves, index, Instant { beat: at + 1, guest: who })?.beat else 0
@@ -293,7 +295,7 @@ pub proof fn course_comes_true(lobby: Lobby, night: Night, who: Size, leader: Si
         and not move.is_blocked()
     }
   } else {
-    is_in_line(lobby, night, who, leader, arrival(night, who) else 0)
+    ahead_came_in_first(lobby, night, who, leader, arrival(night, who) else 0)
   }
 }
 
@@ -368,14 +370,14 @@ proof fn stays_in_room(lobby: Lobby, night: Night, who: Size, from: Size, to: Si
 }
 
 // Once a guest is off the coach, so is everybody ahead of them.
-proof fn is_in_line(lobby: Lobby, night: Night, who: Size, ahead: Size, at: Size) {
+proof fn ahead_came_in_first(lobby: Lobby, night: Night, who: Size, ahead: Size, at: Size) {
   require night.is_played_in(lobby) and ahead < who < lobby.rooms.size and at <= night.moves.size
   require night.scenes[at].guests[who] != :on_coach
   claim night.scenes[at].guests[ahead] != :on_coach
 
   if night.scenes[at - 1].guests[who] != :on_coach {
-    is_in_line(lobby, night, who, ahead, at - 1)
+    ahead_came_in_first(lobby, night, who, ahead, at - 1)
   } else if ahead < who - 1 {
-    is_in_line(lobby, night, who - 1, ahead, at - 1)
+    ahead_came_in_first(lobby, night, who - 1, ahead, at - 1)
   }
 }

@@ -27,7 +27,7 @@ fn guess(floor: Floor, seed: u64) -> Plan {
 
 // The player takes away any door that's in the way, and clicks the post until its door matches.
 fn copy_hint(edit plan: Plan, wanted: Door, solution: [Door]) {
-  plan.set_doors(plan.doors.filter(door => not wanted.drum().any(cell => door.covers(cell))))
+  plan.set_doors(plan.doors.filter(door => not wanted.circle().any(cell => door.covers(cell))))
   bring_door(edit plan, wanted, solution)
   for _ in Heading.all {
     if not plan.has(wanted) {
@@ -73,7 +73,7 @@ fn near_miss(floor: Floor, seed: u64) -> Plan {
 // no other door in the way.
 fn door_to_bring(plan: Plan, wanted: Door, solution: [Door]) -> Door? {
   proper_posts = solution.filter(right => right.shape == wanted.shape).map(right => right.post)
-  in_the_way = plan.doors.filter(door => wanted.drum().any(cell => door.covers(cell)))
+  in_the_way = plan.doors.filter(door => wanted.circle().any(cell => door.covers(cell)))
   plan.doors.first_where(door => {
     door.shape == wanted.shape
       and not proper_posts.has(door.post)

@@ -38,7 +38,7 @@ pub fn first_lap(night: Night, who: Size) -> Lap? {
   :endless(from) = night.ending else return none
   if night.last_scene().guests[who] is not :walking(_, _) { return none }
 
-  // The lobby's whole loop is always a lap, but the guest may go round several times in it.
+  // The guest's walk always repeats with the lobby's loop, but there may be several laps in that.
   var length: Size = 1
   while not repeats_in_loop(night, who, from, length) { length += 1 }
 

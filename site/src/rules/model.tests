@@ -108,9 +108,9 @@ fn Turnstile.used_to_jam(self, hall: Lobby, walker: Walker) -> Bool {
 }
 
 // A guest's detours so far, and the one that would be blamed if the night ended now.
-data Diary { detours: List<Detour> = [], blamed: Detour? = none, has_culprit: Bool = false }
+data DetourLog { detours: List<Detour> = [], blamed: Detour? = none, has_culprit: Bool = false }
 
-fn Diary.add(edit self, who: Size, detour: Detour) {
+fn DetourLog.add(edit self, who: Size, detour: Detour) {
   @detours.push(detour)
   is_by_another = detour.blocker is not none or (detour.last_turn?.guest else who) != who
   if is_by_another or not @has_culprit { @blamed = detour }
@@ -133,7 +133,7 @@ fn Turnstile.encircles(self, square: Point) -> Bool {
 data Model {
   hall: Lobby,
   doors: List<Turnstile>,
-  diaries: List<Diary>,
+  detour_logs: List<DetourLog>,
   trails: List<Trail>,
   walkers: List<Walker> = [],
   last_arrival: Int = -9,
@@ -204,7 +204,7 @@ fn Model.move(edit self, now: Instant, edit holders: Map<Size, Size>) {
       blocker,
     }
 
-    @diaries[now.guest].add(now.guest, detour)
+    @detour_logs[now.guest].add(now.guest, detour)
   }
 
   @walkers[now.guest] = Walker {
@@ -268,8 +268,8 @@ fn Model.expect_forecast_agrees(self, played: Night, who: Size) {
     moved.push((found.post, found.spokes.sorted(), found.last_turn?.guest))
   }
 
-  expect moved == forecast.leftovers(played, who).map(left => {
-    (turnstile(left.door).post, turnstile(left.door).spokes.sorted(), some(left.turned_by))
+  expect moved == forecast.thin_wings(played, who).map(thin => {
+    (turnstile(thin.door).post, turnstile(thin.door).spokes.sorted(), some(thin.turned_by))
   })
 
   expect story.destination(forecast.fate(played, who), who) == match @walkers.get(who)?.room {
@@ -334,9 +334,9 @@ fn expect_lap_is_told(own: [Entry], first_lap: Lap?) {
 
 fn expect_model_agrees(hall: Lobby, doors: [Door]) {
   played = night.run(hall, doors)
-  diaries = List.filled(hall.rooms.size, Diary {})
+  detour_logs = List.filled(hall.rooms.size, DetourLog {})
   trails = List.filled(hall.rooms.size, Trail {})
-  var model = Model { hall, doors: doors.map(turnstile), diaries, trails }
+  var model = Model { hall, doors: doors.map(turnstile), detour_logs, trails }
   for beat in 1..=played.length() {
     expect model.ending(beat - 1) is none
     model.play(beat)
@@ -349,11 +349,11 @@ fn expect_model_agrees(hall: Lobby, doors: [Door]) {
 
   expect model.ending(played.length()) == some(played.ending)
   told = story.entries(hall, played)
-  for who, diary in model.diaries {
+  for who, log in model.detour_logs {
     model.expect_forecast_agrees(played, who)
-    expect blame.detours(hall, played, who) == diary.detours
-    expect blame.misleading(hall, played, who) == diary.blamed
-    if diary.blamed is some(detour) and detour.effect == :turns_aside {
+    expect blame.detours(hall, played, who) == log.detours
+    expect blame.misleading(hall, played, who) == log.blamed
+    if log.blamed is some(detour) and detour.effect == :turns_aside {
       line = told.first_where(entry => entry.beat == detour.beat and entry.guest == who)
       expect_words_agree(story.explain(played, who, detour), line?.text else "", detour.blocker)
     }

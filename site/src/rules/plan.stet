@@ -182,7 +182,7 @@ fn misfit(lobby: Lobby, door: Door) -> Refusal? {
   claim (result is none) == fits(lobby, door)
 
   if not lobby.has_post(door.post) { return :outside }
-  if door.drum().any(cell => lobby.tile(cell) is :room(_) | :entrance) { return :in_doorway }
+  if door.circle().any(cell => lobby.tile(cell) is :room(_) | :entrance) { return :in_doorway }
   if is_buried(lobby, door) { return :buried }
   none
 }
@@ -191,7 +191,7 @@ fn misfit(lobby: Lobby, door: Door) -> Refusal? {
 fn is_buried(lobby: Lobby, door: Door) -> Bool {
   claim result == not is_in_the_open(lobby, door)
 
-  door.drum().any(cell => {
+  door.circle().any(cell => {
     not lobby.is_floor(cell) and Heading.all.any(heading => {
       door.spin_from(cell, heading) is not none and not lobby.is_floor(cell.next(heading))
     })

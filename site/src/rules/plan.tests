@@ -30,7 +30,7 @@ test "two doors are said to share a square exactly when they do" {
     a = Door { post: at(8, 8), shape: first, facing: :west }
     b = Door { post, shape: second, facing: :west }
     said = objection(ballroom, [first, second], [a, b])?.message else ""
-    expect said.contains("share a square") == a.drum().any(cell => b.covers(cell))
+    expect said.contains("share a square") == a.circle().any(cell => b.covers(cell))
   }
 }
 
