@@ -7,6 +7,7 @@ import ./grid { Cell }
 import ./laws
 import ./lobby { Lobby }
 import ./night { Night }
+import ./night_facts
 
 pub type Fate = room(Size) | endless_loop | undecided
 
@@ -254,20 +255,7 @@ pub proof fn door_is_met(lobby: Lobby, night: Night, who: Size, index: Size, at:
   }
 
   since = blame.last_turn(night.moves, index, Instant { beat: at + 1, guest: who })?.beat else 0
-  if since <= at { door_stays(lobby, night, index, since, at) }
-}
-
-proof fn door_stays(lobby: Lobby, night: Night, index: Size, from: Size, to: Size) {
-  require night.is_played_in(lobby)
-    and from <= to <= night.moves.size
-    and index < night.scenes[0].doors.size
-  require every at in from..to {
-    every move in night.moves[at] { move.turn_of(index) is none }
-  }
-
-  claim night.scenes[to].doors[index] == night.scenes[from].doors[index]
-
-  if from < to { door_stays(lobby, night, index, from, to - 1) }
+  if since <= at { night_facts.door_stays(lobby, night, index, since, at) }
 }
 
 // The harm would be to tell of something that doesn't happen.
@@ -279,8 +267,8 @@ pub proof fn course_comes_true(lobby: Lobby, night: Night, who: Size, leader: Si
   matched = moves_in_common(night, who, leader)
   if arrival(night, who) is some(own) and arrival(night, leader) is some(theirs) {
     walk_together(lobby, night, who, leader, own, theirs, matched)
-    stays_in_room(lobby, night, who, own + matched, night.moves.size)
-    stays_in_room(lobby, night, leader, theirs + matched, night.moves.size)
+    night_facts.goes_one_way(lobby, night, who, own + matched, night.moves.size)
+    night_facts.goes_one_way(lobby, night, leader, theirs + matched, night.moves.size)
     prove until == until_after(night, who, leader, matched)
     if until is :parting(parting) {
       (other, turned, went) = if parting.turner == who {
@@ -295,7 +283,7 @@ pub proof fn course_comes_true(lobby: Lobby, night: Night, who: Size, leader: Si
         and not move.is_blocked()
     }
   } else {
-    ahead_came_in_first(lobby, night, who, leader, arrival(night, who) else 0)
+    night_facts.ahead_came_in_first(lobby, night, who, leader, arrival(night, who) else 0)
   }
 }
 
@@ -341,43 +329,6 @@ proof fn step_together(
   require night.moves[own][who].is_blocked() == night.moves[theirs][other].is_blocked()
   claim night.scenes[own + 1].guests[who] == night.scenes[theirs + 1].guests[other]
 
-  steps_or_turns(lobby, night, who, own)
-  steps_or_turns(lobby, night, other, theirs)
-}
-
-// Where a walker ends up depends only on what's ahead, and on whether they're blocked.
-proof fn steps_or_turns(lobby: Lobby, night: Night, who: Size, at: Size) {
-  require night.is_played_in(lobby) and who < lobby.rooms.size and at < night.moves.size
-  claim if night.scenes[at].guests[who] is :walking(cell, heading) {
-    night.scenes[at + 1].guests[who]
-      == if night.moves[at][who].is_blocked() {
-        :walking(cell, heading.right())
-      } else if lobby.tile(cell.next(heading)) is :room(room) {
-        :in_room(room)
-      } else {
-        :walking(cell.next(heading), heading)
-      }
-  }
-}
-
-proof fn stays_in_room(lobby: Lobby, night: Night, who: Size, from: Size, to: Size) {
-  require night.is_played_in(lobby) and who < lobby.rooms.size and from <= to <= night.moves.size
-  claim if night.scenes[from].guests[who] is :in_room(_) {
-    night.scenes[to].guests[who] == night.scenes[from].guests[who]
-  }
-
-  if from < to { stays_in_room(lobby, night, who, from, to - 1) }
-}
-
-// Once a guest is off the coach, so is everybody ahead of them.
-proof fn ahead_came_in_first(lobby: Lobby, night: Night, who: Size, ahead: Size, at: Size) {
-  require night.is_played_in(lobby) and ahead < who < lobby.rooms.size and at <= night.moves.size
-  require night.scenes[at].guests[who] != :on_coach
-  claim night.scenes[at].guests[ahead] != :on_coach
-
-  if night.scenes[at - 1].guests[who] != :on_coach {
-    ahead_came_in_first(lobby, night, who, ahead, at - 1)
-  } else if ahead < who - 1 {
-    ahead_came_in_first(lobby, night, who - 1, ahead, at - 1)
-  }
+  night_facts.steps_or_turns(lobby, night, who, own)
+  night_facts.steps_or_turns(lobby, night, other, theirs)
 }

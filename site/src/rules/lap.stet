@@ -1,9 +1,9 @@
 // The lap that a stuck guest walks for ever. It's read from the night's loop, since nothing short
 // of a repeat of the complete state shows that a guest will never get away.
-import ./beat
 import ./door { Door }
 import ./lobby { Lobby }
 import ./night { Night }
+import ./night_facts { has_closed, is_played_on, scene_at }
 import ./scene { Guest, Scene }
 
 // The guest is on the same square at both of these beats, facing the same way.
@@ -71,22 +71,6 @@ fn repeats_in_loop(night: Night, who: Size, from: Size, length: Size) -> Bool {
 
 fn guest_at(night: Night, who: Size, beat: Size) -> Guest { night.scenes[beat].guests[who] }
 
-spec fn has_closed(night: Night, from: Size) -> Bool {
-  night.ending == :endless(from)
-    and night.scenes.size == night.moves.size + 1
-    and from < night.moves.size
-    and night.scenes[from] == night.scenes[night.moves.size]
-}
-
-// The scene at any beat, however long after the night's end, if its loop goes on and on.
-spec fn scene_at(night: Night, at: Int) -> Scene? {
-  if night.ending is :endless(from) and from < night.moves.size < at {
-    return scene_at(night, at - (night.moves.size - from))
-  }
-
-  night.scenes.get(at)
-}
-
 spec fn ever(night: Night, who: Size, at: Int) -> Guest? { scene_at(night, at)?.guests.get(who) }
 
 spec fn repeats(night: Night, who: Size, from: Int, to: Int, length: Int) -> Bool {
@@ -117,29 +101,9 @@ pub proof fn lap_comes_true(
 
   if played.ending is :endless(from) {
     lap_repeats(played, who, from, lap, at)
-    loop_is_played(lobby, played, from, played_on, at)
-    loop_is_played(lobby, played, from, played_on, at + (lap.end - lap.start))
+    night_facts.loop_is_played(lobby, played, from, played_on, at)
+    night_facts.loop_is_played(lobby, played, from, played_on, at + (lap.end - lap.start))
     keeps_walking(lobby, played, who, from, lap, at)
-  }
-}
-
-spec fn is_played_on(lobby: Lobby, scenes: [Scene]) -> Bool {
-  every at in 1..scenes.size { beat.play(lobby, scenes[at - 1]).after == scenes[at] }
-}
-
-// Playing on by the rules gives the night's loop, over and over.
-proof fn loop_is_played(lobby: Lobby, night: Night, from: Size, played_on: [Scene], at: Int) {
-  require has_closed(night, from) and is_played_on(lobby, night.scenes)
-  require 0 <= at < played_on.size
-    and played_on[0] == night.scenes[0]
-    and is_played_on(lobby, played_on)
-  claim scene_at(night, at) == some(played_on[at])
-
-  if at > 0 { loop_is_played(lobby, night, from, played_on, at - 1) }
-  if at > night.moves.size {
-    earlier = at - (night.moves.size - from)
-    loop_is_played(lobby, night, from, played_on, earlier)
-    loop_is_played(lobby, night, from, played_on, earlier - 1)
   }
 }
 
@@ -155,23 +119,9 @@ proof fn keeps_walking(lobby: Lobby, night: Night, who: Size, from: Size, lap: L
   } else if at > night.moves.size {
     keeps_walking(lobby, night, who, from, lap, at - (night.moves.size - from))
   } else {
-    goes_one_way(lobby, night, who, from, at)
-    goes_one_way(lobby, night, who, at, night.moves.size)
+    night_facts.goes_one_way(lobby, night, who, from, at)
+    night_facts.goes_one_way(lobby, night, who, at, night.moves.size)
   }
-}
-
-// Nobody gets back on the coach, or leaves a room.
-proof fn goes_one_way(lobby: Lobby, night: Night, who: Size, from: Int, to: Int) {
-  require night.is_played_in(lobby)
-    and who < lobby.rooms.size
-    and 0 <= from <= to <= night.moves.size
-
-  spec before = night.scenes[from].guests[who]
-  spec after = night.scenes[to].guests[who]
-  claim if after == :on_coach { before == after }
-  claim if before is :in_room(_) { before == after }
-
-  if from < to { goes_one_way(lobby, night, who, from, to - 1) }
 }
 
 // No walk that the guest repeats for ever is shorter than their lap, or begins before it. It's
