@@ -1,5 +1,5 @@
 // The list of where each guest would end up, while the doors are being installed.
-import ../rules/forecast
+import ../rules/fates
 import ../rules/story
 import ../state/game
 import ../state/saved
@@ -28,7 +28,7 @@ pub view ForecastPanel() {
 }
 
 view Prospect(who: Size) {
-  (untried, fate) = (forecast.fate(game.tonight, who), forecast.fate(trying.night, who))
+  (untried, fate) = (fates.fate(game.tonight, who), fates.fate(trying.night, who))
 
   <li class="guest-{who}">
     <GuestLine

@@ -1,10 +1,11 @@
 import ../rules/blame { Detour }
 import ../rules/door { Door }
-import ../rules/forecast
+import ../rules/following
 import ../rules/lobby { Lobby }
 import ../rules/names
 import ../rules/night { Night }
 import ../rules/plan { Plan }
+import ../rules/thin_wings
 import ./figures { Circle, Walker, Wings }
 import ./layout { cell_size }
 import ./marks
@@ -46,7 +47,7 @@ pub view PlanBoard(
     <Scenery lobby={plan.lobby}>
       for index, door in plan.doors key index { <Circle door={door}/> }
       if faint_door is some(door) { <g class="faint-door"><Circle door={door}/></g> }
-      if chosen is some(who) and forecast.course(night, who).parting_square() is some(cell) {
+      if chosen is some(who) and following.course(night, who).parting_square() is some(cell) {
         <marks.PartingSquare cell={cell} who={who}/>
       }
       <threads.DottedLine lobby={plan.lobby} night={night} who={chosen else 0}/>
@@ -66,7 +67,7 @@ pub view PlanBoard(
     }
     if chosen is some(who) {
       <g class="all-thin-wings">
-        for thin in forecast.thin_wings(night, who) key (thin.door.post.x, thin.door.post.y) {
+        for thin in thin_wings.found_by(night, who) key (thin.door.post.x, thin.door.post.y) {
           <marks.ThinWings thin={thin}/>
         }
       </g>

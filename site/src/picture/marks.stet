@@ -2,12 +2,12 @@
 import ../rules/beat { Move }
 import ../rules/blame { Detour }
 import ../rules/door { Door }
-import ../rules/forecast
 import ../rules/grid { Cell }
 import ../rules/lobby { Lobby }
 import ../rules/names
 import ../rules/scene { Scene }
 import ../rules/story
+import ../rules/thin_wings
 import ./figures
 import ./layout { Point, cell_size, center, move_to }
 
@@ -21,7 +21,7 @@ pub view Blueprint(door: Door) {
 
 // A door's wings as a guest will find them. Each is tipped with the hat of whoever left it there,
 // since Ben's are as blue as a hint. They leave the hub clear, which may have a number on it.
-pub view ThinWings(thin: forecast.ThinWings) {
+pub view ThinWings(thin: thin_wings.ThinWings) {
   live door = thin.door
   live length = @door.shape.reach * cell_size - 20
 

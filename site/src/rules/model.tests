@@ -4,8 +4,9 @@
 import ./beat { Move }
 import ./blame { Blocker, Detour, Effect, Instant }
 import ./door { Door, Post, Shape }
+import ./fates
 import ./floors
-import ./forecast
+import ./following
 import ./grid { Cell, Heading }
 import ./helpers { workshop_plan }
 import ./lap { Lap }
@@ -16,6 +17,7 @@ import ./night { Ending, Night }
 import ./plan { Plan }
 import ./scene { Guest }
 import ./story { Entry }
+import ./thin_wings
 import ./workshop
 
 type FloorIndex = Int where 0 <= it < 12
@@ -258,7 +260,7 @@ fn Model.parting(self, doors: [Door], who: Size) -> (Text, Cell?) {
 
 fn Model.expect_forecast_agrees(self, played: Night, who: Size) {
   doors = played.scenes[0].doors
-  expect (story.sentence(played, who), forecast.course(played, who).parting_square())
+  expect (story.sentence(played, who), following.course(played, who).parting_square())
     == @parting(doors, who)
 
   var moved = List<(Point, List<Point>, Size?)>()
@@ -268,11 +270,11 @@ fn Model.expect_forecast_agrees(self, played: Night, who: Size) {
     moved.push((found.post, found.spokes.sorted(), found.last_turn?.guest))
   }
 
-  expect moved == forecast.thin_wings(played, who).map(thin => {
+  expect moved == thin_wings.found_by(played, who).map(thin => {
     (turnstile(thin.door).post, turnstile(thin.door).spokes.sorted(), some(thin.turned_by))
   })
 
-  expect story.destination(forecast.fate(played, who), who) == match @walkers.get(who)?.room {
+  expect story.destination(fates.fate(played, who), who) == match @walkers.get(who)?.room {
     some(room) => if room == who { "Right room" } else { "{names.guest(room)}'s room" }
     none => if played.ending == :undecided { "Undecided" } else { "Endless loop" }
   }

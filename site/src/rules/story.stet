@@ -2,7 +2,8 @@
 import ./beat { Move, Push }
 import ./blame { Blocker, Detour }
 import ./door { Door }
-import ./forecast { Fate, Parting }
+import ./fates { Fate }
+import ./following { Parting }
 import ./lap { Lap }
 import ./lobby { Lobby }
 import ./names
@@ -56,7 +57,7 @@ pub fn destination(fate: Fate, who: Size) -> Text {
 // Says whom a guest follows, and where the two part.
 pub fn sentence(night: Night, who: Size) -> Text {
   name = names.guest(who)
-  match forecast.course(night, who) {
+  match following.course(night, who) {
     :leads => "{name} leads the way."
     :never_gets_in => "{name} never gets in."
     :follows(leader, :in_room) => "{name} follows {names.guest(leader)} all the way."
