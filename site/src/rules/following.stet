@@ -128,7 +128,7 @@ spec fn move_alike(night: Night, who: Size, other: Size, count: Size) -> Bool {
 
 // This goes by the night's record alone, and not by how the moves were counted.
 spec fn comes_true(lobby: Lobby, night: Night, who: Size, leader: Size, until: Until) -> Bool {
-  require night.is_played_in(lobby) and leader < who < lobby.rooms.size
+  require night.keeps_the_rules(lobby) and leader < who < lobby.rooms.size
 
   last = night.scenes[night.moves.size].guests
   match until {
@@ -163,7 +163,7 @@ spec fn move_from(night: Night, who: Size, at: Int, cell: Cell) -> Move? {
 
 // The harm would be to tell of something that doesn't happen.
 pub proof fn course_comes_true(lobby: Lobby, night: Night, who: Size, leader: Size, until: Until) {
-  require night.is_played_in(lobby) and who < lobby.rooms.size
+  require night.keeps_the_rules(lobby) and who < lobby.rooms.size
   require course(night, who) returns _ and course(night, who) == :follows(leader, until)
   claim comes_true(lobby, night, who, leader, until)
 
@@ -200,7 +200,7 @@ proof fn walk_together(
   theirs: Size,
   moves: Size,
 ) {
-  require night.is_played_in(lobby) and other < who < lobby.rooms.size
+  require night.keeps_the_rules(lobby) and other < who < lobby.rooms.size
   require arrival(night, who) == some(own) and arrival(night, other) == some(theirs)
   require every count in 0..moves { move_alike(night, who, other, count) }
   claim own + moves <= night.moves.size and theirs + moves <= night.moves.size
@@ -225,7 +225,7 @@ proof fn step_together(
   own: Size,
   theirs: Size,
 ) {
-  require night.is_played_in(lobby) and other < who < lobby.rooms.size
+  require night.keeps_the_rules(lobby) and other < who < lobby.rooms.size
   require own < night.moves.size and theirs < night.moves.size
   require night.scenes[own].guests[who] is :walking(_, _)
   require night.scenes[own].guests[who] == night.scenes[theirs].guests[other]

@@ -3,7 +3,7 @@
 import ./door { Door }
 import ./lobby { Lobby }
 import ./night { Night }
-import ./night_facts { has_closed, is_played_on, scene_at }
+import ./night_facts { are_consecutive, has_closed, scene_at }
 import ./scene { Guest, Scene }
 
 // The guest is on the same square at both of these beats, facing the same way.
@@ -92,7 +92,7 @@ pub proof fn lap_comes_true(
   spec played = night.run(lobby, doors)
 
   require first_lap(played, who) returns _ and first_lap(played, who) == some(lap)
-  require played_on.first() == some(played.scenes[0]) and is_played_on(lobby, played_on)
+  require played_on.first() == some(played.scenes[0]) and are_consecutive(lobby, played_on)
   require lap.start <= at and at + (lap.end - lap.start) < played_on.size
 
   claim lap.end <= played.moves.size
@@ -108,7 +108,7 @@ pub proof fn lap_comes_true(
 }
 
 proof fn keeps_walking(lobby: Lobby, night: Night, who: Size, from: Size, lap: Lap, at: Int) {
-  require night.is_played_in(lobby) and has_closed(night, from)
+  require night.keeps_the_rules(lobby) and has_closed(night, from)
   require who < lobby.rooms.size and at >= lap.start
   require first_lap(night, who) returns _ and first_lap(night, who) == some(lap)
   decreases if at < from { from - at } else if at > night.moves.size { at } else { 0 }

@@ -31,9 +31,8 @@ pub fn run(lobby: Lobby, doors: [Door], limit: Size = max_beats) -> Night {
   claim seen[0] == scene.opening(lobby.rooms.size, doors)
   claim seen[0].doors == doors and every scene in seen { scene.guests.size == lobby.rooms.size }
   claim every guest in seen[0].guests { guest == :on_coach }
-  claim is_played_out(lobby, seen, result.moves)
-  claim result.is_lawful(lobby)
-  claim result.is_played_in(lobby)
+  claim records_each_beat(lobby, seen, result.moves)
+  claim result.keeps_the_rules(lobby)
   claim is_single_file(lobby, seen, result.moves)
   claim every scene in seen { are_on_same_posts(scene.doors, doors) }
 
@@ -149,7 +148,7 @@ pub fn Night.is_astray(self, who: Size) -> Bool {
 
 // Everybody starts on the coach, every move is lawful, and each scene is where the moves before it
 // have left the guests and the doors.
-pub spec fn Night.is_played_in(self, lobby: Lobby) -> Bool {
+pub spec fn Night.keeps_the_rules(self, lobby: Lobby) -> Bool {
   @is_lawful(lobby)
     and (every guest in @scenes[0].guests { guest == :on_coach })
     and (every scene in @scenes {
@@ -158,7 +157,8 @@ pub spec fn Night.is_played_in(self, lobby: Lobby) -> Bool {
     and every at, row in @moves { beat.lead_to(lobby, @scenes[at], row, @scenes[at + 1]) }
 }
 
-spec fn is_played_out(lobby: Lobby, scenes: [Scene], moves: [List<Move>]) -> Bool {
+// The moves and the scene that are recorded for each beat are the ones that `beat.play` gives.
+spec fn records_each_beat(lobby: Lobby, scenes: [Scene], moves: [List<Move>]) -> Bool {
   every at in 0..moves.size {
     beat.play(lobby, scenes[at]) == Beat { moves: moves[at], after: scenes[at + 1] }
   }

@@ -6,7 +6,7 @@ import ./scene { Scene }
 
 // Where a walker ends up depends only on what's ahead, and on whether they're blocked.
 pub proof fn steps_or_turns(lobby: Lobby, night: Night, who: Size, at: Size) {
-  require night.is_played_in(lobby) and who < lobby.rooms.size and at < night.moves.size
+  require night.keeps_the_rules(lobby) and who < lobby.rooms.size and at < night.moves.size
   claim if night.scenes[at].guests[who] is :walking(cell, heading) {
     night.scenes[at + 1].guests[who]
       == if night.moves[at][who].is_blocked() {
@@ -21,7 +21,7 @@ pub proof fn steps_or_turns(lobby: Lobby, night: Night, who: Size, at: Size) {
 
 // Nobody gets back on the coach, or leaves a room.
 pub proof fn goes_one_way(lobby: Lobby, night: Night, who: Size, from: Int, to: Int) {
-  require night.is_played_in(lobby)
+  require night.keeps_the_rules(lobby)
     and who < lobby.rooms.size
     and 0 <= from <= to <= night.moves.size
 
@@ -35,7 +35,7 @@ pub proof fn goes_one_way(lobby: Lobby, night: Night, who: Size, from: Int, to: 
 
 // Once a guest is off the coach, so is everybody ahead of them.
 pub proof fn ahead_came_in_first(lobby: Lobby, night: Night, who: Size, ahead: Size, at: Size) {
-  require night.is_played_in(lobby) and ahead < who < lobby.rooms.size and at <= night.moves.size
+  require night.keeps_the_rules(lobby) and ahead < who < lobby.rooms.size and at <= night.moves.size
   require night.scenes[at].guests[who] != :on_coach
   claim night.scenes[at].guests[ahead] != :on_coach
 
@@ -48,7 +48,7 @@ pub proof fn ahead_came_in_first(lobby: Lobby, night: Night, who: Size, ahead: S
 
 // A door that nobody turns stays as it is.
 pub proof fn door_stays(lobby: Lobby, night: Night, index: Size, from: Size, to: Size) {
-  require night.is_played_in(lobby)
+  require night.keeps_the_rules(lobby)
     and from <= to <= night.moves.size
     and index < night.scenes[0].doors.size
   require every at in from..to {
@@ -77,16 +77,17 @@ pub spec fn scene_at(night: Night, at: Int) -> Scene? {
   night.scenes.get(at)
 }
 
-pub spec fn is_played_on(lobby: Lobby, scenes: [Scene]) -> Bool {
+// Each scene is one beat on from the scene before it.
+pub spec fn are_consecutive(lobby: Lobby, scenes: [Scene]) -> Bool {
   every at in 1..scenes.size { beat.play(lobby, scenes[at - 1]).after == scenes[at] }
 }
 
 // Playing on by the rules gives the night's loop, over and over.
 pub proof fn loop_is_played(lobby: Lobby, night: Night, from: Size, played_on: [Scene], at: Int) {
-  require has_closed(night, from) and is_played_on(lobby, night.scenes)
+  require has_closed(night, from) and are_consecutive(lobby, night.scenes)
   require 0 <= at < played_on.size
     and played_on[0] == night.scenes[0]
-    and is_played_on(lobby, played_on)
+    and are_consecutive(lobby, played_on)
   claim scene_at(night, at) == some(played_on[at])
 
   if at > 0 { loop_is_played(lobby, night, from, played_on, at - 1) }

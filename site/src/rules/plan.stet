@@ -75,11 +75,9 @@ pub fn Plan.play(self) -> Night {
   // Whatever the player has built, no guest gets past a wing without turning its door.
   claim night.wings_hold(@lobby, result.scenes, result.moves)
 
-  // The claims about blame rely on these.
-  claim result.has_doors_apart() and result.is_lawful(@lobby)
-
-  // Those about the forecast rely on this.
-  claim result.is_played_in(@lobby)
+  // The claims about blame and the forecast hold only for such a night, so this shows that they
+  // cover every night that the page plays.
+  claim result.has_doors_apart() and result.keeps_the_rules(@lobby)
 
   night.run(@lobby, @doors)
 }

@@ -63,7 +63,7 @@ spec fn is_in_circle(night: Night, who: Size, index: Size, at: Size) -> Bool {
 
 // The harm would be to show a door that the guest doesn't meet, or to hide one that they do.
 pub proof fn door_is_met(lobby: Lobby, night: Night, who: Size, index: Size, at: Size) {
-  require night.is_played_in(lobby) and at < night.moves.size
+  require night.keeps_the_rules(lobby) and at < night.moves.size
   require first_moves_in_circle(night, who, index, at) and of_door(night, who, index) returns _
 
   spec installed = night.scenes[0].doors[index]
