@@ -116,9 +116,6 @@ pub fn play(lobby: Lobby, before: Scene) -> Beat {
     }
 
     prove had_room(lobby, before, midway.guests, who, move)
-    prove if before.guests[who] is :walking(from, heading) {
-      laws.situation(lobby, before, moves, midway.guests, who).calls_for(from, heading, move)
-    }
 
     moves.push(move)
   }

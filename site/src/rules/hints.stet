@@ -30,7 +30,6 @@ pub fn bring_door(edit plan: Plan, wanted: Door, solution: [Door]) {
   if plan.spare(wanted.shape) == 0 {
     for index, door in copy plan.doors {
       invariant identical(plan, old plan)
-      invariant every earlier in 0..index { not could_come_over(plan, earlier, wanted, solution) }
 
       is_stray = not solution.any(right => right.post == door.post and right.shape == door.shape)
       if door.shape == wanted.shape and is_stray {

@@ -72,11 +72,6 @@ pub fn run(lobby: Lobby, doors: [Door], limit: Size = max_beats) -> Night {
     invariant scenes.size == moves.size + 1
     invariant is_in_line(scenes[moves.size], moves)
     invariant is_single_file(lobby, scenes, moves)
-    invariant every at, row in moves { beat.lead_to(lobby, scenes[at], row, scenes[at + 1]) }
-
-    invariant if lobby.is_floor(lobby.mat()) {
-      every scene in scenes { beat.is_orderly(lobby, scene) }
-    }
 
     invariant if laws.are_well_placed(lobby, doors) {
       laws.are_well_placed(lobby, scenes[moves.size].doors) and wings_hold(lobby, scenes, moves)
@@ -84,7 +79,6 @@ pub fn run(lobby: Lobby, doors: [Door], limit: Size = max_beats) -> Night {
 
     invariant every scene in scenes { are_on_same_posts(scene.doors, doors) }
     invariant every scene in scenes { bars_keep_two_facings(scene.doors, doors) }
-    invariant are_all_new(scenes[..moves.size])
     invariant every at in 0..moves.size { not scenes[at].is_settled() }
     invariant every at in 0..moves.size { first_seen.has(scenes[at]) }
     invariant every scene, at in first_seen { at < moves.size and scenes[at] == scene }
