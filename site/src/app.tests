@@ -134,7 +134,7 @@ test "the page fits a phone, both while installing and in a replay" {
 
 test "a post's button lies right over the post in the picture" {
   tab = open_tab("/?floor=6")
-  tab.click(css("#pick-tee"))
+  tab.click(css("#choose-tee"))
   tab.click(post(7, 3))
   (button, hub) = (tab.bounding_box(post(7, 3)), tab.bounding_box(css(".installed .hub")))
   expect (button.x + button.width / 2.0 - hub.x - hub.width / 2.0).abs() < 1.0

@@ -22,7 +22,7 @@ fn night_with(floor: Int, doors: [SavedDoor]) -> BrowserTab {
 // swings it back at beat 6 on his way to his own room, so at beat 8 it lets Cleo follow Ada.
 fn night_with_only_the_tee() -> BrowserTab {
   tab = open_tab("/?floor=4")
-  tab.click(css("#pick-tee"))
+  tab.click(css("#choose-tee"))
   tab.click(post(2, 3))
   skip_through_night(tab)
   tab

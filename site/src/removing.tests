@@ -83,9 +83,9 @@ fn scatter_doors(tab: BrowserTab, place: Str, seed: Int) -> List<Post> {
   if place == "workshop" {
     corners = [Post { x: 10, y: 1 }, Post { x: 1, y: 1 }, Post { x: 10, y: 8 }]
     posts = posts.filter(spot => not corners.has(spot)) + corners
-    tab.click(css("#pick-elbow"))
+    tab.click(css("#choose-elbow"))
     for spot in corners { tab.press_in(post(spot.x, spot.y), "enter") }
-    tab.click(css("#pick-tee"))
+    tab.click(css("#choose-tee"))
   }
 
   for spot in posts { tab.press_in(post(spot.x, spot.y), "enter") }

@@ -97,7 +97,7 @@ test "going back in the middle of a night finds the doors as they were installed
 test "a door that's pushed counterclockwise swings that way, and guests face the way they're going" {
   // Ben is turned south by the tee at beat 5, and pushes it back at beat 6.
   tab = open_tab("/?floor=4")
-  tab.click(css("#pick-tee"))
+  tab.click(css("#choose-tee"))
   tab.click(post(2, 3))
   tab.click("Let them in")
   tab.type("Beat", "5")

@@ -68,7 +68,7 @@ test "it's the doors as they stand that are let in, whatever is being tried" {
 
 test "nothing is still being tried once the posts have gone" {
   tab = open_tab("/?floor=workshop")
-  tab.click(css("#pick-elbow"))
+  tab.click(css("#choose-elbow"))
   untried = whole_forecast(tab)
   tab.hover(post(4, 5))
   expect whole_forecast(tab) != untried

@@ -10,7 +10,7 @@ fn furnish(tab: BrowserTab, cells: [(Int, Int)]) {
 
 fn install_elbow(tab: BrowserTab, x: Int, y: Int) {
   tab.click("Doors")
-  tab.click(css("#pick-elbow"))
+  tab.click(css("#choose-elbow"))
   tab.click(post(x, y))
 }
 

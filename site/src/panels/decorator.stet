@@ -26,7 +26,7 @@ pub view Decorator() {
         tabindex={if cell == @cursor { 0 } else { -1 }}
         on.focus={@cursor = cell}
         on.keydown={on_key(event, cell)}
-        on.click={game.toggle(cell)}
+        on.click={game.toggle_cell(cell)}
       ></button>
     }
   </div>

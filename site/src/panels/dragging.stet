@@ -32,7 +32,7 @@ pub fn drop(event: PointerEvent) {
   held = @drag else return
   if held.pointer != event.id { return }
   cancel()
-  if held.to != held.from { game.drop(held.from, held.to) }
+  if held.to != held.from { game.drop_door(held.from, held.to) }
 }
 
 pub fn cancel() { @drag = none }

@@ -69,7 +69,7 @@ view Spot(post: Post, is_current: Bool, on.choose) {
       on.pointercancel={dragging.cancel()}
       on.click={
         on.choose()
-        if not dragging.is_end_of_drag(event) { game.press(post) }
+        if not dragging.is_end_of_drag(event) { game.click_post(post) }
       }
     ></button>
     if @has_door { <RemoveButton post={post}/> }
@@ -86,7 +86,7 @@ view RemoveButton(post: Post) {
     aria-label="Remove the door at {post.x}, {post.y}"
     style.--across={across}
     style.--down={down}
-    on.click={game.remove(post)}
+    on.click={game.remove_door(post)}
   >
     <Icon name={icons.x}/>
   </button>
@@ -94,7 +94,7 @@ view RemoveButton(post: Post) {
 }
 
 fn on_key(event: KeyEvent, post: Post) {
-  if event.key is "Delete" | "Backspace" { game.remove(post) }
+  if event.key is "Delete" | "Backspace" { game.remove_door(post) }
   if event.key == "Escape" { dragging.cancel() }
 
   heading = keys.arrow(event) else return

@@ -14,7 +14,7 @@ pub view Toolbox() {
       aria-label="What to change"
       items={game.Job.all}
       selected={game.job}
-      on.select={game.take_up(value)}
+      on.select={game.choose_job(value)}
     >
       view label(job) { {job.label} }
     </tabs.Tabs>
@@ -37,9 +37,9 @@ view Shapes() {
       <button
         class="plain shape"
         class.used-up={game.plan.spare(shape) == 0}
-        id="pick-{shape.name}"
-        aria-pressed={game.shape == shape}
-        on.click={game.pick(shape)}
+        id="choose-{shape.name}"
+        aria-pressed={game.chosen_shape == shape}
+        on.click={game.choose_shape(shape)}
       >
         <ShapeIcon shape={shape}/>
         <b>{shape.label}</b>
@@ -79,7 +79,7 @@ pub view EditButtons() {
     label="Remove all doors"
     icon={icons.trash_2}
     disabled={game.plan.doors.is_empty()}
-    on.click={game.clear()}
+    on.click={game.remove_all_doors()}
   />
 }
 

@@ -13,7 +13,7 @@ pub var plan = @here.saved_plan()
 var history = undo.History<Plan>.new()
 
 // The kind of door that a click on an empty post puts there.
-pub var shape = first_choice(@plan)
+pub var chosen_shape = first_choice(@plan)
 
 // What a click in the lobby changes. Only the workshop lets the player choose.
 pub table Job | label: Str {
@@ -54,7 +54,7 @@ pub fn go_to(destination: Place) {
   @hint = none
   @chosen_guest = 0
   @job = :doors
-  pick(first_choice(@plan))
+  choose_shape(first_choice(@plan))
 }
 
 // If another tab changes this place, this one keeps up, so that Undo can't erase the other's work.
@@ -65,38 +65,38 @@ task keep_up_with_other_tabs {
   if latest != @plan {
     @plan = latest
     @history.clear()
-    drop_what_is_outdated()
+    forget_what_is_outdated()
   }
 }
 
-pub fn take_up(chosen: Job) {
+pub fn choose_job(chosen: Job) {
   @job = chosen
   @complaint = ""
 }
 
-pub fn pick(chosen: Shape) {
-  @shape = chosen
+pub fn choose_shape(chosen: Shape) {
+  @chosen_shape = chosen
   @complaint = ""
 }
 
 pub fn choose_guest(who: Size) { @chosen_guest = who }
 
 // A click on a door turns it, and a click on an empty post puts a door there.
-pub fn press(post: Post) {
+pub fn click_post(post: Post) {
   if @plan.door_at(post) is some(index) {
     change(it => it.rotate(index))
   } else {
     change(it => put_chosen_door(edit it, post))
-    if @plan.spare(@shape) == 0 { @shape = first_spare(@plan) else @shape }
+    if @plan.spare(@chosen_shape) == 0 { @chosen_shape = first_spare(@plan) else @chosen_shape }
   }
 }
 
 // A click and its preview both go through this, so that they agree.
 fn put_chosen_door(edit changed: Plan, post: Post) {
-  if @hint is some(:try_this(wanted)) and wanted.post == post and wanted.shape == @shape {
+  if @hint is some(:try_this(wanted)) and wanted.post == post and wanted.shape == @chosen_shape {
     hints.bring_door(edit changed, wanted, @here.solution())
   } else {
-    changed.put(post, @shape)
+    changed.put(post, @chosen_shape)
   }
 }
 
@@ -108,15 +108,15 @@ pub fn preview(post: Post) -> Plan? {
   trial
 }
 
-pub fn drop(from: Post, to: Post) {
+pub fn drop_door(from: Post, to: Post) {
   index = @plan.door_at(from) else return
-  if not @plan.lobby.has_post(to) { @shape = @plan.doors[index].shape }
-  change(it => drop_door(edit it, index, to))
+  if not @plan.lobby.has_post(to) { @chosen_shape = @plan.doors[index].shape }
+  change(it => move_or_remove(edit it, index, to))
 }
 
 // A drop and its preview both go through this. A door that's dropped outside the lobby goes back in
 // the toolbox.
-fn drop_door(edit changed: Plan, index: Size, to: Post) {
+fn move_or_remove(edit changed: Plan, index: Size, to: Post) {
   if changed.lobby.has_post(to) {
     changed.move(index, to)
   } else {
@@ -126,17 +126,17 @@ fn drop_door(edit changed: Plan, index: Size, to: Post) {
 
 pub fn preview_drop(from: Post, to: Post) -> Plan? {
   var trial = copy @plan
-  drop_door(edit trial, try @plan.door_at(from), to) catch _ { return none }
+  move_or_remove(edit trial, try @plan.door_at(from), to) catch _ { return none }
   trial
 }
 
-pub fn remove(post: Post) {
+pub fn remove_door(post: Post) {
   index = @plan.door_at(post) else return
-  @shape = @plan.doors[index].shape
+  @chosen_shape = @plan.doors[index].shape
   change(it => it.remove(post))
 }
 
-pub fn toggle(cell: Cell) { change(it => it.set_lobby(workshop.toggled(it.lobby, cell))) }
+pub fn toggle_cell(cell: Cell) { change(it => it.set_lobby(workshop.toggled(it.lobby, cell))) }
 
 pub fn rebook() {
   lobby = workshop.rebooked(@plan.lobby, @tonight) else return
@@ -150,11 +150,11 @@ pub fn ask_for_hint() {
     @hint = :already_solved
   } else if hints.next(@plan, @here.solution()) is some(door) {
     @hint = :try_this(door)
-    @shape = door.shape
+    @chosen_shape = door.shape
   }
 }
 
-pub fn clear() { change(it => it.set_doors([])) }
+pub fn remove_all_doors() { change(it => it.set_doors([])) }
 
 pub fn undo_change() {
   if @history.undo(edit @plan) { after_change() }
@@ -176,11 +176,11 @@ fn change(make: fn(edit Plan) fails Refusal) {
 }
 
 fn after_change() {
-  drop_what_is_outdated()
+  forget_what_is_outdated()
   @here.keep(@plan)
 }
 
-fn drop_what_is_outdated() {
+fn forget_what_is_outdated() {
   @complaint = ""
   if not (@hint is some(:try_this(door)) and not @plan.has(door)) { @hint = none }
   if @chosen_guest >= @plan.lobby.rooms.size { @chosen_guest = 0 }
