@@ -13,8 +13,6 @@ pub view Installer() {
   // Tab stops only at this post, and the arrow keys move it.
   var cursor = Post { x: 2, y: 2 }
 
-  live hint = if game.hint is some(:try_this(door)) { some(door) } else { none }
-
   // When the posts go away, nothing hears the pointer or the focus leave, or a drag end.
   task forget_on_leaving {
     on_exit(() => trying.stop())
@@ -26,7 +24,7 @@ pub view Installer() {
     night={trying.night}
     chosen={game.forecast_guest}
     faint_door={trying.faint_door}
-    hint={@hint}
+    hint={game.hinted_door}
   />
   <div role="group" aria-label="Posts">
     for post in game.plan.lobby.posts() key (post.x, post.y) {

@@ -2,8 +2,25 @@
 import ./door { Door }
 import ./plan { Plan }
 
+// `:try_this` shows one door of the floor's own solution.
+pub type Hint = try_this(Door) | already_solved
+
+// Whether the hint goes, after a change that leaves this plan. A door shows until it's been copied,
+// but after any change, the doors may no longer win.
+pub fn Hint.is_ended_by(self, changed: Plan) -> Bool {
+  match self {
+    :try_this(door) => changed.has(door)
+    :already_solved => true
+  }
+}
+
 pub fn next(plan: Plan, solution: [Door]) -> Door? {
   solution.first_where(door => not plan.has(door))
+}
+
+// A stray is a door on a post where the solution doesn't have its kind, whichever way it's facing.
+fn is_stray(door: Door, solution: [Door]) -> Bool {
+  not solution.any(right => right.post == door.post and right.shape == door.shape)
 }
 
 // Stands a door of the wanted shape on the wanted post. With none to spare, it brings over the
@@ -11,9 +28,7 @@ pub fn next(plan: Plan, solution: [Door]) -> Door? {
 pub fn bring_door(edit plan: Plan, wanted: Door, solution: [Door]) {
   // Bringing a door to a hint never costs the player a door that's on its proper post.
   claim every door in (old plan).doors {
-    if any right in solution { right.post == door.post and right.shape == door.shape } {
-      plan.doors.has(door)
-    }
+    if is_on_proper_post(door, solution) { plan.doors.has(door) }
   }
 
   claim if succeeds {
@@ -31,8 +46,7 @@ pub fn bring_door(edit plan: Plan, wanted: Door, solution: [Door]) {
     for index, door in copy plan.doors {
       invariant identical(plan, old plan)
 
-      is_stray = not solution.any(right => right.post == door.post and right.shape == door.shape)
-      if door.shape == wanted.shape and is_stray {
+      if door.shape == wanted.shape and is_stray(door, solution) {
         plan.move(index, wanted.post) catch _ { continue }
         return
       }
@@ -42,12 +56,14 @@ pub fn bring_door(edit plan: Plan, wanted: Door, solution: [Door]) {
   plan.install(wanted.post, wanted.shape)
 }
 
+// The claims go by this and not by `is_stray`, so that a slip in that can't change both.
+spec fn is_on_proper_post(door: Door, solution: [Door]) -> Bool {
+  any right in solution { right.post == door.post and right.shape == door.shape }
+}
+
 spec fn could_come_over(plan: Plan, index: Size, wanted: Door, solution: [Door]) -> Bool {
   door = plan.doors[index]
-  if door.shape != wanted.shape { return false }
-  if any right in solution { right.post == door.post and right.shape == door.shape } {
-    return false
-  }
+  if door.shape != wanted.shape or is_on_proper_post(door, solution) { return false }
 
   var trial = plan
   trial.move(index, wanted.post) catch _ { return false }

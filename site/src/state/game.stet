@@ -2,7 +2,7 @@
 import extra/undo
 import ../rules/door { Door, Post, Shape }
 import ../rules/grid { Cell }
-import ../rules/hints
+import ../rules/hints { Hint }
 import ../rules/plan { Plan, Refusal }
 import ../rules/workshop
 import ./place { Place }
@@ -26,9 +26,8 @@ pub var job = Job.doors
 // Why the last change was refused, if it was.
 pub var complaint = ""
 
-// `:try_this` shows one door of the floor's own solution, until the player has copied it.
-pub type Hint = try_this(Door) | already_solved
 pub var hint: Hint? = none
+pub live hinted_door = if @hint is some(:try_this(door)) { some(door) } else { none }
 
 // However the plan came to change, a hint that's showing is true of it.
 tested claim if @hint is some(:already_solved) { @tonight.is_won() }
@@ -79,6 +78,20 @@ pub fn choose_shape(chosen: Shape) {
   @complaint = ""
 }
 
+// Besides the player's own choice, these three are all that change the chosen kind within a place.
+// Each readies the click that's likely to come next, and Undo takes none of them back.
+
+// Otherwise the next click would move a door that's installed, while others wait in the toolbox.
+fn choose_spare_if_used_up() {
+  if @plan.spare(@chosen_shape) == 0 and first_spare(@plan) is some(kind) { @chosen_shape = kind }
+}
+
+// A door that's taken away is likely to be wanted on another post.
+fn choose_returned_shape(returned: Door) { @chosen_shape = returned.shape }
+
+// A click on the hinted post should bring the door that the hint asks for.
+fn choose_hinted_shape(hinted: Door) { @chosen_shape = hinted.shape }
+
 pub fn choose_guest(who: Size) { @chosen_guest = who }
 
 // A click on a door turns it, and a click on an empty post puts a door there.
@@ -87,13 +100,13 @@ pub fn click_post(post: Post) {
     change(it => it.rotate(index))
   } else {
     change(it => put_chosen_door(edit it, post))
-    if @plan.spare(@chosen_shape) == 0 { @chosen_shape = first_spare(@plan) else @chosen_shape }
+    choose_spare_if_used_up()
   }
 }
 
 // A click and its preview both go through this, so that they agree.
 fn put_chosen_door(edit changed: Plan, post: Post) {
-  if @hint is some(:try_this(wanted)) and wanted.post == post and wanted.shape == @chosen_shape {
+  if @hinted_door is some(wanted) and wanted.post == post and wanted.shape == @chosen_shape {
     hints.bring_door(edit changed, wanted, @here.solution())
   } else {
     changed.put(post, @chosen_shape)
@@ -110,7 +123,7 @@ pub fn preview(post: Post) -> Plan? {
 
 pub fn drop_door(from: Post, to: Post) {
   index = @plan.door_at(from) else return
-  if not @plan.lobby.has_post(to) { @chosen_shape = @plan.doors[index].shape }
+  if not @plan.lobby.has_post(to) { choose_returned_shape(@plan.doors[index]) }
   change(it => move_or_remove(edit it, index, to))
 }
 
@@ -132,7 +145,7 @@ pub fn preview_drop(from: Post, to: Post) -> Plan? {
 
 pub fn remove_door(post: Post) {
   index = @plan.door_at(post) else return
-  @chosen_shape = @plan.doors[index].shape
+  choose_returned_shape(@plan.doors[index])
   change(it => it.remove(post))
 }
 
@@ -150,7 +163,7 @@ pub fn ask_for_hint() {
     @hint = :already_solved
   } else if hints.next(@plan, @here.solution()) is some(door) {
     @hint = :try_this(door)
-    @chosen_shape = door.shape
+    choose_hinted_shape(door)
   }
 }
 
@@ -182,7 +195,7 @@ fn after_change() {
 
 fn forget_what_is_outdated() {
   @complaint = ""
-  if not (@hint is some(:try_this(door)) and not @plan.has(door)) { @hint = none }
+  if @hint is some(shown) and shown.is_ended_by(@plan) { @hint = none }
   if @chosen_guest >= @plan.lobby.rooms.size { @chosen_guest = 0 }
 }
 
