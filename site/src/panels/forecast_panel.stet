@@ -3,8 +3,8 @@ import ../rules/fates
 import ../rules/story
 import ../state/game
 import ../state/saved
+import ../state/trying
 import ./guest_line { GuestLine }
-import ./trying
 
 pub view ForecastPanel() {
   <section class="forecast">

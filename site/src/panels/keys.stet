@@ -1,12 +1,14 @@
-// The keyboard's shortcuts. Those for the posts are in posts.stet.
+// What each key does: the page's shortcuts, and then the keys that work in the lobby.
 import widgets/shortcuts { Command }
+import ../rules/door { Post }
 import ../rules/grid { Heading }
 import ../rules/names
+import ../state/dragging
 import ../state/game
 import ../state/replay
 import ../state/saved
+import ../state/trying
 import ./handbook
-import ./trying
 
 pub type Action =
   | choose(Size)
@@ -52,7 +54,7 @@ pub live commands = if replay.film is none { while_installing + @choices } else 
 var listener = shortcuts.Listener()
 
 pub fn press(event: KeyEvent) {
-  trying.notice_key(event)
+  if lobby_key(event) is some(key) and says_which_post_is_tried(key) { trying.notice_keyboard() }
   chosen = @listener.press(event, @commands) else return
   match chosen {
     :choose(who) => game.choose_guest(who)
@@ -69,15 +71,42 @@ pub fn press(event: KeyEvent) {
   }
 }
 
-// An arrow that's pressed with Alt, Ctrl or Cmd is the browser's, as Alt+Left is for Back.
-pub fn arrow(event: KeyEvent) -> Heading? {
-  if event.alt or event.ctrl or event.meta { none } else { heading_of(event.key) }
+// The browser itself acts on `:tab` and `:click`, as it does for any button.
+type LobbyKey = arrow(Heading) | tab | click | remove_door | give_up_drag
+
+table lobby_key_named(name: Str) -> LobbyKey? {
+  "ArrowUp"               => :arrow(:north)
+  "ArrowRight"            => :arrow(:east)
+  "ArrowDown"             => :arrow(:south)
+  "ArrowLeft"             => :arrow(:west)
+  "Tab"                   => :tab
+  "Enter" or " "          => :click
+  "Delete" or "Backspace" => :remove_door
+  "Escape"                => :give_up_drag
+  else                    => none
 }
 
-table heading_of(key: Str) -> Heading? {
-  "ArrowUp"    => :north
-  "ArrowRight" => :east
-  "ArrowDown"  => :south
-  "ArrowLeft"  => :west
-  else         => none
+// An arrow that's pressed with Alt, Ctrl or Cmd is the browser's, as Alt+Left is for Back.
+fn lobby_key(event: KeyEvent) -> LobbyKey? {
+  key = try lobby_key_named(event.key)
+  if key is :arrow(_) and (event.alt or event.ctrl or event.meta) { none } else { key }
+}
+
+// Only the keys that move the focus or work a post take over from the pointer. So the player can
+// choose another guest while still pointing at a post.
+table says_which_post_is_tried(key: LobbyKey) -> Bool {
+  :arrow(_) or :tab or :click or :remove_door => true
+  :give_up_drag                               => false
+}
+
+pub fn arrow(event: KeyEvent) -> Heading? {
+  if lobby_key(event) is some(:arrow(heading)) { heading } else { none }
+}
+
+pub fn press_on_post(event: KeyEvent, post: Post) {
+  match lobby_key(event) {
+    some(:remove_door) => game.remove_door(post)
+    some(:give_up_drag) => dragging.cancel()
+    else => {}
+  }
 }

@@ -4,10 +4,10 @@ import ../picture/board { PlanBoard }
 import ../picture/layout { cell_size }
 import ../rules/door { Post }
 import ../rules/names
+import ../state/dragging
 import ../state/game
-import ./dragging
+import ../state/trying
 import ./keys
-import ./trying
 
 pub view Installer() {
   // Tab stops only at this post, and the arrow keys move it.
@@ -92,9 +92,7 @@ view RemoveButton(post: Post) {
 }
 
 fn on_key(event: KeyEvent, post: Post) {
-  if event.key is "Delete" | "Backspace" { game.remove_door(post) }
-  if event.key == "Escape" { dragging.cancel() }
-
+  keys.press_on_post(event, post)
   heading = keys.arrow(event) else return
   event.prevent_default()
   next = Post { x: post.x + heading.dx, y: post.y + heading.dy }

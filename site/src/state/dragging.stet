@@ -1,6 +1,6 @@
 // Dragging a door by its post. The events come from that post's button, which is one cell wide.
 import ../rules/door { Post }
-import ../state/game
+import ./game
 
 pub data Drag { pointer: Int, from: Post, to: Post }
 

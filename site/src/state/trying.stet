@@ -2,10 +2,9 @@
 // only reads the game, so looking changes nothing.
 import ../rules/door { Door, Post }
 import ../rules/plan { Plan }
-import ../state/game
-import ../state/saved
 import ./dragging
-import ./keys
+import ./game
+import ./saved
 
 var hovered: Post? = none
 var focused: Post? = none
@@ -13,14 +12,7 @@ var is_keyboard_last = true
 
 pub fn point_at(post: Post?) { @hovered = post }
 pub fn focus_on(post: Post?) { @focused = post }
-
-// Only the keys that move the focus or work a post count. So the player can choose another guest
-// while still pointing at a post.
-pub fn notice_key(event: KeyEvent) {
-  if event.key is "Tab" | "Enter" | " " | "Delete" | "Backspace" or keys.arrow(event) is not none {
-    @is_keyboard_last = true
-  }
-}
+pub fn notice_keyboard() { @is_keyboard_last = true }
 
 // A post that scrolls under a resting pointer is hovered, but the pointer hasn't been used.
 task notice_pointer {
