@@ -41,8 +41,8 @@ view Spot(post: Post, is_current: Bool, on.choose) {
   <div
     class="spot"
     class.current={is_current}
-    style.left="{layout.percent_across(@lobby, post.x * cell_size - cell_size / 2)}%"
-    style.top="{layout.percent_down(@lobby, post.y * cell_size - cell_size / 2)}%"
+    style.left="{layout.percent_across(@lobby, layout.point_of(post).x - cell_size / 2)}%"
+    style.top="{layout.percent_down(@lobby, layout.point_of(post).y - cell_size / 2)}%"
     style.width="{layout.percent_of_cell(@lobby)}%"
   >
     <button

@@ -38,7 +38,7 @@ pub view PlanBoard(
   faint_door: Door? = none,
   hint: Door? = none,
 ) {
-  live tried = night.scenes[0].doors
+  live tried = night.installed_doors()
 
   // Doors have the numbers that the forecast's sentence knows them by.
   fn number(door: Door) -> Int? { names.door_number(@tried, try @tried.find(door)) }

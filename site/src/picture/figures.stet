@@ -1,7 +1,7 @@
 // The parts of the picture that move: the guests and the doors.
 import ../rules/door { Door }
 import ../rules/names
-import ./layout { cell_size }
+import ./layout { cell_size, move_to, point_of }
 import ./motion { Pose }
 
 // A guest is drawn facing east, and then turned. The initial on the hat stays upright.
@@ -28,12 +28,9 @@ pub view Walker(who: Size, pose: Pose, ...g) {
 
 // The circle that a door turns in, which is inlaid in the floor.
 pub view Circle(door: Door) {
-  <circle
-    class="door-circle"
-    cx={door.post.x * cell_size}
-    cy={door.post.y * cell_size}
-    r={door.shape.reach * cell_size - 4}
-  />
+  live post = point_of(door.post)
+
+  <circle class="door-circle" cx={@post.x} cy={@post.y} r={door.shape.reach * cell_size - 4}/>
 }
 
 // `swing` is how many degrees the door has turned from where it's facing. Its hub takes the color
@@ -44,7 +41,7 @@ pub view Wings(door: Door, swing: F64 = 0.0, number: Int? = none, turned_by: Siz
   <g
     class="door {layout.color_class(turned_by)}"
     class.is-turned={turned_by is not none}
-    transform="translate({door.post.x * cell_size} {door.post.y * cell_size})"
+    transform={move_to(point_of(door.post))}
     ...
   >
     <g class="wings" transform="rotate({swing.to_fixed(0)})">

@@ -15,6 +15,8 @@ pub fn center(cell: Cell) -> Point {
   Point { x: cell.x * cell_size + cell_size / 2, y: cell.y * cell_size + cell_size / 2 }
 }
 
+pub fn point_of(post: Post) -> Point { Point { x: post.x * cell_size, y: post.y * cell_size } }
+
 pub fn move_to(point: Point) -> Text { "translate({point.x} {point.y})" }
 
 // The class that gives an element a guest's color, if there's a guest.

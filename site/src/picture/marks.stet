@@ -9,11 +9,11 @@ import ../rules/scene { Scene }
 import ../rules/story
 import ../rules/thin_wings
 import ./figures
-import ./layout { Point, cell_size, center, move_to }
+import ./layout { Point, cell_size, center, move_to, point_of }
 
 // Where a hint says to put a door.
 pub view Blueprint(door: Door) {
-  <g class="blueprint" transform="translate({door.post.x * cell_size} {door.post.y * cell_size})">
+  <g class="blueprint" transform={move_to(point_of(door.post))}>
     <path d={figures.wings_path(door)}/>
     <circle r="27"/>
   </g>
@@ -25,10 +25,7 @@ pub view ThinWings(thin: thin_wings.ThinWings) {
   live door = thin.door
   live length = @door.shape.reach * cell_size - 20
 
-  <g
-    class="thin-wings guest-{thin.turned_by}"
-    transform="translate({@door.post.x * cell_size} {@door.post.y * cell_size})"
-  >
+  <g class="thin-wings guest-{thin.turned_by}" transform={move_to(point_of(@door.post))}>
     for side in @door.wings() {
       (x, y) = (side.dx * @length, side.dy * @length)
       line = "M{side.dx * 19} {side.dy * 19}L{x} {y}"
@@ -104,7 +101,7 @@ pub view RoomBadges(lobby: Lobby, scene: Scene) {
 
 // Rings the door that misled a guest, in the color of whoever is to blame, and labels it.
 pub view Accusation(lobby: Lobby, door: Door, detour: Detour) {
-  live post = Point { x: door.post.x * cell_size, y: door.post.y * cell_size }
+  live post = point_of(door.post)
   live radius = door.shape.reach * cell_size
 
   <g class="accusation {layout.color_class(detour.culprit())}">

@@ -133,7 +133,7 @@ fn detour_at(lobby: Lobby, night: Night, now: Instant) -> Detour? {
   if move is not (:walk | :push(_)) { return none }
 
   // Doors stand clear of each other, so at most one has this cell in its circle.
-  door = try night.scenes[0].doors.find_where(door => door.covers(cell))
+  door = try night.installed_doors().find_where(door => door.covers(cell))
   turn = try last_turn(night.moves, door, now)
   if not would_jam(lobby, night.scenes[turn.beat - 1].doors[door], cell, heading) { return none }
   Detour { beat: now.beat, cell, door, effect: :lets_by, last_turn: turn }

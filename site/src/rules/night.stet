@@ -18,6 +18,9 @@ pub data Night { scenes: List<Scene>, moves: List<List<Move>>, ending: Ending }
 
 pub fn Night.length(self) -> Size { @moves.size }
 
+// The claims and the second model read the first scene for themselves, so that they check this too.
+pub fn Night.installed_doors(self) -> read List<Door> { @scenes[0].doors }
+
 pub fn Night.last_scene(self) -> read Scene {
   claim if @scenes.size == @moves.size + 1 { @scenes.last() == some(result) }
 

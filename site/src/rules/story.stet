@@ -64,7 +64,7 @@ pub fn sentence(night: Night, who: Size) -> Text {
     :follows(leader, :night_ends) =>
       "{name} is still following {names.guest(leader)} when the night ends."
     :follows(leader, :parting(parting)) =>
-      "{name} follows {names.guest(leader)}{how_they_part(night.scenes[0].doors, who, parting)}."
+      "{name} follows {names.guest(leader)}{how_they_part(night.installed_doors(), who, parting)}."
   }
 }
 
@@ -83,7 +83,7 @@ fn how_they_part(doors: [Door], who: Size, parting: Parting) -> Text {
 pub fn explain(night: Night, who: Size, misleading: Detour?) -> Text {
   name = names.guest(who)
   detour = misleading else return "No door changed {name}'s way."
-  door = names.door_name(night.scenes[0].doors, detour.door)
+  door = names.door_name(night.installed_doors(), detour.door)
   effect = match detour.effect {
     :turns_aside => "{door} turned {name} aside"
     :lets_by => "{door} let {name} by"
@@ -146,7 +146,7 @@ fn describe(lobby: Lobby, night: Night, who: Size, move: Move) -> Text? {
     :check_in(room) => "{name} walks into {names.guest(room)}'s room."
     :bump(:guest(other)) => "{name} bumps into {names.guest(other)}, and turns right."
     :push(push) =>
-      describe_push(lobby, push, name, names.door_name(night.scenes[0].doors, push.door))
+      describe_push(lobby, push, name, names.door_name(night.installed_doors(), push.door))
   }
 }
 

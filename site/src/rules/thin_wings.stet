@@ -16,7 +16,7 @@ pub fn found_by(night: Night, who: Size) -> List<ThinWings> {
   }
 
   var found = List<ThinWings>()
-  for index in 0..night.scenes[0].doors.size {
+  for index in 0..night.installed_doors().size {
     if of_door(night, who, index) is some(thin) { found.push(thin) }
   }
 
@@ -40,7 +40,7 @@ fn of_door(night: Night, who: Size, index: Size) -> ThinWings? {
     }
   }
 
-  installed = night.scenes[0].doors[index]
+  installed = night.installed_doors()[index]
   at = try night.scenes[..night.length()].find_where(scene => {
     scene.guests[who].cell() is some(cell) and installed.covers(cell)
   })

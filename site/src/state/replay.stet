@@ -71,7 +71,7 @@ task close_if_outdated {
   restart on game.plan
 
   if @film is some(shown)
-      and (shown.lobby != game.plan.lobby or shown.night.scenes[0].doors != game.plan.doors) {
+      and (shown.lobby != game.plan.lobby or shown.night.installed_doors() != game.plan.doors) {
     close()
   }
 }
