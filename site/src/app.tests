@@ -1,5 +1,5 @@
 import test_tabs { css, open_tab }
-import ./helpers { door_count, hinted_post, label_at, post, skip_through_night }
+import ./helpers { cell, door_count, hinted_post, label_at, post, skip_through_night }
 
 with test_tabs
 
@@ -130,6 +130,15 @@ test "the page fits a phone, both while installing and in a replay" {
   expect not tab.overflows_horizontally(css("html"))
   skip_through_night(tab)
   expect not tab.overflows_horizontally(css("html"))
+}
+
+test "a square's button lies right over the square in the picture" {
+  tab = open_tab("/?floor=workshop")
+  tab.click("Palms and rooms")
+  tab.click(cell(1, 1))
+  (button, pot) = (tab.bounding_box(cell(1, 1)), tab.bounding_boxes(css(".pot"))[4])
+  expect (button.x + button.width / 2.0 - pot.x - pot.width / 2.0).abs() < 1.0
+  expect (button.y + button.height / 2.0 - pot.y - pot.height / 2.0).abs() < 1.0
 }
 
 test "a post's button lies right over the post in the picture" {

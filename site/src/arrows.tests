@@ -70,3 +70,13 @@ test "the browser acts on an arrow with Alt, and not on one that the lobby takes
   tab.press("alt+down")
   expect becomes_true(2s, () => tab.bounding_box(css("h1")).y < top - 100.0)
 }
+
+test "Tab stops at just one of the posts or the squares, which is 2, 2 until an arrow moves it" {
+  tab = open_tab("/?floor=workshop")
+  (job, kind) = each(("Doors", "post"), ("Palms and rooms", "cell"))
+  tab.click(job)
+  tab_stop = css(".picture [tabindex='0']")
+  expect tab.attribute(tab_stop, "id") == "{kind}-2-2"
+  tab.press_in(tab_stop, "right")
+  expect tab.attribute(tab_stop, "id") == "{kind}-3-2"
+}

@@ -1,17 +1,17 @@
 // The lobby while doors are being installed: its picture, with a button laid over each post.
 import icons { Icon }
 import ../picture/board { PlanBoard }
-import ../picture/layout { cell_size }
+import ../picture/layout
 import ../rules/door { Post }
 import ../rules/names
 import ../state/dragging
 import ../state/game
 import ../state/trying
 import ./keys
+import ./overlay { Cursor, Spot }
 
 pub view Installer() {
-  // Tab stops only at this post, and the arrow keys move it.
-  var cursor = Post { x: 2, y: 2 }
+  var cursor = Cursor {}
 
   // When the posts go away, nothing hears the pointer or the focus leave, or a drag end.
   task forget_on_leaving {
@@ -28,50 +28,42 @@ pub view Installer() {
   />
   <div role="group" aria-label="Posts">
     for post in game.plan.lobby.posts() key (post.x, post.y) {
-      <Spot post={post} is_current={post == @cursor} on.choose={@cursor = post}/>
+      <PostButton post={post} cursor={edit @cursor}/>
     }
   </div>
 }
 
-view Spot(post: Post, is_current: Bool, on.choose) {
-  live lobby = game.plan.lobby
+view PostButton(post: Post, edit cursor: Cursor) {
   live has_door = game.plan.door_at(post) is not none
   live is_tried = trying.faint_door?.post == some(post)
 
-  <div
-    class="spot"
-    class.current={is_current}
-    style.left="{layout.percent_across(@lobby, layout.point_of(post).x - cell_size / 2)}%"
-    style.top="{layout.percent_down(@lobby, layout.point_of(post).y - cell_size / 2)}%"
-    style.width="{layout.percent_of_cell(@lobby)}%"
+  <Spot
+    layer={:posts}
+    x={post.x}
+    y={post.y}
+    cursor={edit @cursor}
+    class="post"
+    class.has-door={@has_door}
+    class.is-free={game.preview(post) is not none}
+    class.is-tried={@is_tried}
+    aria-label={describe(post)}
+    on.focus={trying.focus_on(post)}
+    on.blur={trying.focus_on(none)}
+    on.keydown={keys.press_on_post(event, post)}
+    on.pointerenter={if not event.touch { trying.point_at(post) }}
+    on.pointerleave={trying.point_at(none)}
+    on.pointerdown={dragging.begin(event, post)}
+    on.pointermove={dragging.track_pointer(event)}
+    on.pointerup={dragging.drop(event)}
+    on.pointercancel={dragging.cancel()}
+    on.click={
+      // The cursor's door shows its ×, and not every browser gives a clicked button the focus.
+      @cursor = Cursor { x: post.x, y: post.y }
+      if not dragging.is_end_of_drag(event) { game.click_post(post) }
+    }
   >
-    <button
-      id="post-{post.x}-{post.y}"
-      class="plain post"
-      class.has-door={@has_door}
-      class.is-free={game.preview(post) is not none}
-      class.is-tried={@is_tried}
-      aria-label={describe(post)}
-      tabindex={if is_current { 0 } else { -1 }}
-      on.focus={
-        on.choose()
-        trying.focus_on(post)
-      }
-      on.blur={trying.focus_on(none)}
-      on.keydown={on_key(event, post)}
-      on.pointerenter={if not event.touch { trying.point_at(post) }}
-      on.pointerleave={trying.point_at(none)}
-      on.pointerdown={dragging.begin(event, post)}
-      on.pointermove={dragging.track_pointer(event)}
-      on.pointerup={dragging.drop(event)}
-      on.pointercancel={dragging.cancel()}
-      on.click={
-        on.choose()
-        if not dragging.is_end_of_drag(event) { game.click_post(post) }
-      }
-    ></button>
     if @has_door { <RemoveButton post={post}/> }
-  </div>
+  </Spot>
 }
 
 // On a touch screen, the × stands off from its door, and a line shows whose it is.
@@ -89,14 +81,6 @@ view RemoveButton(post: Post) {
     <Icon name={icons.x}/>
   </button>
   <svg class="tether" viewBox="-0.5 -0.5 1 1" aria-hidden="true"><line x2={across} y2={down}/></svg>
-}
-
-fn on_key(event: KeyEvent, post: Post) {
-  keys.press_on_post(event, post)
-  heading = keys.arrow(event) else return
-  event.prevent_default()
-  next = Post { x: post.x + heading.dx, y: post.y + heading.dy }
-  if game.plan.lobby.has_post(next) { Window.focus("post-{next.x}-{next.y}") }
 }
 
 fn describe(post: Post) -> Text {
