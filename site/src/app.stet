@@ -23,7 +23,7 @@ task go_to_address {
   restart on router.url
 
   destination = place.from_address()
-  if router.query("puzzle") is not none and destination is not :shared(_, _) {
+  if place.is_puzzle_in_address() and destination is not :shared(_, _) {
     toasts.show("That puzzle's link is damaged, so here's one of ours.", kind: :warning)
   }
 
@@ -33,9 +33,7 @@ task go_to_address {
   }
 
   // The first unsolved floor changes with each win, so Back and Reload need this one by its number.
-  if place.named_by_address() is none and destination is :floor(index) {
-    router.replace("?floor={index + 1}")
-  }
+  if place.named_by_address() is none { router.replace(destination.address()) }
 }
 
 view Page() {

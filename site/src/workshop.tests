@@ -96,6 +96,7 @@ test "a solved lobby can be sent to a friend, who gets the doors but not the ans
   tab.click("Copy it as a puzzle")
   link = tab.copied() else panic("nothing was copied")
   expect link.starts_with("http") and link.ends_with("/?puzzle=k4d8e5i5e2i2-e")
+  expect tab.attribute("Try it", "href") == "?puzzle=k4d8e5i5e2i2-e"
 
   friend = open_tab("/?puzzle=k4d8e5i5e2i2-e", browser: "friend")
   expect friend.texts(css(".room")) == ["Ada", "Ben"] and door_count(friend) == 0

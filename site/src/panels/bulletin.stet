@@ -2,7 +2,7 @@
 import ../rules/story { Entry }
 import ../rules/workshop
 import ../state/game
-import ../state/place
+import ../state/place { Place }
 import ../state/replay { Film }
 import ./share { Share }
 
@@ -28,7 +28,7 @@ pub view Bulletin(film: Film) {
       match game.here {
         :floor(index) => <Onward index={index}/>
         :workshop => <Share/>
-        :shared(_, _) => <a class="button primary" href="?floor=workshop">
+        :shared(_, _) => <a class="button primary" href={Place.workshop.address()}>
           "Make one to send back"
         </a>
       }
@@ -62,8 +62,10 @@ view Onward(index: Size) {
   next = place.next_unsolved(index + 1)
 
   if next is some(floor) {
-    <a class="button primary" href="?floor={floor + 1}">"On to floor {floor + 1}"</a>
+    <a class="button primary" href={Place.floor(floor).address()}>"On to floor {floor + 1}"</a>
   } else {
-    <a class="button primary" href="?floor=workshop">"That's every floor! Build your own"</a>
+    <a class="button primary" href={Place.workshop.address()}>
+      "That's every floor! Build your own"
+    </a>
   }
 }

@@ -9,7 +9,7 @@ pub view Lift() {
     for index, floor in floors.all key index {
       is_solved = Place.floor(index).is_solved()
       <a
-        href="?floor={index + 1}"
+        href={Place.floor(index).address()}
         class.solved={is_solved}
         aria-current={if game.here == :floor(index) { "page" }}
         aria-label="Floor {index + 1}{if is_solved { ", solved" } else { "" }}"
@@ -19,7 +19,7 @@ pub view Lift() {
       </a>
     }
     <a
-      href="?floor=workshop"
+      href={Place.workshop.address()}
       aria-current={if game.here == :workshop { "page" }}
       aria-label="The Workshop"
       data-tip="The Workshop"

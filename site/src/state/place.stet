@@ -1,4 +1,4 @@
-// The places in the hotel that an address can name.
+// The places in the hotel that an address can name. Addresses are read and written only here.
 import router
 import ../rules/door { Door }
 import ../rules/floors
@@ -25,6 +25,20 @@ pub fn named_by_address() -> Place? {
 
   none
 }
+
+// Whether the address has a puzzle's link in it, even a damaged one.
+pub fn is_puzzle_in_address() -> Bool { router.query("puzzle") is not none }
+
+// The address that `named_by_address` reads back as this place.
+pub fn Place.address(self) -> Href {
+  match self {
+    :floor(index) => "?floor={index + 1}"
+    :workshop => "?floor=workshop"
+    :shared(code, _) => puzzle_address(code)
+  }
+}
+
+pub fn puzzle_address(code: Str) -> Href { "?puzzle={code}" }
 
 // Looks upward from this floor, and then goes round to those below it.
 pub fn next_unsolved(from: Size) -> Size? {
