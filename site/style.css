@@ -135,7 +135,9 @@ h1, h2, h3 { font-family: var(--font-heading) }
   .desk { gap: 0.6rem }
 }
 
-/* On a phone that's upright, the lobby stays in view while the forecast is scrolled up to it. */
+/* On a phone that's upright, the lobby stays in view while the forecast is scrolled up to it. The
+   browser's bars can leave a phone's window nearly square, so any upright window counts up to 37rem.
+   That's 592 pixels, which takes in every phone, and stops short of a small tablet's 600. */
 @media (max-width: 56rem) and (max-aspect-ratio: 2 / 3), (max-width: 37rem) and (orientation: portrait) {
   .hotel main { display: flex; flex-direction: column; align-items: stretch; container-type: inline-size }
   .stage { display: contents }
@@ -149,6 +151,11 @@ h1, h2, h3 { font-family: var(--font-heading) }
     width: min(100%, max(17rem, 100svh - 15rem) * var(--aspect));
   }
 
+  /* The list scrolls beneath the lobby, and would show through its street and on both sides of it.
+     This backdrop hides it from edge to edge, which is main's width and the hotel's 0.6rem padding. */
   .picture::before { content: ""; position: absolute; inset: 0 calc(50% - 50cqw - 0.6rem); z-index: -1; background: var(--backdrop) }
+
+  /* A control that gets the focus mustn't scroll into view beneath the lobby. No lobby is more than
+     three quarters as tall as it's wide, so 80vw always clears it. */
   :is(.controls, .desk) :is(a, button, input) { scroll-margin-top: 80vw }
 }
