@@ -1,4 +1,4 @@
-.square { position: absolute; inset: 0; min-height: 0; padding: 0; border-radius: 12%; background: none }
+.square { position: absolute; aspect-ratio: 1; min-height: 0; padding: 0; border-radius: 12%; background: none }
 .square:focus-visible { outline: 3px solid #1f6fd6; outline-offset: -3px }
 
 @media (hover: hover) {

@@ -1,5 +1,4 @@
 // The buttons that are laid over the lobby's picture, one for each post or for each cell.
-import ../picture/layout { Point, cell_size }
 import ../rules/door { Post }
 import ../rules/grid { Cell }
 import ../rules/lobby { Lobby }
@@ -12,49 +11,38 @@ pub type Layer = posts | cells
 // Tab stops only at the button that has the cursor, and the arrow keys move it.
 pub data Cursor { x: Int = 2, y: Int = 2 }
 
-// A button that's one cell wide. The children go beside it, in the same box.
-pub view Spot(layer: Layer, x: Int, y: Int, edit cursor: Cursor, children: view(), ...button) {
-  live lobby = game.plan.lobby
-  live middle = layer.middle_of(x, y)
-  live is_current = @cursor == Cursor { x, y }
+pub fn Cursor.is_at(self, x: Int, y: Int) -> Bool { @x == x and @y == y }
 
-  fn move_focus(event: KeyEvent) {
-    heading = keys.arrow(event) else return
-    event.prevent_default()
-    (next_x, next_y) = (x + heading.dx, y + heading.dy)
-    if layer.has(@lobby, next_x, next_y) { Window.focus(layer.id_of(next_x, next_y)) }
-  }
+// It's told only whether it has the cursor, so that an arrow redraws two buttons and not them all.
+pub view OverlayButton(
+  layer: Layer,
+  x: Int,
+  y: Int,
+  is_current: Bool,
+  on.choose: Cursor,
+  ...button,
+) {
+  <button
+    id={layer.id_of(x, y)}
+    class="plain"
+    tabindex={if is_current { 0 } else { -1 }}
+    on.focus={on.choose(Cursor { x, y })}
+    on.keydown={move_focus(event, layer, x, y)}
+    ...
+  ></button>
+}
 
-  <div
-    class="spot"
-    class.current={@is_current}
-    style.left="{layout.percent_across(@lobby, @middle.x - cell_size / 2)}%"
-    style.top="{layout.percent_down(@lobby, @middle.y - cell_size / 2)}%"
-    style.width="{layout.percent_of_cell(@lobby)}%"
-  >
-    <button
-      id={layer.id_of(x, y)}
-      class="plain"
-      tabindex={if @is_current { 0 } else { -1 }}
-      on.focus={@cursor = Cursor { x, y }}
-      on.keydown={move_focus(event)}
-      ...
-    ></button>
-    children()
-  </div>
+fn move_focus(event: KeyEvent, layer: Layer, x: Int, y: Int) {
+  heading = keys.arrow(event) else return
+  event.prevent_default()
+  (next_x, next_y) = (x + heading.dx, y + heading.dy)
+  if layer.has(game.plan.lobby, next_x, next_y) { Window.focus(layer.id_of(next_x, next_y)) }
 }
 
 fn Layer.has(self, lobby: Lobby, x: Int, y: Int) -> Bool {
   match self {
     :posts => lobby.has_post(Post { x, y })
     :cells => workshop.faces_floor(lobby, Cell { x, y })
-  }
-}
-
-fn Layer.middle_of(self, x: Int, y: Int) -> Point {
-  match self {
-    :posts => layout.point_of(Post { x, y })
-    :cells => layout.center(Cell { x, y })
   }
 }
 

@@ -1,3 +1,6 @@
+/* A transform or a z-index here would shut the × in, beneath the posts that come after it. */
+.spot { position: absolute; aspect-ratio: 1 }
+
 .post { position: absolute; inset: 0; min-height: 0; padding: 0; border-radius: 50%; background: none; cursor: default }
 .post:focus-visible { outline: 3px solid #1f6fd6; outline-offset: -22% }
 .post.is-free { cursor: pointer }
@@ -30,7 +33,7 @@
 }
 
 .remove:hover { background: var(--alarm) }
-:global(.spot:not(.current, :hover)) :is(.remove, .tether) { visibility: hidden }
+.spot:not(.current, :hover) :is(.remove, .tether) { visibility: hidden }
 
 /* The line starts with a gap, which leaves the door's hub clear. */
 .tether { display: none; position: absolute; inset: 0; width: 100%; height: 100%; overflow: visible; pointer-events: none }
@@ -42,5 +45,5 @@
   .tether { display: block }
 
   /* A mouse would leave the post on its way there, so pointing at a door doesn't show it. */
-  :global(.spot:not(.current)) :is(.remove, .tether) { visibility: hidden }
+  .spot:not(.current) :is(.remove, .tether) { visibility: hidden }
 }

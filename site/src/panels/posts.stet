@@ -8,7 +8,7 @@ import ../state/dragging
 import ../state/game
 import ../state/trying
 import ./keys
-import ./overlay { Cursor, Spot }
+import ./overlay { Cursor, OverlayButton }
 
 pub view Installer() {
   var cursor = Cursor {}
@@ -28,42 +28,51 @@ pub view Installer() {
   />
   <div role="group" aria-label="Posts">
     for post in game.plan.lobby.posts() key (post.x, post.y) {
-      <PostButton post={post} cursor={edit @cursor}/>
+      <Spot post={post} is_current={@cursor.is_at(post.x, post.y)} on.choose={@cursor = value}/>
     }
   </div>
 }
 
-view PostButton(post: Post, edit cursor: Cursor) {
+view Spot(post: Post, is_current: Bool, on.choose: Cursor) {
+  live patch = layout.patch_round(game.plan.lobby, layout.point_of(post))
   live has_door = game.plan.door_at(post) is not none
   live is_tried = trying.faint_door?.post == some(post)
 
-  <Spot
-    layer={:posts}
-    x={post.x}
-    y={post.y}
-    cursor={edit @cursor}
-    class="post"
-    class.has-door={@has_door}
-    class.is-free={game.preview(post) is not none}
-    class.is-tried={@is_tried}
-    aria-label={describe(post)}
-    on.focus={trying.focus_on(post)}
-    on.blur={trying.focus_on(none)}
-    on.keydown={keys.press_on_post(event, post)}
-    on.pointerenter={if not event.touch { trying.point_at(post) }}
-    on.pointerleave={trying.point_at(none)}
-    on.pointerdown={dragging.begin(event, post)}
-    on.pointermove={dragging.track_pointer(event)}
-    on.pointerup={dragging.drop(event)}
-    on.pointercancel={dragging.cancel()}
-    on.click={
-      // The cursor's door shows its ×, and not every browser gives a clicked button the focus.
-      @cursor = Cursor { x: post.x, y: post.y }
-      if not dragging.is_end_of_drag(event) { game.click_post(post) }
-    }
+  <div
+    class="spot"
+    class.current={is_current}
+    style.left="{@patch.left}%"
+    style.top="{@patch.top}%"
+    style.width="{@patch.width}%"
   >
+    <OverlayButton
+      layer={:posts}
+      x={post.x}
+      y={post.y}
+      is_current={is_current}
+      on.choose={on.choose(value)}
+      class="post"
+      class.has-door={@has_door}
+      class.is-free={game.preview(post) is not none}
+      class.is-tried={@is_tried}
+      aria-label={describe(post)}
+      on.focus={trying.focus_on(post)}
+      on.blur={trying.focus_on(none)}
+      on.keydown={keys.press_on_post(event, post)}
+      on.pointerenter={if not event.touch { trying.point_at(post) }}
+      on.pointerleave={trying.point_at(none)}
+      on.pointerdown={dragging.begin(event, post)}
+      on.pointermove={dragging.track_pointer(event)}
+      on.pointerup={dragging.drop(event)}
+      on.pointercancel={dragging.cancel()}
+      on.click={
+        // The cursor's door shows its ×, and not every browser gives a clicked button the focus.
+        on.choose(Cursor { x: post.x, y: post.y })
+        if not dragging.is_end_of_drag(event) { game.click_post(post) }
+      }
+    />
     if @has_door { <RemoveButton post={post}/> }
-  </Spot>
+  </div>
 }
 
 // On a touch screen, the × stands off from its door, and a line shows whose it is.

@@ -27,14 +27,19 @@ pub fn color_class(guest: Size?) -> HtmlName {
 pub fn width(lobby: Lobby) -> Int { (lobby.width + 2) * cell_size + street_width }
 pub fn height(lobby: Lobby) -> Int { (lobby.height + 2) * cell_size }
 
-// How far across and down the whole picture a point is, in percent, to lay a button over it.
-pub fn percent_across(lobby: Lobby, x: Int) -> F64 {
-  100.0 * F64(x + street_width) / F64(width(lobby))
+// Where to lay a button over the picture, in percent of the whole of it.
+pub data Patch { left: F64, top: F64, width: F64 }
+
+// The patch that's one cell wide, with this point in its middle.
+pub fn patch_round(lobby: Lobby, middle: Point) -> Patch {
+  Patch {
+    left: percent(middle.x - cell_size / 2 + street_width, width(lobby)),
+    top: percent(middle.y - cell_size / 2, height(lobby)),
+    width: percent(cell_size, width(lobby)),
+  }
 }
 
-pub fn percent_down(lobby: Lobby, y: Int) -> F64 { 100.0 * F64(y) / F64(height(lobby)) }
-
-pub fn percent_of_cell(lobby: Lobby) -> F64 { 100.0 * F64(cell_size) / F64(width(lobby)) }
+fn percent(part: Int, whole: Int) -> F64 { 100.0 * F64(part) / F64(whole) }
 
 // How many cells across and down it is from a post to the middle of the nearest cell that has no
 // door on any of its corners. In a tie, that's the highest, and then the farthest right.
