@@ -119,6 +119,7 @@ pub fn beat_shown(tab: BrowserTab) -> Int {
 // What each guest's line in the replay says.
 pub fn whereabouts(tab: BrowserTab) -> List<Text> { tab.texts(css(".whereabouts")) }
 
+pub fn verdict(tab: BrowserTab) -> List<Text> { tab.texts(css(".verdict > *")) }
 pub fn news(tab: BrowserTab) -> List<Text> { tab.texts(css(".news")) }
 
 // Picks out this guest in the replay, unless the end already has.

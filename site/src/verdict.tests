@@ -1,11 +1,10 @@
 import test_tabs { BrowserTab, css, open_tab, wait }
 import ./helpers {
-  beat_shown, end_of_undecided_night, news, pick_out, post, skip_through_night, whereabouts,
+  beat_shown, end_of_undecided_night, news, pick_out, post, skip_through_night, verdict,
+  whereabouts,
 }
 
 with test_tabs
-
-fn verdict(tab: BrowserTab) -> List<Text> { tab.texts(css(".verdict > *")) }
 
 test "a win is announced only at the end, and leads to the next floor" {
   tab = open_tab("/")

@@ -170,7 +170,7 @@ pub fn last_turn(moves: [List<Move>], door: Size, now: Instant) -> Instant? {
   none
 }
 
-// Whether the night's record bears out every part of this detour, by the README's rule 7.
+// Whether the night's record bears out every part of this detour, by the README's rule 16.
 spec fn happened(lobby: Lobby, night: Night, guest: Size, detour: Detour) -> Bool {
   if not 1 <= detour.beat <= night.moves.size { return false }
   before = night.scenes.get(detour.beat - 1) else return false
