@@ -73,6 +73,8 @@ pub fn run(lobby: Lobby, doors: [Door], limit: Size = max_beats) -> Night {
   var first_seen = Map<Scene, Size>()
   loop {
     invariant scenes.size == moves.size + 1
+
+    // The prover could find this itself, but it's why each arrival comes when it's due.
     invariant is_in_line(scenes[moves.size], moves)
     invariant is_single_file(lobby, scenes, moves)
 
